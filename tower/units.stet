@@ -24,3 +24,8 @@ pub type Height = Int where -max_height <= it <= max_height
 pub type Speed = Int where 0 <= it <= max_speed
 pub type Velocity = Int where -max_speed <= it <= max_speed  // Up is positive.
 pub type Acceleration = Int where 1 <= it <= max_acceleration_mm_s2 * acceleration_unit
+
+// How long one thing takes, such as a movement of the doors. The limit is a day.
+export const max_delay_ms = 86_400_000
+
+pub type Delay = Int where 0 <= it <= max_delay_ms

@@ -1,0 +1,78 @@
+// A car's doors, which open, let people through one at a time, pause, and close.
+
+import ./units { Delay, tick_ms }
+
+pub type DoorState = closed | opening | open | closing
+
+pub data DoorTiming {
+  travel_ms: Delay,  // To open fully, or to close.
+  dwell_ms: Delay,   // The pause after the last person has gone through.
+  step_ms: Delay,    // For one person to go through.
+}
+
+pub type Doors {
+  pub readonly timing: DoorTiming,
+  pub readonly state: DoorState = :closed,
+  gap_ms: Delay = 0,  // How far open they are, as the time that they'd take to close.
+  blocked_ms: Delay = 0,
+  dwell_left_ms: Delay = 0,
+}
+  claim if @state is :closed { @gap_ms == 0 }
+
+pub fn Doors.new(timing: DoorTiming) -> Doors { Doors { timing } }
+
+pub fn Doors.are_closed(self) -> Bool { @state is :closed }
+
+// Whether someone could step through now.
+pub fn Doors.are_clear(self) -> Bool { @state is :open and @blocked_ms == 0 }
+
+pub fn Doors.percent_open(self) -> Int {
+  claim if @are_closed() { result == 0 }
+
+  if @gap_ms == 0 { 0 } else { (100 * @gap_ms).ceil_div(@timing.travel_ms) }
+}
+
+// Doors that are closing turn back from where they are.
+pub fn Doors.open(edit self) {
+  if @state is :open { return }
+  @state = :opening
+  @dwell_left_ms = @timing.dwell_ms
+}
+
+// Keeps the doorway occupied for `ms`, counted from when the doors are fully open.
+pub fn Doors.block(edit self, ms: Delay) {
+  @open()
+  @blocked_ms = max(@blocked_ms, ms)
+  @dwell_left_ms = @timing.dwell_ms
+}
+
+pub fn Doors.ms_until_clear(self) -> Int { @timing.travel_ms - @gap_ms + @blocked_ms }
+
+// This supposes that nobody else goes through.
+pub fn Doors.ms_until_closed(self) -> Int {
+  match @state {
+    :closed | :closing => @gap_ms
+    :opening | :open => @ms_until_clear() + @dwell_left_ms + @timing.travel_ms
+  }
+}
+
+pub fn Doors.tick(edit self) {
+  if @state is :open and @blocked_ms == 0 and @dwell_left_ms == 0 { @state = :closing }
+
+  match @state {
+    :closed => {}
+    :opening => {
+      @gap_ms = min(@gap_ms + tick_ms, @timing.travel_ms)
+      if @gap_ms == @timing.travel_ms { @state = :open }
+    }
+    :open if @blocked_ms > 0 => @blocked_ms = count_down(@blocked_ms)
+    :open => @dwell_left_ms = count_down(@dwell_left_ms)
+    :closing => {
+      @gap_ms = count_down(@gap_ms)
+      if @gap_ms == 0 { @state = :closed }
+    }
+  }
+}
+
+// A delay that ends partway through a tick takes all of that tick.
+fn count_down(ms: Delay) -> Delay { max(ms - tick_ms, 0) }
