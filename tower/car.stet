@@ -1,0 +1,192 @@
+// One car, with its interlocks. The dispatcher only makes requests, and a car refuses any that
+// would break one of the rules below, so they hold whatever the dispatcher does.
+
+import ./doors { DoorTiming, Doors }
+import ./drive { Drive, has_room_to_stop }
+import ./floor { Direction, Floor }
+import ./units { Acceleration, Speed }
+
+pub data Rider { passenger: Size, floor: Floor }
+
+pub type Car {
+  pub readonly capacity: Size,
+  pub readonly floors: List<Floor>,  // The ones that it serves, from the bottom up.
+  pub readonly drive: Drive,
+  pub readonly doors: Doors,
+  pub readonly stop: Floor,  // Where it's going, or else where it's standing.
+  pub readonly heading: Direction = :up,
+  pub readonly riders: List<Rider> = [],
+  is_answering: Bool = false,  // Whether the doors are open for a call.
+  openings: Size = 0,          // How often the doors have opened at this stop with riders aboard.
+}
+  // **Capacity.**
+  claim @riders.size <= @capacity
+  // **Doors.** They're only open while the car stands level with a floor that it serves.
+  claim @floors.has(@stop) and @drive.target == @stop.height
+  claim @doors.are_closed() or (@drive.velocity == 0 and @drive.height == @stop.height)
+  // **No reversing.** The car is heading for its stop, and no rider's floor comes before that.
+  claim if @heading is :up {
+    @drive.velocity >= 0
+      and @drive.height <= @stop.height
+      and every rider in @riders { @stop.height <= rider.floor.height }
+  } else {
+    @drive.velocity <= 0
+      and @drive.height >= @stop.height
+      and every rider in @riders { @stop.height >= rider.floor.height }
+  }
+  claim every rider in @riders { @floors.has(rider.floor) }
+  // The same rules as a rider would feel them, across any one change to the car.
+  claim every method {
+    @capacity == old @capacity
+      and @drive.top_speed == old @drive.top_speed
+      and @drive.acceleration == old @drive.acceleration
+  }
+  claim every method {
+    @drive.height == old @drive.height or (old @doors.are_closed() and @doors.are_closed())
+  }
+  claim every method {
+    (@drive.velocity - old @drive.velocity).abs() <= @drive.acceleration
+  }
+  claim every method {
+    every rider in old @riders {
+      old @drive.height <= @drive.height <= rider.floor.height
+        or old @drive.height >= @drive.height >= rider.floor.height
+    }
+  }
+
+// The car starts at its lowest floor.
+pub fn Car.new(
+  capacity: Size,
+  take floors: List<Floor>,
+  top_speed: Speed,
+  acceleration: Acceleration,
+  timing: DoorTiming,
+) -> Car {
+  require floors.size > 0, top_speed > 0
+
+  stop = floors[0]
+  drive = Drive(top_speed, acceleration, stop.height)
+  Car { capacity, floors, drive, doors: Doors(timing), stop }
+}
+
+pub fn Car.serves(self, floor: Floor) -> Bool { @floors.has(floor) }
+
+pub fn Car.is_full(self) -> Bool { @riders.size == @capacity }
+
+pub fn Car.is_standing_at(self, floor: Floor) -> Bool { @stop == floor and @drive.is_at_rest() }
+
+// Whether the car's doors are open, or opening, for people who are going its way.
+pub fn Car.is_loading(self) -> Bool {
+  @doors.state is :opening | :open and (@is_answering or @riders.any(rider => rider.floor != @stop))
+}
+
+// Doors open a second time for latecomers, but not a third, or a trickle of them could keep the
+// riders from ever leaving.
+pub fn Car.may_open_again(self) -> Bool {
+  @doors.state is :opening | :open or @riders.is_empty() or @openings < 2
+}
+
+// Makes `floor` the car's next stop, or returns false and changes nothing.
+pub fn Car.accept_stop(edit self, floor: Floor) -> Bool {
+  spec height = old @drive.height
+  spec skips_nobody = every rider in old @riders {
+    height <= floor.height <= rider.floor.height or height >= floor.height >= rider.floor.height
+  }
+
+  // **Braking.** It's never accepted too late, and never refused without a reason.
+  claim result
+    == (old @doors.are_closed()
+      and @serves(floor)
+      and skips_nobody
+      and has_room_to_stop(old @drive.velocity, @drive.acceleration, floor.height - height))
+  claim if result { @stop == floor } else { identical(self, old self) }
+
+  if not @doors.are_closed() or not @serves(floor) { return false }
+
+  heading = if @heading.distance(@drive.height, floor.height) < 0 {
+    @heading.opposite()
+  } else {
+    @heading
+  }
+
+  if heading != @heading and not @riders.is_empty() { return false }
+  if @riders.any(rider => heading.distance(floor.height, rider.floor.height) < 0) { return false }
+  if not @drive.aim_at(floor.height) { return false }
+
+  if floor != @stop { @openings = 0 }
+  @stop = floor
+  @heading = heading
+  true
+}
+
+// Opens the doors for people who are going in `direction`, or returns false if it can't yet.
+pub fn Car.answer(edit self, direction: Direction) -> Bool {
+  if not @drive.is_at_rest() or not @may_open_again() { return false }
+  if direction != @heading and not @riders.is_empty() { return false }
+
+  @heading = direction
+  @is_answering = true
+  @open_doors()
+  true
+}
+
+fn Car.open_doors(edit self) {
+  require @drive.is_at_rest()
+
+  if @riders.is_empty() {
+    @openings = 1
+  } else if @doors.state is :closed | :closing {
+    @openings += 1
+  }
+
+  @doors.open()
+}
+
+// Lets out one rider whose floor this is, if there's one and the doorway is clear.
+pub fn Car.let_out(edit self) -> Rider? {
+  claim if result is some(rider) {
+    old @riders.has(rider)
+      and @riders.size == old @riders.size - 1
+      and rider.floor.height == @drive.height
+      and @doors.state is :open
+  } else {
+    identical(self, old self)
+  }
+
+  if not @doors.are_clear() { return none }
+  index = try @riders.find_where(rider => rider.floor == @stop)
+  @doors.block(@doors.timing.step_ms)
+  @riders.remove(index)
+}
+
+// Whether one more person could step in now. Those who are getting out go first.
+pub fn Car.is_ready_to_board(self) -> Bool {
+  @doors.are_clear() and @is_loading() and not @is_full() and not @has_rider_for_stop()
+}
+
+// Lets a rider in, or returns false and changes nothing.
+pub fn Car.let_in(edit self, rider: Rider) -> Bool {
+  claim if result { @riders == old @riders + [rider] } else { identical(self, old self) }
+
+  if not @is_ready_to_board() or not @serves(rider.floor) { return false }
+  if @heading.distance(@stop.height, rider.floor.height) <= 0 { return false }
+
+  @riders.push(rider)
+  @doors.block(@doors.timing.step_ms)
+  true
+}
+
+pub fn Car.tick(edit self) {
+  claim @riders == old @riders
+
+  if not @doors.are_closed() {
+    @doors.tick()
+    if @doors.are_closed() { @is_answering = false }
+    return
+  }
+
+  @drive.tick()
+  if @drive.is_at_rest() and @has_rider_for_stop() { @open_doors() }
+}
+
+fn Car.has_rider_for_stop(self) -> Bool { @riders.any(rider => rider.floor == @stop) }

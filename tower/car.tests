@@ -1,0 +1,61 @@
+import ./fixtures { car_at, car_serving, floor, loaded_car }
+
+fn rider_for(number: Size) -> Rider { Rider { passenger: 9, floor: floor(number) } }
+
+test "a rider is carried to their floor and let out" {
+  var car = loaded_car(0, [3])
+  expect car.accept_stop(floor(3))
+  while not car.doors.are_clear() {
+    expect car.let_out() is none
+    car.tick()
+  }
+
+  expect car.let_out() == Rider { passenger: 0, floor: floor(3) }
+  expect car.riders.is_empty() and not car.is_loading()
+}
+
+test "a full car takes nobody else" {
+  var car = loaded_car(0, [3, 4])
+  expect car.answer(:up)
+  while not car.doors.are_clear() { car.tick() }
+  expect not car.let_in(rider_for(5))
+}
+
+test "only someone who is going the car's way, to a floor that it serves, gets in" {
+  var car = car_at(5)
+  expect car.answer(:down) and not car.let_in(rider_for(2))
+  while not car.doors.are_clear() { car.tick() }
+  expect not car.let_in(rider_for(each(5, 6)))
+  expect car.let_in(rider_for(2))
+
+  var express = car_serving([0, 9])
+  expect express.answer(:up)
+  while not express.doors.are_clear() { express.tick() }
+  expect not express.let_in(rider_for(4))
+}
+
+test "a car with open doors stays put, and a moving car keeps its doors shut" {
+  var open = car_at(0), moving = car_at(0)
+  expect open.answer(:up) and not open.accept_stop(floor(1))
+  expect moving.accept_stop(floor(1)) and not moving.answer(:up)
+}
+
+test "a car won't turn back from a rider's floor, or pass it" {
+  var car = loaded_car(5, [8])
+  expect not car.accept_stop(floor(each(4, 9))) and not car.answer(:down)
+  expect car.accept_stop(floor(7))
+}
+
+test "a car won't stop where it can't brake, or where it doesn't serve" {
+  var car = car_serving([0, 1, 2, 9])
+  expect not car.accept_stop(floor(5)) and car.accept_stop(floor(9))
+  for _ in 0..50 { car.tick() }  // It's 3 m up, and needs 2 m to stop.
+  expect not car.accept_stop(floor(1)) and car.accept_stop(floor(2))
+}
+
+test "the doors reopen once for latecomers" {
+  var car = loaded_car(0, [3])
+  expect car.answer(:up)
+  while car.doors.state is not :closing { car.tick() }
+  expect not car.answer(:up)
+}

@@ -1,0 +1,36 @@
+// Floors and cars that several modules' tests use.
+
+import ./car { Car, Rider }
+import ./doors { DoorTiming }
+import ./floor { Floor }
+import ./units { acceleration_unit, nanometers_per_mm, speed_unit }
+
+// Floors are 4 m apart.
+pub fn floor(number: Size) -> Floor { Floor { number, height: number * 4000 * nanometers_per_mm } }
+
+// It does 2 m/s and 1 m/s², so a trip of n floors takes 2n + 2 seconds.
+pub fn car_serving(numbers: [Size], capacity: Size = 2) -> Car {
+  timing = DoorTiming { travel_ms: 2000, dwell_ms: 3000, step_ms: 1000 }
+  Car(capacity, numbers.map(floor), 2000 * speed_unit, 1000 * acceleration_unit, timing)
+}
+
+// An empty car that serves floors 0 to 20.
+pub fn car_at(number: Size, capacity: Size = 2) -> Car {
+  var car = car_serving(List<Size>.filled_by(21, i => i), capacity)
+  expect car.accept_stop(floor(number))
+  while not car.drive.is_at_rest() { car.tick() }
+  car
+}
+
+// A car that has just taken on a rider for each of `destinations`, and closed its doors.
+pub fn loaded_car(number: Size, destinations: [Size], capacity: Size = 2) -> Car {
+  var car = car_at(number, capacity)
+  expect car.answer(floor(number).direction_to(floor(destinations[0])))
+  for passenger, destination in destinations {
+    while not car.is_ready_to_board() { car.tick() }
+    expect car.let_in(Rider { passenger, floor: floor(destination) })
+  }
+
+  while not car.doors.are_closed() { car.tick() }
+  car
+}
