@@ -3,6 +3,7 @@
 import ./car { Car, Rider }
 import ./doors { DoorTiming }
 import ./floor { Floor }
+import ./landings { Landings, Waiter }
 import ./units { acceleration_unit, nanometers_per_mm, speed_unit }
 
 // Floors are 4 m apart.
@@ -33,4 +34,14 @@ pub fn loaded_car(number: Size, destinations: [Size], capacity: Size = 2) -> Car
 
   while not car.doors.are_closed() { car.tick() }
   car
+}
+
+// Each trip is (since_ms, from, to), and its passenger is numbered by its position.
+pub fn landings_with(cars: [Car], trips: [(Int, Size, Size)]) -> Landings {
+  var landings = Landings.new()
+  for passenger, (since_ms, from, to) in trips {
+    _ = landings.join(cars, floor(from), Waiter { passenger, since_ms, to: floor(to) })
+  }
+
+  landings
 }

@@ -1,0 +1,81 @@
+// The record of one passenger's journey, from which their wait is worked out.
+
+import ./floor { Floor }
+
+pub data Boarding { car: Size, time_ms: Int }
+
+// One ride of a journey, and the wait before it.
+pub data Leg {
+  from: Floor,
+  to: Floor,
+  waiting_since_ms: Int,  // When they reach the landing, which may still be in the future.
+  was_left_behind: Bool = false,
+  boarding: Boarding? = none,
+  alighted_ms: Int? = none,
+}
+
+pub type Passenger {
+  pub readonly route: List<Floor>,
+  pub readonly legs: List<Leg>,  // A leg is added when the one before it ends.
+}
+  claim 0 < @legs.size < @route.size
+  // **Waiting time.** Nothing that happens to a passenger restarts a wait.
+  claim every method { keeps_waits(old self, self) }
+
+pub spec fn keeps_waits(was: Passenger, now: Passenger) -> Bool {
+  was.legs.size <= now.legs.size
+    and every i in 0..was.legs.size { now.legs[i].waiting_since_ms == was.legs[i].waiting_since_ms }
+}
+
+pub fn Passenger.new(take route: List<Floor>, arrival_ms: Int) -> Passenger {
+  require route.size >= 2
+  claim result.legs.size == 1 and result.legs[0].waiting_since_ms == arrival_ms
+
+  first = Leg { from: route[0], to: route[1], waiting_since_ms: arrival_ms }
+  Passenger { route, legs: [first] }
+}
+
+pub fn Passenger.current_leg(self) -> Leg { @legs[@legs.size - 1] }
+
+pub fn Passenger.is_delivered(self) -> Bool { @current_leg().alighted_ms is not none }
+
+pub fn Leg.wait_ms(self, now_ms: Int) -> Int {
+  claim if @boarding is some(boarding) {
+    result == boarding.time_ms - @waiting_since_ms
+  } else {
+    result == max(now_ms - @waiting_since_ms, 0)
+  }
+
+  if @boarding is some(boarding) { return boarding.time_ms - @waiting_since_ms }
+  max(now_ms - @waiting_since_ms, 0)
+}
+
+pub fn Leg.ride_ms(self, now_ms: Int) -> Int {
+  boarding = @boarding else return 0
+  (@alighted_ms else now_ms) - boarding.time_ms
+}
+
+pub fn Passenger.leave_behind(edit self) {
+  // The wait runs on as if the full car had never come.
+  claim @legs.size == old @legs.size
+  claim @current_leg() == Leg { ..old @current_leg(), was_left_behind: true }
+
+  @legs[@legs.size - 1].was_left_behind = true
+}
+
+pub fn Passenger.board(edit self, car: Size, now_ms: Int) {
+  require @current_leg().boarding is none
+
+  @legs[@legs.size - 1].boarding = Boarding { car, time_ms: now_ms }
+}
+
+// Ends the current ride. If there's another, the wait for it starts after a walk of `walk_ms`.
+pub fn Passenger.alight(edit self, now_ms: Int, walk_ms: Int) {
+  require @current_leg().boarding is not none and not @is_delivered()
+
+  done = @legs.size
+  @legs[done - 1].alighted_ms = now_ms
+  if @route.get(done + 1) is some(to) {
+    @legs.push(Leg { from: @route[done], to, waiting_since_ms: now_ms + walk_ms })
+  }
+}
