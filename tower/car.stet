@@ -75,6 +75,24 @@ pub fn Car.is_full(self) -> Bool { @riders.size == @capacity }
 
 pub fn Car.is_standing_at(self, floor: Floor) -> Bool { @stop == floor and @drive.is_at_rest() }
 
+// The first floor that the car could stop at, which is where it stands if it isn't moving.
+pub fn Car.nearest_stop(self) -> Floor {
+  if @drive.is_at_rest() { return @stop }
+
+  var nearest = @stop
+  for floor in @floors {
+    is_ahead = @heading.distance(@drive.height, floor.height) >= 0
+    is_nearer = @heading.distance(floor.height, nearest.height) > 0
+    if is_ahead and is_nearer and @drive.can_stop_at(floor.height) { nearest = floor }
+  }
+
+  nearest
+}
+
+pub fn Car.last_floor(self, direction: Direction) -> Floor {
+  @floors[if direction is :up { @floors.size - 1 } else { 0 }]
+}
+
 // Whether the car's doors are open, or opening, for people who are going its way.
 pub fn Car.is_loading(self) -> Bool {
   @doors.state is :opening | :open and (@is_answering or @riders.any(rider => rider.floor != @stop))

@@ -1,6 +1,6 @@
 // A car's motor and brake, which bring it to a target height as quickly as their limits allow.
 
-import ./units { Acceleration, Height, Speed, Velocity }
+import ./units { Acceleration, Height, Speed, Velocity, tick_ms }
 
 pub type Drive {
   pub readonly top_speed: Speed,
@@ -73,6 +73,24 @@ pub fn Drive.tick(edit self) {
   speed = next_speed(@velocity.abs(), offset.abs(), @top_speed, @acceleration)
   @velocity = if offset < 0 { -speed } else { speed }
   @height += @velocity
+}
+
+// Estimates a trip from rest to rest, to within a tick or two.
+pub fn Drive.ms_to_travel(self, distance: Int) -> Int {
+  ticks_to_top_speed = @top_speed / @acceleration
+  if distance < ticks_to_top_speed * @top_speed {
+    return (4 * distance / @acceleration).isqrt() * tick_ms
+  }
+
+  (distance.ceil_div(@top_speed) + ticks_to_top_speed) * tick_ms
+}
+
+// Estimates the time to come to rest at a height that the car can stop at. That's the rest of a
+// trip which began wherever it would have had to, to be going at this speed now.
+pub fn Drive.ms_to_reach(self, height: Height) -> Int {
+  speed = @velocity.abs()
+  run_up = speed + braking_distance(speed, @acceleration)
+  @ms_to_travel(run_up + (height - @height).abs()) - speed / @acceleration * tick_ms
 }
 
 // Returns the highest speed for the next tick that still leaves room to stop within `distance`.

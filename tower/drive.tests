@@ -44,3 +44,21 @@ test "the extremes of speed and acceleration end level with the target" {
   _ = drive.ms_to_rest()
   expect drive.height == 3 * meter
 }
+
+test "the estimate of a trip is right to within two ticks, at every point along it" (
+  speed_mm_s: u16,
+  acceleration_mm_s2: u16,
+  distance_mm: u16,
+) {
+  top_speed = (Int(speed_mm_s) + 100) * speed_unit
+  var drive = Drive(top_speed, (Int(acceleration_mm_s2) + 1) * acceleration_unit, 0)
+  expect drive.aim_at(Int(distance_mm) * nanometers_per_mm)
+
+  var trial = copy drive
+  var ms_left = trial.ms_to_rest()
+  while not drive.is_at_rest() {
+    expect (drive.ms_to_reach(drive.target) - ms_left).abs() <= 2 * tick_ms
+    drive.tick()
+    ms_left -= tick_ms
+  }
+}

@@ -1,0 +1,158 @@
+// The stops that one car expects to make, and when it will get to each.
+//
+// A car works in sweeps. Sweep 0 is the rest of its run in the direction that it's heading, sweep 1
+// is the run back, and sweep 2 is its next run in the first direction. Any call fits in one of
+// them.
+
+import ./car { Car }
+import ./floor { Direction, Floor }
+
+// Once a call has waited this long, no newer one may take the places that it has been promised.
+pub const overdue_ms = 60_000
+
+// Roughly what it costs a call to lose its places, since it then needs another car.
+const setback_ms = 60_000
+
+// The people at a landing that no other car is going to take.
+pub data Pickup { floor: Floor, direction: Direction, people: Size, is_overdue: Bool }
+
+pub data Visit {
+  sweep: Int,
+  floor: Floor,
+  pickup: Pickup? = none,  // Without one, the visit is to let a rider out.
+  promised: Int = 0,       // The places that the pickup was given when it was added.
+  places: Int = 0,         // The places that it gets as the plan now stands.
+  eta_ms: Int = 0,         // From now until the first of its people can step through the doors.
+}
+
+pub type Plan { pub readonly nearest_stop: Floor, pub readonly visits: List<Visit> }
+
+// What it would mean to add a pickup. The cost is its arrival time, plus the delay that it causes
+// to the car's other pickups.
+pub data Offer { plan: Plan, places: Size, cost_ms: Int }
+
+// A plan that only delivers the car's riders.
+pub fn Plan.new(car: Car) -> Plan {
+  var visits = car.riders.map(rider => Visit { sweep: 0, floor: rider.floor })
+  visits.sort_by(visit => visit.position(car))
+  Plan { nearest_stop: car.nearest_stop(), visits }
+}
+
+// Fits the pickup into the first sweep that passes it with room to spare, if any does.
+pub fn Plan.offer(self, car: Car, pickup: Pickup) -> Offer? {
+  if pickup.direction != car.heading { return @offer_in_sweep(car, pickup, 1) }
+  @offer_on_the_way(car, pickup) else @offer_in_sweep(car, pickup, 2)
+}
+
+// The same, but only if the car needn't turn around first.
+pub fn Plan.offer_on_the_way(self, car: Car, pickup: Pickup) -> Offer? {
+  if pickup.direction != car.heading or not @lies_ahead(car, pickup.floor) { return none }
+  if car.is_standing_at(pickup.floor) and not car.may_open_again() { return none }
+  @offer_in_sweep(car, pickup, 0)
+}
+
+// Where the car has to go to get to `floor`. If it's too late to brake, it stops beyond it first.
+pub fn Plan.next_stop_toward(self, car: Car, floor: Floor) -> Floor {
+  if car.drive.is_at_rest() or @lies_ahead(car, floor) { floor } else { @nearest_stop }
+}
+
+fn Plan.lies_ahead(self, car: Car, floor: Floor) -> Bool {
+  car.heading.distance(@nearest_stop.height, floor.height) >= 0
+}
+
+fn Plan.offer_in_sweep(self, car: Car, pickup: Pickup, sweep: Int) -> Offer? {
+  added = Visit { sweep, floor: pickup.floor, pickup }
+  at = @visits.partition_point(visit => visit.position(car) <= added.position(car))
+
+  var plan = copy self
+  plan.visits.insert(at, added)
+  plan.forecast(car)
+
+  places = plan.visits[at].places
+  if places == 0 or plan.visits.any(visit => visit.is_short() and visit.is_overdue()) {
+    return none
+  }
+
+  plan.visits[at].promised = places
+  cost_ms = plan.cost_ms() - @cost_ms()
+  Offer { plan, places, cost_ms }
+}
+
+fn Plan.cost_ms(self) -> Int { @visits.sum(visit => visit.cost_ms()) }
+
+// Works out each visit's time and places. Nobody knows where the people at a landing are going
+// until they get in, so they're expected to ride to the end of the sweep.
+fn Plan.forecast(edit self, car: Car) {
+  var run = Run.to_first_stop(car, @next_stop_toward(car, @visits[0].floor))
+  var sweep = 0, riders = car.riders.size, picked_up = 0
+  for edit visit in @visits {
+    if visit.sweep != sweep and picked_up > 0 {
+      run.go_to(car, car.last_floor(direction_of(sweep, car)))
+      run.let_through(car, picked_up)
+      picked_up = 0
+    }
+
+    sweep = visit.sweep
+    run.go_to(car, visit.floor)
+    visit.eta_ms = run.clear_ms
+    if visit.pickup is some(pickup) {
+      visit.places = min(pickup.people, car.capacity - riders - picked_up)
+      picked_up += visit.places
+      run.let_through(car, visit.places)
+    } else {
+      riders -= 1
+      run.let_through(car, 1)
+    }
+  }
+}
+
+fn direction_of(sweep: Int, car: Car) -> Direction {
+  if sweep == 1 { car.heading.opposite() } else { car.heading }
+}
+
+// Visits are made in the order of this key.
+fn Visit.position(self, car: Car) -> (Int, Int) {
+  (@sweep, direction_of(@sweep, car).distance(0, @floor.height))
+}
+
+fn Visit.is_short(self) -> Bool { @places < @promised }
+
+fn Visit.is_overdue(self) -> Bool { @pickup is some(pickup) and pickup.is_overdue }
+
+fn Visit.cost_ms(self) -> Int {
+  if @pickup is none { 0 } else if @is_short() { @eta_ms + setback_ms } else { @eta_ms }
+}
+
+// A car partway through a forecast: where it is, when its doorway is next clear, and when it could
+// leave.
+type Run { floor: Floor, clear_ms: Int, leave_ms: Int }
+
+fn Run.to_first_stop(car: Car, floor: Floor) -> Run {
+  if not car.drive.is_at_rest() {
+    return Run.arriving(car, floor, car.drive.ms_to_reach(floor.height))
+  }
+
+  var run = Run {
+    floor: car.stop,
+    clear_ms: car.doors.ms_until_clear(),
+    leave_ms: car.doors.ms_until_closed(),
+  }
+
+  run.go_to(car, floor)
+  run
+}
+
+fn Run.arriving(car: Car, floor: Floor, ms: Int) -> Run {
+  Run { floor, clear_ms: ms + car.doors.timing.travel_ms, leave_ms: ms }
+}
+
+fn Run.go_to(edit self, car: Car, floor: Floor) {
+  if floor == @floor { return }
+  self = Run.arriving(car, floor, @leave_ms + car.drive.ms_to_travel(@floor.distance_to(floor)))
+}
+
+fn Run.let_through(edit self, car: Car, people: Int) {
+  timing = car.doors.timing
+  @clear_ms += people * timing.step_ms
+  @leave_ms = @clear_ms + timing.dwell_ms + timing.travel_ms
+}

@@ -1,0 +1,66 @@
+import ./fixtures { car_at, floor, loaded_car }
+
+// In these tests a trip of n floors takes 2n + 2 s. Doors take 2 s each way and pause for 3 s, and
+// a person takes 1 s, so a stop for one person takes 8 s.
+
+fn pickup(
+  number: Size,
+  direction: Direction,
+  people: Size = 1,
+  is_overdue: Bool = false,
+) -> Pickup {
+  Pickup { floor: floor(number), direction, people, is_overdue }
+}
+
+fn first_offer(car: Car, wanted: Pickup) -> Offer {
+  Plan(car).offer(car, wanted) else panic("no offer")
+}
+
+test "an idle car's estimate is its trip and the opening of its doors" {
+  expect first_offer(car_at(0), pickup(0, :up)).cost_ms == 2000
+  expect first_offer(car_at(0), pickup(5, :down)).cost_ms == 14_000
+  expect first_offer(car_at(9), pickup(4, :up)).cost_ms == 14_000
+}
+
+test "a car delivers its riders before it turns back" {
+  expect first_offer(loaded_car(5, [8]), pickup(4, :down)).cost_ms == 8000 + 8000 + 10_000 + 2000
+}
+
+test "a full car can't take a call until someone has got out" {
+  car = loaded_car(0, [4, 6])
+  expect first_offer(car, pickup(4, :up)).cost_ms == 10_000 + 2000 + 1000
+  expect first_offer(car, pickup(4, :up, 5)).places == 1
+
+  // It passes floor 2 full, so it has to come back.
+  expect first_offer(car, pickup(2, :up)).cost_ms == 10_000 + 8000 + 6000 + 8000 + 10_000 + 2000
+}
+
+test "a car that's too fast to stop at a call has to stop beyond it and come back" {
+  var car = car_at(0)
+  expect car.accept_stop(floor(20))
+  for _ in 0..50 { car.tick() }
+
+  offer = first_offer(car, pickup(1, :up))
+  expect offer.plan.next_stop_toward(car, floor(1)) == floor(2)
+  expect offer.cost_ms == 3500 + 4000 + 2000
+}
+
+test "the time that open doors still need is counted" {
+  var car = car_at(0)
+  expect car.answer(:up)
+  expect first_offer(car, pickup(5, :up)).cost_ms == 7000 + 14_000
+}
+
+test "a pickup is charged for the delay that it causes to an earlier one" {
+  car = car_at(0)
+  plan = first_offer(car, pickup(10, :up)).plan
+  expect plan.offer(car, pickup(5, :up))?.cost_ms == 14_000 + (8000 + 2000)
+}
+
+test "a crowd may take the places of a recent call, but not of an overdue one" {
+  is_overdue = each(false, true)
+  car = car_at(10)
+  plan = first_offer(car, pickup(5, :down, 1, is_overdue)).plan
+  expect (plan.offer(car, pickup(8, :down, 2)) is none) == is_overdue
+  expect plan.offer(car, pickup(8, :down, 1))?.places == 1
+}
