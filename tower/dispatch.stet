@@ -1,0 +1,80 @@
+// Shares the calls among the cars. It starts afresh each time, so a call moves to another car as
+// soon as its own fills up or is delayed.
+
+import ./car { Car }
+import ./floor { Floor }
+import ./landings { Call }
+import ./plan { Offer, Pickup, Plan, overdue_ms }
+
+// Tells each car what to do next.
+pub fn dispatch(edit cars: [Car], calls: [Call], now_ms: Int) {
+  for index, plan in assign_calls(cars, calls, now_ms) {
+    edit car = cars[index]
+    next = plan.visits.first() else {
+      steer(edit car, plan, plan.nearest_stop)
+      continue
+    }
+
+    if not car.is_standing_at(next.floor) {
+      steer(edit car, plan, next.floor)
+    } else if next.pickup is some(pickup) {
+      if not car.answer(pickup.direction) { panic("a plan only has calls that its car can answer") }
+    }
+  }
+}
+
+fn steer(edit car: Car, plan: Plan, floor: Floor) {
+  if not car.doors.are_closed() { return }
+
+  stop = plan.next_stop_toward(car, floor)
+  if not car.accept_stop(stop) { panic("a plan only has stops that its car can make") }
+}
+
+// Returns a plan for each car. The oldest call chooses first, and takes the car with the best
+// offer, and then the next best, until there's a place for everyone in its queue.
+fn assign_calls(cars: [Car], calls: [Call], now_ms: Int) -> List<Plan> {
+  var plans = cars.map(car => Plan(car))
+  var pickups = calls.map(call => pickup_for(call, now_ms))
+  oldest_first = List.filled_by(calls.size, at => at).sorted_by(at => calls[at].since_ms())
+
+  // People get into a car that's open in front of them, whatever the dispatcher would prefer.
+  for at in oldest_first {
+    for index in calls[at].cars {
+      if not cars[index].is_loading() or not calls[at].is_met_by(index, cars[index]) { continue }
+      if plans[index].offer_on_the_way(cars[index], pickups[at]) is some(offer) {
+        accept(offer, edit plans[index], edit pickups[at])
+      }
+    }
+  }
+
+  for at in oldest_first {
+    while pickups[at].people > 0 {
+      (index, offer) = best_offer(cars, plans, calls[at], pickups[at]) else break
+      accept(offer, edit plans[index], edit pickups[at])
+    }
+  }
+
+  plans
+}
+
+fn pickup_for(call: Call, now_ms: Int) -> Pickup {
+  is_overdue = now_ms - call.since_ms() >= overdue_ms
+  Pickup { floor: call.floor, direction: call.direction, people: call.queue.size, is_overdue }
+}
+
+// A tie goes to the car with the lowest number.
+fn best_offer(cars: [Car], plans: [Plan], call: Call, pickup: Pickup) -> (Size, Offer)? {
+  var best: (Size, Offer)? = none
+  for index in call.cars {
+    offer = plans[index].offer(cars[index], pickup) else continue
+    if best is some((_, rival)) and rival.cost_ms <= offer.cost_ms { continue }
+    best = (index, offer)
+  }
+
+  best
+}
+
+fn accept(take offer: Offer, edit plan: Plan, edit pickup: Pickup) {
+  pickup.people -= offer.places
+  plan = take offer.plan
+}

@@ -1,0 +1,43 @@
+import ./fixtures { car_at, car_serving, floor, landings_with, loaded_car }
+
+// Returns the floors where each car would pick people up, in order.
+fn pickups(cars: [Car], trips: [(Int, Size, Size)], now_ms: Int = 0) -> List<List<Size>> {
+  plans = assign_calls(cars, landings_with(cars, trips).calls, now_ms)
+  plans.map(plan => plan.visits.filter_map(visit => visit.pickup?.floor.number))
+}
+
+test "a call goes to the car that will get there first, which may not be the nearest" {
+  expect pickups([car_at(0), car_at(7)], [(0, 5, 0)]) == [[], [5]]
+  expect pickups([car_at(0), loaded_car(6, [20])], [(0, 5, 0)]) == [[5], []]
+}
+
+test "a full car passes a call that a car with room would stop for" {
+  expect pickups([loaded_car(4, [9]), car_at(0)], [(0, 5, 9)]) == [[5], []]
+  expect pickups([loaded_car(4, [9, 9]), car_at(0)], [(0, 5, 9)]) == [[], [5]]
+}
+
+test "a call only goes to a car that serves the passenger's floor" {
+  expect pickups([car_serving([0, 1, 2]), car_at(20)], [(0, 0, 9)]) == [[], [0]]
+}
+
+test "a crowd gets as many cars as it needs, and no more" {
+  cars = [car_at(3), car_at(9), car_at(6)]
+  expect pickups(cars, [(0, 0, 1), (0, 0, 1)]) == [[0], [], []]
+  expect pickups(cars, [(0, 0, 1), (0, 0, 1), (0, 0, 1)]) == [[0], [], [0]]
+}
+
+test "an idle car is sent before a busy one is delayed" {
+  expect pickups([car_at(0), car_at(0)], [(0, 5, 0), (1, 20, 0)]) == [[5], [20]]
+}
+
+test "an overdue call is served before a newer crowd that would fill the car" {
+  trips: List<(Int, Size, Size)> = [(0, 5, 0), (9000, 8, 0), (9000, 8, 0)]
+  expect pickups([car_at(10)], trips, overdue_ms - 1) == [[8, 5]]
+  expect pickups([car_at(10)], trips, overdue_ms) == [[5]]
+}
+
+test "a car opens for a call where it stands, and sets off for one elsewhere" {
+  var cars = [car_at(0), car_at(9)]
+  dispatch(edit cars, landings_with(cars, [(0, 0, 3), (0, 7, 0)]).calls, 0)
+  expect cars[0].is_loading() and cars[1].stop == floor(7)
+}
