@@ -1,5 +1,6 @@
 // Floors and cars that several modules' tests use.
 
+import ./building { CarSpec }
 import ./car { Car, Rider }
 import ./doors { DoorTiming }
 import ./floor { Floor }
@@ -44,4 +45,17 @@ pub fn landings_with(cars: [Car], trips: [(Int, Size, Size)]) -> Landings {
   }
 
   landings
+}
+
+// The same car as `car_serving`, as a caller would describe it.
+pub fn spec_serving(floors: [Int], capacity: Int = 2) -> CarSpec {
+  CarSpec {
+    floors,
+    capacity,
+    speed_mm_s: 2000,
+    acceleration_mm_s2: 1000,
+    door_ms: 2000,
+    dwell_ms: 3000,
+    step_ms: 1000,
+  }
 }
