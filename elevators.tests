@@ -1,0 +1,113 @@
+import ./tower/fixtures { spec_serving }
+
+// In these tests floors are 4 m apart, and a trip of n floors takes 2n + 2 s. Doors take 2 s each
+// way and pause for 3 s, a person takes 1 s, and the walk between cars takes 10 s.
+
+const all_floors: List<Int> = List.filled_by(21, i => i)
+
+fn tower_of(cars: [CarSpec]) -> Tower { Tower(all_floors.map(i => i * 4000), cars, 10_000) }
+
+// Each trip is (arrival_ms, from, to).
+fn Tower.add_all(edit self, trips: [(Int, Int, Int)]) {
+  for (arrival_ms, from, to) in trips { _ = @add_passenger(arrival_ms, from, to) }
+}
+
+fn Tower.waits(self) -> List<Int> {
+  List.filled_by(@passengers.size, passenger => passenger).filter_map(id => @journey(id)?.wait_ms)
+}
+
+test "a passenger is fetched and delivered" {
+  var tower = tower_of([spec_serving(all_floors)])
+  expect tower.add_passenger(1000, 5, 2) == 0
+  expect tower.journey(0)?.stage == :expected
+
+  tower.advance_to(7049)
+  expect tower.now_ms() == 7000 and tower.waiting_at(5) == 1 and tower.waits() == [6000]
+  expect tower.car(0) == CarView {
+    height_mm: 10_050,
+    velocity_mm_s: 2000,
+    stop: 5,
+    heading: :up,
+    doors: :closed,
+    doors_percent_open: 0,
+    riders: 0,
+  }
+
+  tower.advance_to(60_000)
+  expect tower.undelivered() == 0
+  expect tower.journey(0) == Journey {
+    stage: :delivered,
+    wait_ms: 14_000,
+    ride_ms: 16_000,
+    transfers: 0,
+    was_left_behind: false,
+  }
+}
+
+test "a passenger left by a full car keeps their waiting time and their place" {
+  var tower = tower_of([spec_serving(all_floors)])
+  tower.add_all([(0, 0, 4), (0, 0, 4), (0, 0, 4), (20_000, 0, 4), (20_000, 0, 4)])
+  tower.advance_to(15_000)
+  expect tower.ride(2, 0) == Ride {
+    from: 0,
+    to: 4,
+    waiting_since_ms: 0,
+    wait_ms: 15_000,
+    ride_ms: 0,
+    car: none,
+    was_left_behind: true,
+  }
+
+  // A round trip takes 38 s.
+  tower.advance_to(200_000)
+  expect tower.waits() == [2000, 3000, 40_000, 21_000, 58_000]
+  expect tower.journey(3)?.was_left_behind == false and tower.journey(4)?.was_left_behind == true
+}
+
+test "a transfer's wait is added to the first, and the walk isn't" {
+  var tower = tower_of([spec_serving([0, 10]), spec_serving([9, 10, 11, 12])])
+  tower.add_all([(0, 0, 12)])
+  tower.advance_to(31_000)
+  expect tower.journey(0)?.stage == :riding and tower.ride(0, 1) is none
+  tower.advance_to(35_000)
+  expect tower.journey(0)?.stage == :walking
+
+  tower.advance_to(100_000)
+  expect tower.ride(0, 1) == Ride {
+    from: 10,
+    to: 12,
+    waiting_since_ms: 42_000,
+    wait_ms: 6000,
+    ride_ms: 14_000,
+    car: 1,
+    was_left_behind: false,
+  }
+
+  expect tower.journey(0) == Journey {
+    stage: :delivered,
+    wait_ms: 8000,
+    ride_ms: 44_000,
+    transfers: 1,
+    was_left_behind: false,
+  }
+}
+
+test "closing doors reopen for one latecomer, but not for a second" {
+  var tower = tower_of([spec_serving(all_floors, 9)])
+  tower.add_all([(0, 0, 1), (7000, 0, 1), (13_000, 0, 1)])
+  tower.advance_to(20_000)
+  expect tower.waits() == [2000, 1000, 7000] and tower.journey(2)?.stage == :waiting
+}
+
+test "a bad request is refused" {
+  var tower = tower_of([spec_serving([0, 1]), spec_serving([2, 3])])
+  tower.advance_to(1000)
+  expect tower.add_passenger(1000, 0, each(-1, 21)) fails :no_such_floor
+  expect tower.add_passenger(1000, 1, 1) fails :same_floor
+  expect tower.add_passenger(1000, 0, 3) fails :no_route
+  expect tower.add_passenger(999, 0, 1) fails :in_the_past
+  expect tower.advance_to(999) fails :in_the_past
+  expect tower.advance_to(max_time_ms + 1) fails :too_far_ahead
+  expect tower.car(2) is none and tower.journey(0) is none and tower.waiting_at(-1) is none
+  expect Tower([0, 1], [spec_serving([0, 1])], -1) fails :bad_transfer_time
+}

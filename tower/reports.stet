@@ -1,0 +1,84 @@
+// What the caller sees of cars and passengers. None of these records owns memory, so C has nothing
+// to free.
+
+import ./car { Car }
+import ./doors { DoorState }
+import ./floor { Direction }
+import ./passenger { Leg, Passenger }
+import ./units { nanometers_per_mm, speed_unit }
+
+pub data CarView {
+  height_mm: Int,
+  velocity_mm_s: Int,  // Up is positive.
+  stop: Int,           // The floor where it will stop next, or where it's standing.
+  heading: Direction,  // The way that it's going, or last went.
+  doors: DoorState,
+  doors_percent_open: Int,
+  riders: Int,
+}
+
+// A passenger is `expected` until their arrival time, and `walking` between two cars.
+pub type Stage = expected | waiting | riding | walking | delivered
+
+// A passenger's journey so far. The times are totals for all of their rides, and keep growing
+// while they wait or ride.
+pub data Journey {
+  stage: Stage,
+  wait_ms: Int,           // From reaching a landing until stepping into a car.
+  ride_ms: Int,           // From stepping in until stepping out.
+  transfers: Int,         // How many times their route changes cars, including those still to come.
+  was_left_behind: Bool,  // Whether a full car has closed its doors on them.
+}
+
+// One ride of a journey, and the wait before it.
+pub data Ride {
+  from: Int,
+  to: Int,
+  waiting_since_ms: Int,  // When they reached the landing, or will.
+  wait_ms: Int,
+  ride_ms: Int,
+  car: Int?,  // None until they step in.
+  was_left_behind: Bool,
+}
+
+pub fn view_of(car: Car) -> CarView {
+  CarView {
+    height_mm: car.drive.height / nanometers_per_mm,
+    velocity_mm_s: car.drive.velocity / speed_unit,
+    stop: car.stop.number,
+    heading: car.heading,
+    doors: car.doors.state,
+    doors_percent_open: car.doors.percent_open(),
+    riders: car.riders.size,
+  }
+}
+
+pub fn journey_of(passenger: Passenger, now_ms: Int) -> Journey {
+  Journey {
+    stage: stage_of(passenger, now_ms),
+    wait_ms: passenger.legs.sum(leg => leg.wait_ms(now_ms)),
+    ride_ms: passenger.legs.sum(leg => leg.ride_ms(now_ms)),
+    transfers: passenger.route.size - 2,
+    was_left_behind: passenger.legs.any(leg => leg.was_left_behind),
+  }
+}
+
+fn stage_of(passenger: Passenger, now_ms: Int) -> Stage {
+  leg = passenger.current_leg()
+  if passenger.is_delivered() { return :delivered }
+  if leg.boarding is not none { return :riding }
+  if leg.waiting_since_ms <= now_ms { return :waiting }
+  if passenger.legs.size == 1 { :expected } else { :walking }
+}
+
+pub fn ride_of(leg: Leg, now_ms: Int) -> Ride {
+  Ride {
+    from: leg.from.number,
+    to: leg.to.number,
+    waiting_since_ms: leg.waiting_since_ms,
+    wait_ms: leg.wait_ms(now_ms),
+    ride_ms: leg.ride_ms(now_ms),
+    car: leg.boarding?.car,
+    was_left_behind: leg.was_left_behind,
+  }
+}
