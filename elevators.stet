@@ -20,7 +20,15 @@ export const max_time_ms = 1_000_000_000_000_000
 const dispatch_period_ms = 1000
 
 // Why a request was refused. A refused request changes nothing.
-pub type Refusal = no_such_floor | same_floor | no_route | in_the_past | too_far_ahead
+pub type Refusal =
+  | no_such_floor
+  | same_floor
+  | no_route
+  | in_the_past
+  | too_far_ahead
+  | no_such_car
+  | bad_delay
+  | doors_closed
 
 // Explains the refusal in a sentence.
 export fn Refusal.message(self) -> Str {
@@ -30,6 +38,9 @@ export fn Refusal.message(self) -> Str {
     :no_route => "no cars link those floors"
     :in_the_past => "that time has already passed"
     :too_far_ahead => "that time is beyond max_time_ms"
+    :no_such_car => "the tower has no such car"
+    :bad_delay => "a delay must be from 0 to max_delay_ms"
+    :doors_closed => "the car's doors have already shut"
   }
 }
 
@@ -84,6 +95,15 @@ export fn Tower.add_passenger(edit self, arrival_ms: Int, from: Int, to: Int) ->
 export fn Tower.advance_to(edit self, time_ms: Int) fails Refusal {
   @check_time(time_ms)
   while @clock_ms + tick_ms <= time_ms { @tick() }
+}
+
+// Someone holds a car's doors open for the next `ms`, or catches them as they close. People can
+// still get in and out, and the car's calls go to other cars if those would now be sooner.
+export fn Tower.hold_doors(edit self, car: Int, ms: Int) fails Refusal {
+  if not 0 <= car < @cars.size { fail :no_such_car }
+  delay = Delay.of(ms) else fail :bad_delay
+  if not @cars[car].hold_doors(delay) { fail :doors_closed }
+  @needs_dispatch = true
 }
 
 // The time that the tower has reached, which is a whole number of ticks.

@@ -99,6 +99,20 @@ test "closing doors reopen for one latecomer, but not for a second" {
   expect tower.waits() == [2000, 1000, 7000] and tower.journey(2)?.stage == :waiting
 }
 
+test "a call moves to another car when the doors of its own are held" {
+  is_held = each(false, true)
+  var tower =
+    tower_of([spec_serving(all_floors), CarSpec { ..spec_serving(all_floors), speed_mm_s: 500 }])
+  tower.add_all([(0, 0, 9), (1000, 5, 9)])
+  tower.advance_to(7000)
+  if is_held { tower.hold_doors(0, 120_000) }
+
+  tower.advance_to(300_000)
+  expect tower.ride(1, 0)?.car == if is_held { 1 } else { 0 }
+  expect tower.journey(1)?.wait_ms == if is_held { 48_500 } else { 21_000 }
+  expect tower.journey(0)?.ride_ms == if is_held { 149_000 } else { 38_000 }
+}
+
 test "a bad request is refused" {
   var tower = tower_of([spec_serving([0, 1]), spec_serving([2, 3])])
   tower.advance_to(1000)
@@ -108,6 +122,9 @@ test "a bad request is refused" {
   expect tower.add_passenger(999, 0, 1) fails :in_the_past
   expect tower.advance_to(999) fails :in_the_past
   expect tower.advance_to(max_time_ms + 1) fails :too_far_ahead
+  expect tower.hold_doors(2, 1000) fails :no_such_car
+  expect tower.hold_doors(0, -1) fails :bad_delay
+  expect tower.hold_doors(0, 1000) fails :doors_closed
   expect tower.car(2) is none and tower.journey(0) is none and tower.waiting_at(-1) is none
   expect Tower([0, 1], [spec_serving([0, 1])], -1) fails :bad_transfer_time
 }

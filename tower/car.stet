@@ -4,7 +4,7 @@
 import ./doors { DoorTiming, Doors }
 import ./drive { Drive, has_room_to_stop }
 import ./floor { Direction, Floor }
-import ./units { Acceleration, Speed }
+import ./units { Acceleration, Delay, Speed }
 
 pub data Rider { passenger: Size, floor: Floor }
 
@@ -160,6 +160,13 @@ fn Car.open_doors(edit self) {
   @doors.open()
 }
 
+// Keeps the doors open for `ms`, or returns false if they have already shut.
+pub fn Car.hold_doors(edit self, ms: Delay) -> Bool {
+  if @doors.are_closed() { return false }
+  @doors.hold(ms)
+  true
+}
+
 // Lets out one rider whose floor this is, if there's one and the doorway is clear.
 pub fn Car.let_out(edit self) -> Rider? {
   claim if result is some(rider) {
@@ -173,7 +180,7 @@ pub fn Car.let_out(edit self) -> Rider? {
 
   if not @doors.are_clear() { return none }
   index = try @riders.find_where(rider => rider.floor == @stop)
-  @doors.block(@doors.timing.step_ms)
+  @doors.let_through()
   @riders.remove(index)
 }
 
@@ -190,7 +197,7 @@ pub fn Car.let_in(edit self, rider: Rider) -> Bool {
   if @heading.distance(@stop.height, rider.floor.height) <= 0 { return false }
 
   @riders.push(rider)
-  @doors.block(@doors.timing.step_ms)
+  @doors.let_through()
   true
 }
 

@@ -16,6 +16,7 @@ pub type Doors {
   gap_ms: Delay = 0,  // How far open they are, as the time that they'd take to close.
   blocked_ms: Delay = 0,
   dwell_left_ms: Delay = 0,
+  held_ms: Delay = 0,
 }
   claim if @state is :closed { @gap_ms == 0 }
 
@@ -39,11 +40,18 @@ pub fn Doors.open(edit self) {
   @dwell_left_ms = @timing.dwell_ms
 }
 
-// Keeps the doorway occupied for `ms`, counted from when the doors are fully open.
-pub fn Doors.block(edit self, ms: Delay) {
-  @open()
-  @blocked_ms = max(@blocked_ms, ms)
+// Someone steps through, which occupies the doorway and starts the pause again.
+pub fn Doors.let_through(edit self) {
+  require @are_clear()
+
+  @blocked_ms = @timing.step_ms
   @dwell_left_ms = @timing.dwell_ms
+}
+
+// Keeps the doors from starting to close for the next `ms`. People can still go through.
+pub fn Doors.hold(edit self, ms: Delay) {
+  @open()
+  @held_ms = max(@held_ms, ms)
 }
 
 pub fn Doors.ms_until_clear(self) -> Int { @timing.travel_ms - @gap_ms + @blocked_ms }
@@ -52,12 +60,16 @@ pub fn Doors.ms_until_clear(self) -> Int { @timing.travel_ms - @gap_ms + @blocke
 pub fn Doors.ms_until_closed(self) -> Int {
   match @state {
     :closed | :closing => @gap_ms
-    :opening | :open => @ms_until_clear() + @dwell_left_ms + @timing.travel_ms
+    :opening | :open => max(@ms_until_clear() + @dwell_left_ms, @held_ms) + @timing.travel_ms
   }
 }
 
 pub fn Doors.tick(edit self) {
-  if @state is :open and @blocked_ms == 0 and @dwell_left_ms == 0 { @state = :closing }
+  if @state is :open and @blocked_ms == 0 and @dwell_left_ms == 0 and @held_ms == 0 {
+    @state = :closing
+  }
+
+  @held_ms = count_down(@held_ms)
 
   match @state {
     :closed => {}

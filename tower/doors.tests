@@ -26,20 +26,21 @@ test "the pause starts again after someone goes through" {
   doors.open()
   for _ in 0..90 { doors.tick() }
 
-  doors.block(1000)
+  doors.let_through()
   expect not doors.are_clear() and doors.ms_until_closed() == 6000
   expect doors.ms_until(:closed) == 6000
 }
 
-test "doors that are blocked as they close turn back from where they are" {
+test "doors that are held as they close turn back from where they are" {
   var doors = office_doors()
   doors.open()
   for _ in 0..110 { doors.tick() }
   expect doors.state == :closing and doors.percent_open() == 75
 
-  doors.block(10_000)
+  doors.hold(10_000)
+  expect doors.ms_until_closed() == 12_000
   expect doors.ms_until(:open) == 500
-  expect doors.ms_until(:closed) == 15_000
+  expect doors.ms_until(:closed) == 11_500
 }
 
 test "doors that take no time are still open for a moment" {

@@ -154,5 +154,5 @@ fn Run.go_to(edit self, car: Car, floor: Floor) {
 fn Run.let_through(edit self, car: Car, people: Int) {
   timing = car.doors.timing
   @clear_ms += people * timing.step_ms
-  @leave_ms = @clear_ms + timing.dwell_ms + timing.travel_ms
+  @leave_ms = max(@leave_ms, @clear_ms + timing.dwell_ms + timing.travel_ms)
 }
