@@ -8,6 +8,7 @@ import ./tower/car { Car, Rider }
 import ./tower/dispatch { dispatch }
 import ./tower/floor { Floor }
 import ./tower/landings { Landings, Waiter }
+import ./tower/parking { Parking }
 import ./tower/passenger { Passenger }
 import ./tower/reports { CarView, Journey, Ride, journey_of, ride_of, view_of }
 import ./tower/route { find_route }
@@ -56,6 +57,7 @@ pub type Tower {
   floors: List<Floor>,
   cars: List<Car>,
   transfer_ms: Delay,
+  parking: Parking,
   passengers: List<Passenger> = [],
   arrivals: Heap<Arrival> = Heap(),
   landings: Landings = Landings.new(),
@@ -70,7 +72,8 @@ export fn Tower.new(floor_heights_mm: [Int], cars: [CarSpec], transfer_ms: Int) 
     fails BadTower {
   floors = build_floors(floor_heights_mm)
   walk_ms = Delay.of(transfer_ms) else fail :bad_transfer_time
-  Tower { floors, cars: build_cars(floors, cars), transfer_ms: walk_ms }
+  built = build_cars(floors, cars)
+  Tower { floors, cars: built, transfer_ms: walk_ms, parking: Parking(built) }
 }
 
 // Adds a passenger who comes to floor `from` at `arrival_ms`, and returns their number. Passengers
@@ -94,7 +97,10 @@ export fn Tower.add_passenger(edit self, arrival_ms: Int, from: Int, to: Int) ->
 // Runs the tower up to the last tick at or before `time_ms`.
 export fn Tower.advance_to(edit self, time_ms: Int) fails Refusal {
   @check_time(time_ms)
-  while @clock_ms + tick_ms <= time_ms { @tick() }
+  end_ms = time_ms - time_ms % tick_ms
+  while @clock_ms < end_ms {
+    if @is_settled() { @skip_to_next_arrival(end_ms) } else { @tick() }
+  }
 }
 
 // Someone holds a car's doors open for the next `ms`, or catches them as they close. People can
@@ -133,9 +139,25 @@ fn Tower.check_time(self, time_ms: Int) fails Refusal {
   if time_ms > max_time_ms { fail :too_far_ahead }
 }
 
+// Whether nothing will change until another passenger comes. That relies on parking, which goes by
+// the latest passengers and not by the clock.
+fn Tower.is_settled(self) -> Bool {
+  not @needs_dispatch and @landings.calls.is_empty() and @cars.all(car => car.is_parked())
+}
+
+fn Tower.skip_to_next_arrival(edit self, end_ms: Int) {
+  @clock_ms = if @arrivals.peek() is some(next) {
+    min(next.time_ms.round_up(tick_ms), end_ms)
+  } else {
+    end_ms
+  }
+
+  @admit_arrivals()
+}
+
 fn Tower.tick(edit self) {
   if @needs_dispatch or @clock_ms % dispatch_period_ms == 0 {
-    dispatch(edit @cars, @landings.calls, @clock_ms)
+    dispatch(edit @cars, @landings.calls, @parking, @clock_ms)
     @needs_dispatch = false
   }
 
@@ -206,6 +228,7 @@ fn Tower.admit_arrivals(edit self) {
     _ = @arrivals.pop(comes_first)
 
     leg = @passengers[passenger].current_leg()
+    @parking.record(leg.from, leg.to)
     waiter = Waiter { passenger, since_ms: leg.waiting_since_ms, to: leg.to }
     if @landings.join(@cars, leg.from, waiter) { @needs_dispatch = true }
   }

@@ -113,6 +113,54 @@ test "a call moves to another car when the doors of its own are held" {
   expect tower.journey(0)?.ride_ms == if is_held { 149_000 } else { 38_000 }
 }
 
+test "in the morning, idle cars go back to the lobby before they're called" {
+  var tower = tower_of([spec_serving(all_floors), spec_serving(all_floors)])
+  tower.add_all([(0, 0, 20), (0, 0, 19), (0, 0, 18), (0, 0, 17), (300_000, 0, 5)])
+  tower.advance_to(299_000)
+  for car in 0..2 {
+    expect tower.car(car)?.height_mm == 0 and tower.car(car)?.doors == :closed
+  }
+
+  tower.advance_to(400_000)
+  expect tower.journey(4)?.wait_ms == 2000
+}
+
+test "thousands of quiet years pass at once, and the clock works up to its limit" {
+  var tower = tower_of([spec_serving(all_floors)])
+  tower.add_all([(0, 0, 5), (max_time_ms - 60_001, 0, 5)])
+  tower.advance_to(max_time_ms)
+  expect tower.undelivered() == 0 and tower.waits() == [2000, 2001]
+}
+
+type FloorNumber = Int where 0 <= it <= 20
+
+test "slicing up the time, or skipping the quiet parts, changes nothing" (
+  trips: [(u16, FloorNumber, FloorNumber); 6],
+) {
+  cars = [
+    spec_serving(all_floors[..11]),
+    spec_serving(all_floors[..11]),
+    spec_serving(all_floors[9..]),
+  ]
+  var sliced = tower_of(cars), at_once = tower_of(cars), plain = tower_of(cars), time_ms = 0
+  for (gap_ms, from, to) in trips {
+    if from == to { continue }
+    time_ms += 3 * Int(gap_ms)
+    sliced.advance_to(time_ms)
+    sliced.add_all([(time_ms, from, to)])
+    at_once.add_all([(time_ms, from, to)])
+    plain.add_all([(time_ms, from, to)])
+  }
+
+  end_ms = time_ms + 300_000
+  sliced.advance_to(end_ms)
+  at_once.advance_to(end_ms)
+  while plain.now_ms() + tick_ms <= end_ms { plain.tick() }
+
+  expect sliced.passengers == plain.passengers and sliced.cars == plain.cars
+  expect at_once.passengers == plain.passengers and at_once.cars == plain.cars
+}
+
 test "a bad request is refused" {
   var tower = tower_of([spec_serving([0, 1]), spec_serving([2, 3])])
   tower.advance_to(1000)

@@ -73,6 +73,10 @@ pub fn Car.serves(self, floor: Floor) -> Bool { @floors.has(floor) }
 
 pub fn Car.is_full(self) -> Bool { @riders.size == @capacity }
 
+pub fn Car.is_parked(self) -> Bool {
+  @drive.is_at_rest() and @doors.are_closed() and @riders.is_empty()
+}
+
 pub fn Car.is_standing_at(self, floor: Floor) -> Bool { @stop == floor and @drive.is_at_rest() }
 
 // The first floor that the car could stop at, which is where it stands if it isn't moving.

@@ -4,14 +4,17 @@
 import ./car { Car }
 import ./floor { Floor }
 import ./landings { Call }
+import ./parking { Parking, Spot }
 import ./plan { Offer, Pickup, Plan, overdue_ms }
 
 // Tells each car what to do next.
-pub fn dispatch(edit cars: [Car], calls: [Call], now_ms: Int) {
-  for index, plan in assign_calls(cars, calls, now_ms) {
+pub fn dispatch(edit cars: [Car], calls: [Call], parking: Parking, now_ms: Int) {
+  plans = assign_calls(cars, calls, now_ms)
+  var idle = List<Spot>()
+  for index, plan in plans {
     edit car = cars[index]
     next = plan.visits.first() else {
-      steer(edit car, plan, plan.nearest_stop)
+      idle.push(Spot { car: index, floor: plan.nearest_stop })
       continue
     }
 
@@ -21,6 +24,8 @@ pub fn dispatch(edit cars: [Car], calls: [Call], now_ms: Int) {
       if not car.answer(pickup.direction) { panic("a plan only has calls that its car can answer") }
     }
   }
+
+  for spot in parking.spots_for(idle) { steer(edit cars[spot.car], plans[spot.car], spot.floor) }
 }
 
 fn steer(edit car: Car, plan: Plan, floor: Floor) {

@@ -38,6 +38,6 @@ test "an overdue call is served before a newer crowd that would fill the car" {
 
 test "a car opens for a call where it stands, and sets off for one elsewhere" {
   var cars = [car_at(0), car_at(9)]
-  dispatch(edit cars, landings_with(cars, [(0, 0, 3), (0, 7, 0)]).calls, 0)
+  dispatch(edit cars, landings_with(cars, [(0, 0, 3), (0, 7, 0)]).calls, Parking(cars), 0)
   expect cars[0].is_loading() and cars[1].stop == floor(7)
 }
