@@ -1,0 +1,163 @@
+// Runs whole towers, and watches them from outside as a caller would.
+
+import random { Rng }
+import /elevators { Tower }
+import /tower/building { CarSpec }
+import /tower/fixtures { spec_serving }
+import /tower/reports { CarView, Journey, Ride }
+import /tower/units { tick_ms }
+
+data Design { heights_mm: List<Int>, cars: List<CarSpec>, transfer_ms: Int }
+
+// Uneven floors, and a mix of cars whose delays aren't whole ticks.
+fn random_design(edit rng: Rng) -> Design {
+  var heights_mm: List<Int> = [rng.below(9000) - 9000]
+  for below in 0..1 + rng.below(11) { heights_mm.push(heights_mm[below] + 1 + rng.below(6000)) }
+
+  numbers = List.filled_by(heights_mm.size, number => number)
+  var cars = List<CarSpec>()
+  for _ in 0..1 + rng.below(5) {
+    count = if rng.chance(0.5) { numbers.size } else { 2 + rng.below(numbers.size - 1) }
+    cars.push(CarSpec {
+      floors: rng.sample(numbers, count),
+      capacity: 1 + rng.below(5),
+      speed_mm_s: 500 + rng.below(8000),
+      acceleration_mm_s2: 200 + rng.below(2000),
+      door_ms: 1 + rng.below(2) * rng.below(3000),
+      dwell_ms: rng.below(2) * rng.below(3000),
+      step_ms: 1 + rng.below(2) * rng.below(1500),
+    })
+  }
+
+  Design { heights_mm, cars, transfer_ms: rng.below(2) * rng.below(9000) }
+}
+
+// Adds a burst or a trickle of passengers, in no order, and returns how many had a route.
+fn add_random_passengers(edit tower: Tower, floor_count: Int, edit rng: Rng) -> Int {
+  span_ms = 1 + rng.below(3) * rng.below(100_000)
+  lobby_share = rng.float()
+  for _ in 0..rng.below(40) {
+    from = if rng.chance(lobby_share) { 0 } else { rng.below(floor_count) }
+    _ = tower.add_passenger(rng.below(span_ms), from, rng.below(floor_count)) catch refusal {
+      expect refusal is :same_floor | :no_route
+    }
+  }
+
+  tower.undelivered()
+}
+
+// Everything that a caller can see at one moment. `rides` has each passenger's latest.
+data Scene { cars: List<CarView>, journeys: List<Journey>, rides: List<Ride> }
+
+fn look_at(tower: Tower, car_count: Int, passenger_count: Int) -> Scene {
+  Scene {
+    cars: List.filled_by(car_count, car => tower.car(car) else panic("no car")),
+    journeys: List.filled_by(passenger_count, id => tower.journey(id) else panic("no journey")),
+    rides: List.filled_by(passenger_count, id => latest_ride(tower, id)),
+  }
+}
+
+fn latest_ride(tower: Tower, passenger: Int) -> Ride {
+  var index = 0
+  while tower.ride(passenger, index + 1) is not none { index += 1 }
+  tower.ride(passenger, index) else panic("no ride")
+}
+
+fn check_car(design: Design, index: Int, was: Scene, now: Scene) {
+  wanted = design.cars[index]
+  (before, after) = (was.cars[index], now.cars[index])
+  expect after.riders <= wanted.capacity
+  expect after.velocity_mm_s.abs() <= wanted.speed_mm_s
+
+  // Velocities are reported in whole mm/s, which can add 1 to a difference.
+  expect ((after.velocity_mm_s - before.velocity_mm_s).abs() - 1) * 1000
+    <= wanted.acceleration_mm_s2 * tick_ms
+  if before.doors is not :closed or after.doors is not :closed {
+    expect after.height_mm == before.height_mm and after.velocity_mm_s == 0
+    expect wanted.floors.any(floor => design.heights_mm[floor] == after.height_mm)
+  }
+
+  var aboard = 0
+  for id, ride in now.rides {
+    if now.journeys[id].stage is :riding and ride.car == index { aboard += 1 }
+  }
+
+  expect after.riders == aboard
+}
+
+fn check_passenger(design: Design, id: Int, was: Scene, now: Scene) {
+  (before, after) = (was.journeys[id], now.journeys[id])
+  ride = was.rides[id]
+  if before.stage is :waiting and after.stage is :waiting {
+    expect after.wait_ms == before.wait_ms + tick_ms
+  }
+
+  expect after.wait_ms >= before.wait_ms
+  car = ride.car else {
+    if now.rides[id].car is some(boarded) { check_boarding(design, id, boarded, now) }
+    return
+  }
+
+  if before.stage is not :riding { return }
+  goal_mm = design.heights_mm[ride.to]
+  left_mm = (goal_mm - now.cars[car].height_mm).abs()
+  expect left_mm <= (goal_mm - was.cars[car].height_mm).abs()
+  if after.stage is not :riding { expect left_mm == 0 and was.cars[car].doors is :open }
+}
+
+// They got in at their own floor, and nobody who came earlier and could have used this car was
+// passed over.
+fn check_boarding(design: Design, id: Int, car: Int, now: Scene) {
+  ride = now.rides[id]
+  expect now.cars[car].height_mm == design.heights_mm[ride.from] and now.cars[car].doors is :open
+  for other in now.rides {
+    is_same_way = other.from == ride.from and (other.to > other.from) == (ride.to > ride.from)
+    if other.car is none and is_same_way and design.cars[car].floors.has(other.to) {
+      expect other.waiting_since_ms >= ride.waiting_since_ms
+    }
+  }
+}
+
+fn watch_random_tower(seed: Int) {
+  var rng = random.new(seed)
+  design = random_design(edit rng)
+  var tower = Tower(design.heights_mm, design.cars, design.transfer_ms)
+  count = add_random_passengers(edit tower, design.heights_mm.size, edit rng)
+
+  var was = look_at(tower, design.cars.size, count)
+  while tower.undelivered() > 0 {
+    expect tower.now_ms() < 3 * 3_600_000
+    if rng.chance(0.005) {
+      tower.hold_doors(rng.below(design.cars.size), rng.below(20_000)) catch :doors_closed {}
+    }
+
+    tower.advance_to(tower.now_ms() + tick_ms)
+    now = look_at(tower, design.cars.size, count)
+    for index in 0..design.cars.size { check_car(design, index, was, now) }
+    for id in 0..count { check_passenger(design, id, was, now) }
+    was = now
+  }
+
+  expect was.journeys.all(journey => journey.stage is :delivered)
+
+  // This would never return if the idle cars didn't settle.
+  tower.advance_to(elevators.max_time_ms)
+}
+
+test "in any tower the rules hold on every tick, and everyone is delivered" (seed: u32) {
+  set_time_limit(120s)
+  watch_random_tower(seed)
+}
+
+test "a crowd that never lets up doesn't starve another floor" {
+  // The crowd's floors and the lone passenger's: down past them, up past them, and short of them.
+  (crowd_from, crowd_to, from, to) = each((9, 0, 4, 0), (0, 9, 4, 9), (0, 1, 9, 0))
+  floors = List.filled_by(10, number => number)
+  var tower = Tower(floors.map(number => number * 4000), [spec_serving(floors)], 0)
+  lone = tower.add_passenger(30_000, from, to)
+  for second in 0..1800 { _ = tower.add_passenger(second * 1000, crowd_from, crowd_to) }
+
+  // The 30 people who came earlier need 15 trips, of at most a minute each.
+  tower.advance_to(1_100_000)
+  expect tower.journey(lone)?.stage == :delivered
+}
