@@ -10,3 +10,7 @@ compile() {
 
 compile tests
 dist/tests
+
+compile office
+dist/office | diff hosts/c/office.expected -
+dist/office at 1350 | grep -q '^22:30 into the rush$'
