@@ -176,3 +176,21 @@ test "a bad request is refused" {
   expect tower.car(2) is none and tower.journey(0) is none and tower.waiting_at(-1) is none
   expect Tower([0, 1], [spec_serving([0, 1])], -1) fails :bad_transfer_time
 }
+
+test "settings at their limits don't overflow" {
+  delay = each(1, units.max_delay_ms)
+  car = CarSpec {
+    floors: [0, 1, 2],
+    capacity: building.max_capacity,
+    speed_mm_s: each(1, units.max_speed_mm_s),
+    acceleration_mm_s2: each(1, units.max_acceleration_mm_s2),
+    door_ms: delay,
+    dwell_ms: delay,
+    step_ms: delay,
+  }
+
+  var tower = Tower([-units.max_height_mm, 0, units.max_height_mm], [car, car], delay)
+  tower.add_all([(0, 0, 2), (0, 2, 0), (0, 1, 2), (max_time_ms, 1, 0)])
+  tower.advance_to(300_000)
+  expect tower.journey(0)?.wait_ms == if delay == 1 { tick_ms } else { 300_000 }
+}

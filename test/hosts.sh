@@ -14,3 +14,6 @@ dist/tests
 compile office
 dist/office | diff hosts/c/office.expected -
 dist/office at 1350 | grep -q '^22:30 into the rush$'
+
+compile skyscraper
+dist/skyscraper

@@ -161,3 +161,20 @@ test "a crowd that never lets up doesn't starve another floor" {
   tower.advance_to(1_100_000)
   expect tower.journey(lone)?.stage == :delivered
 }
+
+test "in a saturated morning rush, the cars move as many people as the textbook formula says" {
+  floors = List.filled_by(13, number => number)
+  car = spec_serving(floors, 10)
+  var tower = Tower(floors.map(number => number * 4000), [car, car, car, car], 0)
+  var rng = random.new(1)
+  for _ in 0..2000 { _ = tower.add_passenger(0, 0, 1 + rng.below(12)) }
+  tower.advance_to(3_600_000)
+
+  // A round trip passes each floor twice up to the highest stop, at 2 s a floor. Each stop costs
+  // 7 s for the doors and 2 s for braking and starting, and each rider takes 1 s each way.
+  stops = 12.0 * (1.0 - (11.0 / 12.0).powi(10))
+  highest = 12.0 - floors[..12].sum(floor => (F64(floor) / 12.0).powi(10))
+  round_trip_s = 2.0 * highest * 2.0 + (stops + 1.0) * 9.0 + 2.0 * 10.0
+  per_hour = 4.0 * 10.0 * 3600.0 / round_trip_s
+  expect (F64(2000 - tower.undelivered()) / per_hour - 1.0).abs() < 0.03
+}
