@@ -9,7 +9,7 @@ import ./tower/dispatch { dispatch }
 import ./tower/floor { Floor }
 import ./tower/landings { Landings, Waiter }
 import ./tower/parking { Parking }
-import ./tower/passenger { Passenger }
+import ./tower/passenger { Passenger, keeps_waits }
 import ./tower/reports { CarView, Journey, Ride, journey_of, ride_of, view_of }
 import ./tower/route { find_route }
 import ./tower/units { Delay, tick_ms }
@@ -65,11 +65,27 @@ pub type Tower {
   delivered: Size = 0,
   needs_dispatch: Bool = false,
 }
+  // **Waiting time.** No call loses a passenger's record, or restarts one of their waits.
+  claim every method { keeps_all_waits(old @passengers, @passengers) }
+  // **Capacity.** Each car keeps the size that it was built with.
+  claim every method {
+    @cars.size == old @cars.size
+      and every i in 0..@cars.size { @cars[i].capacity == (old @cars)[i].capacity }
+  }
+
+spec fn keeps_all_waits(was: [Passenger], now: [Passenger]) -> Bool {
+  was.size <= now.size and every id in 0..was.size { keeps_waits(was[id], now[id]) }
+}
 
 // Builds a tower whose cars wait at their lowest floors. The heights go from the bottom floor up,
 // and `transfer_ms` is how long it takes to walk from one car to the next.
 export fn Tower.new(floor_heights_mm: [Int], cars: [CarSpec], transfer_ms: Int) -> Tower
     fails BadTower {
+  claim if succeeds {
+    result.cars.size == cars.size
+      and every i in 0..cars.size { result.cars[i].capacity == cars[i].capacity }
+  }
+
   floors = build_floors(floor_heights_mm)
   walk_ms = Delay.of(transfer_ms) else fail :bad_transfer_time
   built = build_cars(floors, cars)
@@ -80,6 +96,7 @@ export fn Tower.new(floor_heights_mm: [Int], cars: [CarSpec], transfer_ms: Int) 
 // may be added in any order, and the dispatcher doesn't know of them until they come.
 export fn Tower.add_passenger(edit self, arrival_ms: Int, from: Int, to: Int) -> Int fails Refusal {
   claim if fails { identical(self, old self) } else { result == old @passengers.size }
+  claim if succeeds { @passengers[result].legs[0].waiting_since_ms == arrival_ms }
 
   @check_time(arrival_ms)
   start = @floors.get(from) else fail :no_such_floor
@@ -119,7 +136,15 @@ export fn Tower.now_ms(self) -> Int { @clock_ms }
 export fn Tower.undelivered(self) -> Int { @passengers.size - @delivered }
 
 // Returns none if there's no such car.
-export fn Tower.car(self, car: Int) -> CarView? { view_of(try @cars.get(car)) }
+export fn Tower.car(self, car: Int) -> CarView? {
+  claim (result is not none) == (0 <= car < @cars.size)
+  claim if result is some(view) { view.riders <= @cars[car].capacity }
+  claim if result is some(view) and view.velocity_mm_s != 0 {
+    view.doors is :closed and view.doors_percent_open == 0
+  }
+
+  view_of(try @cars.get(car))
+}
 
 // How many people are waiting on a floor, or none if there's no such floor.
 export fn Tower.waiting_at(self, floor: Int) -> Int? { @landings.count_at(try @floors.get(floor)) }
@@ -131,6 +156,14 @@ export fn Tower.journey(self, passenger: Int) -> Journey? {
 
 // One of a passenger's rides, counted from 0. It's none until the ride before it has ended.
 export fn Tower.ride(self, passenger: Int, index: Int) -> Ride? {
+  claim if result is some(ride) {
+    ride.waiting_since_ms == @passengers[passenger].legs[index].waiting_since_ms
+  }
+
+  claim if result is some(ride) and ride.car is none {
+    ride.wait_ms == max(@clock_ms - ride.waiting_since_ms, 0)
+  }
+
   ride_of(try (try @passengers.get(passenger)).legs.get(index), @clock_ms)
 }
 
