@@ -206,7 +206,7 @@ fn Tower.tick(edit self) {
 
 fn Tower.let_one_out(edit self, index: Size) {
   rider = @cars[index].let_out() else return
-  if @cars[index].riders.is_empty() { @needs_dispatch = true }
+  if not @cars[index].has_rider_for_stop() { @needs_dispatch = true }
 
   edit passenger = @passengers[rider.passenger]
   passenger.alight(@clock_ms, @transfer_ms)

@@ -92,6 +92,13 @@ test "a transfer's wait is added to the first, and the walk isn't" {
   }
 }
 
+test "someone gets into a full car once a rider has got out to make room" {
+  var tower = tower_of([spec_serving(all_floors)])
+  tower.add_all([(0, 0, 4), (0, 0, 6), (0, 4, 6)])
+  tower.advance_to(100_000)
+  expect tower.waits() == [2000, 3000, 22_000]
+}
+
 test "closing doors reopen for one latecomer, but not for a second" {
   var tower = tower_of([spec_serving(all_floors, 9)])
   tower.add_all([(0, 0, 1), (7000, 0, 1), (13_000, 0, 1)])

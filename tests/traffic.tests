@@ -178,3 +178,22 @@ test "in a saturated morning rush, the cars move as many people as the textbook 
   per_hour = 4.0 * 10.0 * 3600.0 / round_trip_s
   expect (F64(2000 - tower.undelivered()) / per_hour - 1.0).abs() < 0.03
 }
+
+test "a crowd doesn't starve a floor by filling a car that stops to let someone out" {
+  floors = List.filled_by(10, number => number)
+  var tower = Tower(floors.map(number => number * 4000), [spec_serving(floors, 4)], 0)
+  lone = tower.add_passenger(0, 4, 0)
+  for second in 0..300 {
+    now_ms = second * 1000
+    tower.advance_to(now_ms)
+    _ = tower.add_passenger(now_ms, 6, 0)
+
+    // Whenever the car is at the lobby, two people come to floor 9. One stays aboard past the
+    // crowd.
+    if tower.car(0)?.height_mm == 0 and tower.waiting_at(9) == 0 {
+      for to in [6, 0] { _ = tower.add_passenger(now_ms, 9, to) }
+    }
+  }
+
+  expect tower.journey(lone)?.stage == :delivered
+}

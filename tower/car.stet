@@ -97,10 +97,9 @@ pub fn Car.last_floor(self, direction: Direction) -> Floor {
   @floors[if direction is :up { @floors.size - 1 } else { 0 }]
 }
 
-// Whether the car's doors are open, or opening, for people who are going its way.
-pub fn Car.is_loading(self) -> Bool {
-  @doors.state is :opening | :open and (@is_answering or @riders.any(rider => rider.floor != @stop))
-}
+// Whether the car's doors are open, or opening, for people who are going its way. That's only so
+// once it has answered their call, since its room may be promised to people further on.
+pub fn Car.is_loading(self) -> Bool { @is_answering and @doors.state is :opening | :open }
 
 // Doors open a second time for latecomers, but not a third, or a trickle of them could keep the
 // riders from ever leaving.
@@ -218,4 +217,4 @@ pub fn Car.tick(edit self) {
   if @drive.is_at_rest() and @has_rider_for_stop() { @open_doors() }
 }
 
-fn Car.has_rider_for_stop(self) -> Bool { @riders.any(rider => rider.floor == @stop) }
+pub fn Car.has_rider_for_stop(self) -> Bool { @riders.any(rider => rider.floor == @stop) }
