@@ -12,3 +12,16 @@
 5. A passenger who is left by a full car keeps their original waiting time, and their place in the queue.
 6. Everyone who is accepted gets to their floor, and a crowd on one floor can't keep another floor waiting for ever.
 7. The same tower and the same passengers give the same results, however the caller slices up the time.
+
+## Other rules
+- Cars start empty and shut, at their lowest floors. They accelerate and brake at one constant rate, with no limit on jerk.
+- A delay is rounded up to whole ticks. A passenger's wait is counted from the exact time that they came.
+- A passenger's route has the fewest rides, and of those the least travel. It's chosen when they're added, and ignores how busy the cars are. One with no route, or who is already on their floor, is refused.
+- A passenger's wait is the sum of their waits at each landing. The walk between cars counts as neither waiting nor riding.
+- People go through a doorway one at a time. Riders get out first, and then people get in by how long they've waited, if the car is going their way and serves their next floor.
+- Calls are shared out afresh every second, and whenever a call is made, a car arrives, or doors shut or are held. The oldest call chooses first. It takes the car with the earliest estimated arrival, counting any delay to that car's other calls, and takes more cars until its whole queue has a place.
+- Once a call has waited 60 s, no newer call is given the places that it needs. A car may then pass a crowd, or let a rider out there without taking anyone on.
+- A car with riders reopens its doors for latecomers once at each stop. `hold_doors` has no such limit, and doesn't stop people from getting in or out.
+- A passenger counts as left behind when a full car that could have taken them shuts its doors at their floor, and not when one passes without stopping.
+- Cars that serve the same floors are parked together, as soon as they're idle. They're shared among floors in proportion to where the last 100 passengers that they could carry began to wait. Before the first of those, they stay put.
+- Settings have generous upper limits, which are the header's `elevators_max_…` constants. They're only there to rule out overflow.
