@@ -82,6 +82,7 @@ The dispatcher only makes requests, and each car refuses any that's unsafe (towe
 - Routes, which are compared with trying every route, and the totals that `journey` reports.
 - Door timings, arrival estimates, the choice of car, and parking. Capacity in a morning rush is within 3% of the textbook round-trip formula.
 - That the results don't depend on how you slice up the time.
+- That every valid tower and passenger is accepted.
 - The conversion of heights and speeds to and from millimeters, and the C interface (test/hosts.sh).
 
 Arithmetic, indexes, and that a car can do what the dispatcher asks, are checked at run time. A failure there would be a bug in the library, and aborts the process unless the call is inside `elevators_TRY`.

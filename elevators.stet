@@ -113,6 +113,9 @@ export fn Tower.add_passenger(edit self, arrival_ms: Int, from: Int, to: Int) ->
 
 // Runs the tower up to the last tick at or before `time_ms`.
 export fn Tower.advance_to(edit self, time_ms: Int) fails Refusal {
+  claim fails == (not old @clock_ms <= time_ms <= max_time_ms)
+  claim if fails { identical(self, old self) }
+
   @check_time(time_ms)
   end_ms = time_ms - time_ms % tick_ms
   while @clock_ms < end_ms {
@@ -123,6 +126,8 @@ export fn Tower.advance_to(edit self, time_ms: Int) fails Refusal {
 // Someone holds a car's doors open for the next `ms`, or catches them as they close. People can
 // still get in and out, and the car's calls go to other cars if those would now be sooner.
 export fn Tower.hold_doors(edit self, car: Int, ms: Int) fails Refusal {
+  claim if fails { identical(self, old self) }
+
   if not 0 <= car < @cars.size { fail :no_such_car }
   delay = Delay.of(ms) else fail :bad_delay
   if not @cars[car].hold_doors(delay) { fail :doors_closed }
@@ -156,6 +161,8 @@ export fn Tower.journey(self, passenger: Int) -> Journey? {
 
 // One of a passenger's rides, counted from 0. It's none until the ride before it has ended.
 export fn Tower.ride(self, passenger: Int, index: Int) -> Ride? {
+  claim (result is not none)
+    == (0 <= passenger < @passengers.size and 0 <= index < @passengers[passenger].legs.size)
   claim if result is some(ride) {
     ride.waiting_since_ms == @passengers[passenger].legs[index].waiting_since_ms
   }

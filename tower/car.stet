@@ -69,7 +69,11 @@ pub fn Car.new(
   Car { capacity, floors, drive, doors: Doors(timing), stop }
 }
 
-pub fn Car.serves(self, floor: Floor) -> Bool { @floors.has(floor) }
+pub fn Car.serves(self, floor: Floor) -> Bool {
+  claim result == any served in @floors { served == floor }
+
+  @floors.has(floor)
+}
 
 pub fn Car.is_full(self) -> Bool { @riders.size == @capacity }
 

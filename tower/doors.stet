@@ -22,7 +22,11 @@ pub type Doors {
 
 pub fn Doors.new(timing: DoorTiming) -> Doors { Doors { timing } }
 
-pub fn Doors.are_closed(self) -> Bool { @state is :closed }
+pub fn Doors.are_closed(self) -> Bool {
+  claim result == (@state is :closed and @gap_ms == 0)
+
+  @state is :closed
+}
 
 // Whether someone could step through now.
 pub fn Doors.are_clear(self) -> Bool { @state is :open and @blocked_ms == 0 }

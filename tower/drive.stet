@@ -106,6 +106,8 @@ fn next_speed(speed: Speed, distance: Int, top_speed: Speed, acceleration: Accel
   var safe = max(speed - acceleration, 0), too_fast = fastest
   while too_fast - safe > 1 {
     invariant max(speed - acceleration, 0) <= safe <= too_fast <= fastest
+
+    // This is what makes the answer safe, however early the search ends.
     invariant safe + rolls_on(safe, acceleration) <= distance
     invariant too_fast + rolls_on(too_fast, acceleration) > distance
     decreases too_fast - safe
