@@ -16,8 +16,9 @@ pub type Car {
   pub readonly stop: Floor,  // Where it's going, or else where it's standing.
   pub readonly heading: Direction = :up,
   pub readonly riders: List<Rider> = [],
+  pub readonly kept_places: Size = 0,  // Room that nobody at this stop may have.
   is_answering: Bool = false,  // Whether the doors are open for a call.
-  openings: Size = 0,          // How often the doors have opened at this stop with riders aboard.
+  openings: Size = 0,  // How often the doors have opened at this stop with riders aboard.
 }
   // **Capacity.**
   claim @riders.size <= @capacity
@@ -155,6 +156,9 @@ pub fn Car.answer(edit self, direction: Direction) -> Bool {
   true
 }
 
+// Saves room for people further on, until the doors have shut.
+pub fn Car.keep_places(edit self, count: Size) { @kept_places = count }
+
 fn Car.open_doors(edit self) {
   require @drive.is_at_rest()
 
@@ -193,7 +197,10 @@ pub fn Car.let_out(edit self) -> Rider? {
 
 // Whether one more person could step in now. Those who are getting out go first.
 pub fn Car.is_ready_to_board(self) -> Bool {
-  @doors.are_clear() and @is_loading() and not @is_full() and not @has_rider_for_stop()
+  @doors.are_clear()
+    and @is_loading()
+    and @riders.size + @kept_places < @capacity
+    and not @has_rider_for_stop()
 }
 
 // Lets a rider in, or returns false and changes nothing.
@@ -213,7 +220,11 @@ pub fn Car.tick(edit self) {
 
   if not @doors.are_closed() {
     @doors.tick()
-    if @doors.are_closed() { @is_answering = false }
+    if @doors.are_closed() {
+      @is_answering = false
+      @kept_places = 0
+    }
+
     return
   }
 

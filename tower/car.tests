@@ -59,3 +59,15 @@ test "the doors reopen once for latecomers" {
   while car.doors.state is not :closing { car.tick() }
   expect not car.answer(:up)
 }
+
+test "a car stops loading at the places that it keeps, and forgets them as its doors shut" {
+  var car = car_at(0, 3)
+  expect car.answer(:up)
+  car.keep_places(2)
+  while not car.doors.are_clear() { car.tick() }
+  expect car.let_in(rider_for(5))
+  while not car.doors.are_clear() { car.tick() }
+  expect not car.let_in(rider_for(5))
+  while not car.doors.are_closed() { car.tick() }
+  expect car.kept_places == 0
+}

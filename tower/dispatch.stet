@@ -5,7 +5,7 @@ import ./car { Car }
 import ./floor { Floor }
 import ./landings { Call }
 import ./parking { Parking, Spot }
-import ./plan { Offer, Pickup, Plan, overdue_ms }
+import ./plan { Offer, Pickup, Plan, Visit, overdue_ms }
 
 // Tells each car what to do next.
 pub fn dispatch(edit cars: [Car], calls: [Call], parking: Parking, now_ms: Int) {
@@ -13,19 +13,25 @@ pub fn dispatch(edit cars: [Car], calls: [Call], parking: Parking, now_ms: Int) 
   var idle = List<Spot>()
   for index, plan in plans {
     edit car = cars[index]
-    next = plan.visits.first() else {
+    if plan.visits.first() is some(next) {
+      make_visit(edit car, plan, next)
+    } else {
       idle.push(Spot { car: index, floor: plan.nearest_stop })
-      continue
     }
 
-    if not car.is_standing_at(next.floor) {
-      steer(edit car, plan, next.floor)
-    } else if next.pickup is some(pickup) {
-      if not car.answer(pickup.direction) { panic("a plan only has calls that its car can answer") }
-    }
+    // People board between one dispatch and the next, so the car itself has to stop them.
+    if car.is_loading() { car.keep_places(plan.places_to_keep(car)) }
   }
 
   for spot in parking.spots_for(idle) { steer(edit cars[spot.car], plans[spot.car], spot.floor) }
+}
+
+fn make_visit(edit car: Car, plan: Plan, visit: Visit) {
+  if not car.is_standing_at(visit.floor) {
+    steer(edit car, plan, visit.floor)
+  } else if visit.pickup is some(pickup) {
+    if not car.answer(pickup.direction) { panic("a plan only has calls that its car can answer") }
+  }
 }
 
 fn steer(edit car: Car, plan: Plan, floor: Floor) {
@@ -42,7 +48,8 @@ fn assign_calls(cars: [Car], calls: [Call], now_ms: Int) -> List<Plan> {
   var pickups = calls.map(call => pickup_for(call, now_ms))
   oldest_first = List.filled_by(calls.size, at => at).sorted_by(at => calls[at].since_ms())
 
-  // People get into a car that's open in front of them, whatever the dispatcher would prefer.
+  // People get into a car that's open in front of them, whatever the dispatcher would prefer,
+  // until only the places that it's keeping are left.
   for at in oldest_first {
     for index in calls[at].cars {
       if not cars[index].is_loading() or not calls[at].is_met_by(index, cars[index]) { continue }

@@ -56,6 +56,21 @@ pub fn Plan.next_stop_toward(self, car: Car, floor: Floor) -> Floor {
   if car.drive.is_at_rest() or @lies_ahead(car, floor) { floor } else { @nearest_stop }
 }
 
+// How much room the car has to leave its stop with, for the overdue calls further along the sweep
+// that it's loading for. Riders who get out on the way make some of the room that those need.
+pub fn Plan.places_to_keep(self, car: Car) -> Size {
+  sweep = if @visits.first() is some(next) and next.floor == car.stop { next.sweep } else { 0 }
+  var needed = 0, most = 0
+  for visit in @visits {
+    if visit.sweep != sweep or visit.floor == car.stop { continue }
+    if visit.pickup is none { needed -= 1 }
+    if visit.is_overdue() { needed += visit.promised }
+    most = max(most, needed)
+  }
+
+  most
+}
+
 fn Plan.lies_ahead(self, car: Car, floor: Floor) -> Bool {
   car.heading.distance(@nearest_stop.height, floor.height) >= 0
 }
@@ -96,7 +111,7 @@ fn Plan.forecast(edit self, car: Car) {
     run.go_to(car, visit.floor)
     visit.eta_ms = run.clear_ms
     if visit.pickup is some(pickup) {
-      visit.places = min(pickup.people, car.capacity - riders - picked_up)
+      visit.places = min(pickup.people, visit.max_load(car) - riders - picked_up)
       picked_up += visit.places
       run.let_through(car, visit.places)
     } else {
@@ -113,6 +128,12 @@ fn direction_of(sweep: Int, car: Car) -> Direction {
 // Visits are made in the order of this key.
 fn Visit.position(self, car: Car) -> (Int, Int) {
   (@sweep, direction_of(@sweep, car).distance(0, @floor.height))
+}
+
+// Where a car is loading now, it won't fill the places that it's keeping.
+fn Visit.max_load(self, car: Car) -> Int {
+  is_under_way = @sweep == 0 and @floor == car.stop and car.is_loading()
+  if is_under_way { car.capacity - car.kept_places } else { car.capacity }
 }
 
 fn Visit.is_short(self) -> Bool { @places < @promised }

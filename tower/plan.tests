@@ -64,3 +64,28 @@ test "a crowd may take the places of a recent call, but not of an overdue one" {
   expect (plan.offer(car, pickup(8, :down, 2)) is none) == is_overdue
   expect plan.offer(car, pickup(8, :down, 1))?.places == 1
 }
+
+test "a car keeps the places that overdue calls need, less those that its riders will free" {
+  (wanted, kept) = each(
+    (pickup(5, :down, 2, true), 2),
+    (pickup(3, :down, 2, true), 1),
+    (pickup(5, :down, 2, false), 0),
+    (pickup(5, :up, 2, true), 0),
+  )
+  car = loaded_car(8, [4], 4)
+  expect first_offer(car, wanted).plan.places_to_keep(car) == kept
+}
+
+test "a car that turns around at its stop keeps places for the run back" {
+  car = car_at(8, 4)
+  plan = first_offer(car, pickup(5, :down, 3, true)).plan
+  expect plan.offer(car, pickup(8, :down))?.plan.places_to_keep(car) == 3
+}
+
+test "a loading car doesn't offer the places that it's keeping" {
+  var car = car_at(8, 4)
+  expect car.answer(:down)
+  car.keep_places(3)
+  expect first_offer(car, pickup(8, :down, 9)).places == 1
+  expect first_offer(car, pickup(5, :down, 9)).places == 4
+}
