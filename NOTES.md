@@ -21,6 +21,7 @@
 - People go through a doorway one at a time. Riders get out first, and then people get in by how long they've waited, if the car is going their way and serves their next floor.
 - Calls are shared out afresh every second, and whenever a call is made, a car arrives, or doors shut or are held. The oldest call chooses first. It takes the car with the earliest estimated arrival, counting any delay to that car's other calls, and takes more cars until its whole queue has a place.
 - Once a call has waited 60 s, no newer call is given the places that it needs. A car may then pass a crowd, let a rider out there without taking anyone on, or stop loading before it's full.
+- The first car that's sent for such an overdue call keeps coming until the person at its head has boarded, even if a sooner car is sent too. One of them may then find nobody there.
 - A car with riders reopens its doors for latecomers once at each stop. `hold_doors` has no such limit, and doesn't stop people from getting in or out.
 - A passenger counts as left behind when a full car that could have taken them shuts its doors at their floor, and not when one passes without stopping, or leaves with places kept for an overdue call.
 - Cars that serve the same floors are parked together, as soon as they're idle. They're shared among floors in proportion to where the last 100 passengers that they could carry began to wait. Before the first of those, they stay put.

@@ -5,7 +5,7 @@
 
 import ./tower/building { BadTower, CarSpec, build_cars, build_floors }
 import ./tower/car { Car, Rider }
-import ./tower/dispatch { dispatch }
+import ./tower/dispatch { Promises, dispatch }
 import ./tower/floor { Floor }
 import ./tower/landings { Landings, Waiter }
 import ./tower/parking { Parking }
@@ -61,6 +61,7 @@ pub type Tower {
   passengers: List<Passenger> = [],
   arrivals: Heap<Arrival> = Heap(),
   landings: Landings = Landings.new(),
+  promises: Promises = Map(),
   clock_ms: Int = 0,
   delivered: Size = 0,
   needs_dispatch: Bool = false,
@@ -197,7 +198,7 @@ fn Tower.skip_to_next_arrival(edit self, end_ms: Int) {
 
 fn Tower.tick(edit self) {
   if @needs_dispatch or @clock_ms % dispatch_period_ms == 0 {
-    dispatch(edit @cars, @landings.calls, @parking, @clock_ms)
+    dispatch(edit @cars, @landings.calls, edit @promises, @parking, @clock_ms)
     @needs_dispatch = false
   }
 

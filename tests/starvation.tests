@@ -1,14 +1,17 @@
 // Tries to keep one passenger waiting for ever, with a stream of others who come at just the wrong
 // times.
 
+import random
 import /elevators { Tower }
 import /tower/building { CarSpec }
+import /tower/reports { Ride }
+
+const all_floors: List<Int> = List.filled_by(10, number => number)
 
 // Ten floors 4 m apart, with cars that serve them all.
 fn office_tower(car_count: Size, capacity: Int) -> Tower {
-  floors = List.filled_by(10, number => number)
   car = CarSpec {
-    floors,
+    floors: all_floors,
     capacity,
     speed_mm_s: 2500,
     acceleration_mm_s2: 1000,
@@ -17,7 +20,7 @@ fn office_tower(car_count: Size, capacity: Int) -> Tower {
     step_ms: 1000,
   }
 
-  Tower(floors.map(number => number * 4000), List.filled(car_count, car), 0)
+  Tower(all_floors.map(number => number * 4000), List.filled(car_count, car), 0)
 }
 
 fn wait_of(tower: Tower, passenger: Int) -> Int {
@@ -55,4 +58,69 @@ test "nor does a carful that comes each time the doors open" {
   }
 
   expect wait_of(tower, lone) < 150_000
+}
+
+// Some people who come once in every period, at `offset_ms` from its start.
+data Party { offset_ms: Int, from: Int, to: Int, people: Int }
+
+fn run_period(edit tower: Tower, period_ms: Int, parties: [Party]) {
+  for party in parties {
+    for _ in 0..party.people {
+      _ = tower.add_passenger(tower.now_ms() + party.offset_ms, party.from, party.to)
+    }
+  }
+
+  tower.advance_to(tower.now_ms() + period_ms)
+}
+
+test "cars that are delayed in turn don't pass an overdue call between them for ever" {
+  (capacity, period_ms, first, second) = each(
+    (2, 14_000, (1000, 1, 0, 1), (1000, 0, 1, 2)),
+    (4, 22_000, (0, 2, 0, 4), (7000, 1, 2, 4)),
+    (13, 13_000, (2000, 2, 1, 13), (6000, 0, 2, 11)),
+  )
+  parties =
+    [first, second].map(((offset_ms, from, to, people)) => Party { offset_ms, from, to, people })
+  var tower = office_tower(2, capacity)
+  lone = tower.add_passenger(60_000, 9, 0)
+  while tower.now_ms() < 900_000 { run_period(edit tower, period_ms, parties) }
+  expect tower.journey(lone)?.stage == :delivered
+}
+
+test "in any steady traffic, the longest wait ends within three sweeps of being overdue" (
+  seed: u32,
+) {
+  set_time_limit(120s)
+  var rng = random.new(seed)
+  capacity = 1 + rng.below(4)
+  var tower = office_tower(1 + rng.below(3), capacity)
+  lone = rng.sample(all_floors, 2)
+  _ = tower.add_passenger(60_000, lone[0], lone[1])
+
+  period_ms = (5 + rng.below(60)) * 1000
+  busy_floors = all_floors[..2 + rng.below(9)]
+  var parties = List<Party>()
+  for _ in 0..1 + rng.below(4) {
+    trip = rng.sample(busy_floors, 2)
+    people = 1 + rng.below(capacity)
+    parties.push(Party { offset_ms: rng.below(period_ms), from: trip[0], to: trip[1], people })
+  }
+
+  while tower.now_ms() < 1_800_000 { run_period(edit tower, period_ms, parties) }
+
+  // At worst a car takes 4 s to reach each floor, works its doors twice there at 5.5 s a time, and
+  // changes all its riders, each of whom comes just as the doors' pause ends.
+  sweep_ms = all_floors.size * (4000 + 2 * 5500 + capacity * 3500)
+  var earlier_gone_ms = 0
+  for ride in first_rides(tower).sorted_by(ride => ride.waiting_since_ms) {
+    end_ms = ride.waiting_since_ms + ride.wait_ms
+    expect end_ms <= max(earlier_gone_ms, ride.waiting_since_ms + 60_000) + 3 * sweep_ms
+    earlier_gone_ms = max(earlier_gone_ms, end_ms)
+  }
+}
+
+fn first_rides(tower: Tower) -> List<Ride> {
+  var rides = List<Ride>()
+  while tower.ride(rides.size, 0) is some(ride) { rides.push(ride) }
+  rides
 }

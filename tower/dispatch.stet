@@ -1,5 +1,5 @@
 // Shares the calls among the cars. It starts afresh each time, so a call moves to another car as
-// soon as its own fills up or is delayed.
+// soon as its own fills up or is delayed. All that it remembers is its promises to overdue calls.
 
 import ./car { Car }
 import ./floor { Floor }
@@ -7,9 +7,20 @@ import ./landings { Call }
 import ./parking { Parking, Spot }
 import ./plan { Offer, Pickup, Plan, Visit, overdue_ms }
 
+// For the passenger at the head of each overdue call, the car that was first sent for them. It
+// keeps coming even if a sooner one is sent too. Otherwise two cars could pass a call back and
+// forth for ever, as newer calls delayed each in turn.
+pub type Promises = Map<Size, Size>
+
 // Tells each car what to do next.
-pub fn dispatch(edit cars: [Car], calls: [Call], parking: Parking, now_ms: Int) {
-  plans = assign_calls(cars, calls, now_ms)
+pub fn dispatch(
+  edit cars: [Car],
+  calls: [Call],
+  edit promises: Promises,
+  parking: Parking,
+  now_ms: Int,
+) {
+  plans = assign_calls(cars, calls, edit promises, now_ms)
   var idle = List<Spot>()
   for index, plan in plans {
     edit car = cars[index]
@@ -43,7 +54,7 @@ fn steer(edit car: Car, plan: Plan, floor: Floor) {
 
 // Returns a plan for each car. The oldest call chooses first, and takes the car with the best
 // offer, and then the next best, until there's a place for everyone in its queue.
-fn assign_calls(cars: [Car], calls: [Call], now_ms: Int) -> List<Plan> {
+fn assign_calls(cars: [Car], calls: [Call], edit promises: Promises, now_ms: Int) -> List<Plan> {
   var plans = cars.map(car => Plan(car))
   var pickups = calls.map(call => pickup_for(call, now_ms))
   oldest_first = List.filled_by(calls.size, at => at).sorted_by(at => calls[at].since_ms())
@@ -59,14 +70,28 @@ fn assign_calls(cars: [Car], calls: [Call], now_ms: Int) -> List<Plan> {
     }
   }
 
+  promises.retain((passenger, _) => calls.any(call => call.first_passenger() == passenger))
   for at in oldest_first {
+    passenger = calls[at].first_passenger()
     while pickups[at].people > 0 {
       (index, offer) = best_offer(cars, plans, calls[at], pickups[at]) else break
       accept(offer, edit plans[index], edit pickups[at])
+      if pickups[at].is_overdue and not promises.has(passenger) { promises[passenger] = index }
+    }
+
+    if promises.get(passenger) is some(index) {
+      keep_promise(cars[index], edit plans[index], pickups[at])
     }
   }
 
   plans
+}
+
+// Has the car come with a place for one person, unless it's coming anyway. Only an older call can
+// leave it without one.
+fn keep_promise(car: Car, edit plan: Plan, pickup: Pickup) {
+  if plan.picks_up(pickup.floor, pickup.direction) { return }
+  if plan.offer(car, Pickup { ..pickup, people: 1 }) is some(offer) { plan = offer.plan }
 }
 
 fn pickup_for(call: Call, now_ms: Int) -> Pickup {

@@ -2,7 +2,17 @@ import ./fixtures { car_at, car_serving, floor, landings_with, loaded_car }
 
 // Returns the floors where each car would pick people up, in order.
 fn pickups(cars: [Car], trips: [(Int, Size, Size)], now_ms: Int = 0) -> List<List<Size>> {
-  plans = assign_calls(cars, landings_with(cars, trips).calls, now_ms)
+  var promises: Promises = Map()
+  pickups_after(edit promises, cars, trips, now_ms)
+}
+
+fn pickups_after(
+  edit promises: Promises,
+  cars: [Car],
+  trips: [(Int, Size, Size)],
+  now_ms: Int,
+) -> List<List<Size>> {
+  plans = assign_calls(cars, landings_with(cars, trips).calls, edit promises, now_ms)
   plans.map(plan => plan.visits.filter_map(visit => visit.pickup?.floor.number))
 }
 
@@ -36,8 +46,26 @@ test "an overdue call is served before a newer crowd that would fill the car" {
   expect pickups([car_at(10)], trips, overdue_ms) == [[5]]
 }
 
+test "the car that was sent for an overdue call keeps coming when a sooner one is sent too" {
+  now_ms = each(overdue_ms - 1, overdue_ms)
+  var promises: Promises = Map()
+  expect pickups_after(edit promises, [car_at(0), car_at(20)], [(0, 5, 0)], now_ms) == [[5], []]
+  expect pickups_after(edit promises, [car_at(0), car_at(6)], [(0, 5, 0)], now_ms)
+    == if now_ms == overdue_ms { [[5], [5]] } else { [[], [5]] }
+
+  // The promise ends when the passenger has left the landing.
+  _ = pickups_after(edit promises, [car_at(0), car_at(6)], [], now_ms)
+  expect promises.is_empty()
+}
+
 test "a car opens for a call where it stands, and sets off for one elsewhere" {
-  var cars = [car_at(0), car_at(9)]
-  dispatch(edit cars, landings_with(cars, [(0, 0, 3), (0, 7, 0)]).calls, Parking(cars), 0)
+  var cars = [car_at(0), car_at(9)], promises: Promises = Map()
+  dispatch(
+    edit cars,
+    landings_with(cars, [(0, 0, 3), (0, 7, 0)]).calls,
+    edit promises,
+    Parking(cars),
+    0,
+  )
   expect cars[0].is_loading() and cars[1].stop == floor(7)
 }

@@ -18,6 +18,8 @@ pub type Call {
 // A call is as old as its longest wait, so one that a full car leaves doesn't lose its priority.
 pub fn Call.since_ms(self) -> Int { @queue[0].since_ms }
 
+pub fn Call.first_passenger(self) -> Size { @queue[0].passenger }
+
 // Whether this call's queue is for the floor where the car has its stop, and the way it's heading.
 pub fn Call.is_met_by(self, index: Size, car: Car) -> Bool {
   @floor == car.stop and @direction == car.heading and @cars.has(index)
@@ -61,7 +63,7 @@ pub fn Landings.take_next(edit self, index: Size, car: Car) -> Waiter? {
   if @calls[at].queue.size == 1 { @calls.remove(at).queue[0] } else { @calls[at].queue.pop_front() }
 }
 
-fn Call.turn(self) -> (Int, Size) { (@since_ms(), @queue[0].passenger) }
+fn Call.turn(self) -> (Int, Size) { (@since_ms(), @first_passenger()) }
 
 pub fn Landings.count_at(self, floor: Floor) -> Int {
   @calls.sum(call => if call.floor == floor { call.queue.size } else { 0 })

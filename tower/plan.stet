@@ -51,6 +51,10 @@ pub fn Plan.offer_on_the_way(self, car: Car, pickup: Pickup) -> Offer? {
   @offer_in_sweep(car, pickup, 0)
 }
 
+pub fn Plan.picks_up(self, floor: Floor, direction: Direction) -> Bool {
+  @visits.any(visit => visit.floor == floor and visit.pickup?.direction == direction)
+}
+
 // Where the car has to go to get to `floor`. If it's too late to brake, it stops beyond it first.
 pub fn Plan.next_stop_toward(self, car: Car, floor: Floor) -> Floor {
   if car.drive.is_at_rest() or @lies_ahead(car, floor) { floor } else { @nearest_stop }
