@@ -64,6 +64,37 @@ test "a passenger left by a full car keeps their waiting time and their place" {
   expect tower.journey(3)?.was_left_behind == false and tower.journey(4)?.was_left_behind == true
 }
 
+test "a full car only leaves behind those whom it could have taken" {
+  far_away = CarSpec { ..spec_serving([0, 5, 20]), speed_mm_s: 100 }
+  var tower = tower_of([spec_serving([4, 5, 6], 1), far_away])
+
+  // After the two who want the same ride come one going down, one for the other car, and one on
+  // another floor.
+  tower.add_all([(0, 5, 6), (0, 5, 6), (7000, 5, 4), (7000, 5, 20), (7000, 4, 6)])
+  tower.advance_to(13_000)
+  expect tower.journey(0)?.stage == :riding and tower.car(0)?.doors == :closed
+  for id in 0..5 { expect tower.journey(id)?.was_left_behind == (id == 1) }
+}
+
+test "a journey remembers a full car before an earlier ride" {
+  var tower = tower_of([spec_serving([0, 10], 1), spec_serving([10, 12])])
+  tower.add_all([(0, 0, 10), (0, 0, 12)])
+  tower.advance_to(300_000)
+  expect tower.ride(1, 0)?.was_left_behind == true and tower.ride(1, 1)?.was_left_behind == false
+  expect tower.journey(1)?.was_left_behind == true
+}
+
+test "every walk of a journey takes the same time" {
+  var tower = tower_of(List.filled_by(4, floor => spec_serving([floor, floor + 1])))
+  tower.add_all([(0, 0, 4)])
+  tower.advance_to(300_000)
+
+  // Each ride takes 12 s, after a wait of 2 s for the doors.
+  for index in 0..4 {
+    expect tower.ride(0, index)?.waiting_since_ms == index * 24_000
+  }
+}
+
 test "a transfer's wait is added to the first, and the walk isn't" {
   var tower = tower_of([spec_serving([0, 10]), spec_serving([9, 10, 11, 12])])
   tower.add_all([(0, 0, 12)])

@@ -4,7 +4,7 @@ import random { Rng }
 import /elevators { Tower }
 import /tower/building { CarSpec }
 import /tower/fixtures { spec_serving }
-import /tower/reports { CarView, Journey, Ride }
+import /tower/reports { CarView, Journey, Ride, Stage }
 import /tower/units { tick_ms }
 
 data Design { heights_mm: List<Int>, cars: List<CarSpec>, transfer_ms: Int }
@@ -32,25 +32,33 @@ fn random_design(edit rng: Rng) -> Design {
   Design { heights_mm, cars, transfer_ms: rng.below(2) * rng.below(9000) }
 }
 
-// Adds a burst or a trickle of passengers, in no order, and returns how many had a route.
-fn add_random_passengers(edit tower: Tower, floor_count: Int, edit rng: Rng) -> Int {
+data Trip { arrival_ms: Int, from: Int, to: Int }
+
+// Adds a burst or a trickle of passengers, in no order, and returns the trips that had a route.
+fn add_random_passengers(edit tower: Tower, floor_count: Int, edit rng: Rng) -> List<Trip> {
+  var trips = List<Trip>()
   span_ms = 1 + rng.below(3) * rng.below(100_000)
   lobby_share = rng.float()
   for _ in 0..rng.below(40) {
     from = if rng.chance(lobby_share) { 0 } else { rng.below(floor_count) }
-    _ = tower.add_passenger(rng.below(span_ms), from, rng.below(floor_count)) catch refusal {
+    trip = Trip { arrival_ms: rng.below(span_ms), from, to: rng.below(floor_count) }
+    _ = tower.add_passenger(trip.arrival_ms, trip.from, trip.to) catch refusal {
       expect refusal is :same_floor | :no_route
+      continue
     }
+
+    trips.push(trip)
   }
 
-  tower.undelivered()
+  trips
 }
 
 // Everything that a caller can see at one moment. `rides` has each passenger's latest.
-data Scene { cars: List<CarView>, journeys: List<Journey>, rides: List<Ride> }
+data Scene { time_ms: Int, cars: List<CarView>, journeys: List<Journey>, rides: List<Ride> }
 
 fn look_at(tower: Tower, car_count: Int, passenger_count: Int) -> Scene {
   Scene {
+    time_ms: tower.now_ms(),
     cars: List.filled_by(car_count, car => tower.car(car) else panic("no car")),
     journeys: List.filled_by(passenger_count, id => tower.journey(id) else panic("no journey")),
     rides: List.filled_by(passenger_count, id => latest_ride(tower, id)),
@@ -118,13 +126,87 @@ fn check_boarding(design: Design, id: Int, car: Int, now: Scene) {
   }
 }
 
+// Follows one passenger with a stopwatch. It sees when they step in and out, and where they change
+// cars, and works out every other figure for itself.
+type Observer { goal: Int, stage: Stage, rides: List<Ride> }
+
+fn Observer.new(trip: Trip, first_stop: Int) -> Observer {
+  stage: Stage = if trip.arrival_ms == 0 { :waiting } else { :expected }
+  Observer { goal: trip.to, stage, rides: [new_ride(trip.from, first_stop, trip.arrival_ms)] }
+}
+
+fn new_ride(from: Int, to: Int, waiting_since_ms: Int) -> Ride {
+  Ride { from, to, waiting_since_ms, wait_ms: 0, ride_ms: 0, car: none, was_left_behind: false }
+}
+
+// People step in and out at the start of a tick.
+fn Observer.follow(edit self, design: Design, id: Int, was: Scene, now: Scene) {
+  last = @rides[@rides.size - 1]
+  if @stage is :riding and now.journeys[id].stage is not :riding {
+    @stage = if last.to == @goal { :delivered } else { :walking }
+    if @stage is :walking {
+      @rides.push(new_ride(last.to, now.rides[id].to, was.time_ms + design.transfer_ms))
+    }
+  }
+
+  edit ride = @rides[@rides.size - 1]
+  if @stage is :waiting {
+    ride.car = now.rides[id].car
+    if ride.car is not none { @stage = :riding }
+
+    // Within a tick, cars act in the order of their numbers.
+    for car in 0..(ride.car else design.cars.size) {
+      if is_left_behind(ride, design.cars[car], was.cars[car], now.cars[car]) {
+        ride.was_left_behind = true
+      }
+    }
+  }
+
+  if @stage is :expected | :walking and ride.waiting_since_ms <= now.time_ms { @stage = :waiting }
+  if @stage is :waiting { ride.wait_ms = now.time_ms - ride.waiting_since_ms }
+  if @stage is :riding { ride.ride_ms += tick_ms }
+}
+
+fn is_left_behind(ride: Ride, car: CarSpec, before: CarView, after: CarView) -> Bool {
+  has_shut = before.doors is not :closed and after.doors is :closed
+  could_take_them = after.stop == ride.from
+    and (after.heading is :up) == (ride.to > ride.from)
+    and car.floors.has(ride.to)
+  has_shut and after.riders == car.capacity and could_take_them
+}
+
+fn Observer.check_reports(self, tower: Tower, id: Int, transfers: Int) {
+  for index, ride in @rides { expect tower.ride(id, index) == ride }
+  expect tower.ride(id, @rides.size) is none
+  if @stage is :delivered { expect transfers == @rides.size - 1 }
+  expect tower.journey(id) == Journey {
+    stage: @stage,
+    wait_ms: @rides.sum(ride => ride.wait_ms),
+    ride_ms: @rides.sum(ride => ride.ride_ms),
+    transfers,
+    was_left_behind: @rides.any(ride => ride.was_left_behind),
+  }
+}
+
+fn check_head_counts(tower: Tower, floor_count: Int, observers: [Observer]) {
+  var waiting = List.filled(floor_count, 0)
+  for observer in observers {
+    if observer.stage is :waiting { waiting[observer.rides[observer.rides.size - 1].from] += 1 }
+  }
+
+  for floor, count in waiting { expect tower.waiting_at(floor) == count }
+  expect tower.undelivered() == observers.count(observer => observer.stage is not :delivered)
+}
+
 fn watch_random_tower(seed: Int) {
   var rng = random.new(seed)
   design = random_design(edit rng)
   var tower = Tower(design.heights_mm, design.cars, design.transfer_ms)
-  count = add_random_passengers(edit tower, design.heights_mm.size, edit rng)
+  trips = add_random_passengers(edit tower, design.heights_mm.size, edit rng)
+  count = trips.size
 
   var was = look_at(tower, design.cars.size, count)
+  var observers = List.filled_by(count, id => Observer(trips[id], was.rides[id].to))
   while tower.undelivered() > 0 {
     expect tower.now_ms() < 3 * 3_600_000
     if rng.chance(0.005) {
@@ -134,7 +216,13 @@ fn watch_random_tower(seed: Int) {
     tower.advance_to(tower.now_ms() + tick_ms)
     now = look_at(tower, design.cars.size, count)
     for index in 0..design.cars.size { check_car(design, index, was, now) }
-    for id in 0..count { check_passenger(design, id, was, now) }
+    for id in 0..count {
+      check_passenger(design, id, was, now)
+      observers[id].follow(design, id, was, now)
+      observers[id].check_reports(tower, id, was.journeys[id].transfers)
+    }
+
+    check_head_counts(tower, design.heights_mm.size, observers)
     was = now
   }
 
@@ -144,7 +232,9 @@ fn watch_random_tower(seed: Int) {
   tower.advance_to(elevators.max_time_ms)
 }
 
-test "in any tower the rules hold on every tick, and everyone is delivered" (seed: u32) {
+test "in any tower the rules hold and the reports are exact on every tick, and everyone is delivered" (
+  seed: u32,
+) {
   set_time_limit(120s)
   watch_random_tower(seed)
 }
