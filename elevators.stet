@@ -3,13 +3,15 @@
 //
 // Floors, cars and passengers are each numbered from 0. Times are in milliseconds from the start.
 
+part laws
+
 import ./tower/building { BadTower, CarSpec, build_cars, build_floors }
 import ./tower/car { Car, Rider }
 import ./tower/dispatch { Promises, dispatch }
 import ./tower/floor { Floor }
 import ./tower/landings { Landings, Waiter }
 import ./tower/parking { Parking }
-import ./tower/passenger { Passenger, keeps_waits }
+import ./tower/passenger { Passenger, keeps_record }
 import ./tower/reports { CarView, Journey, Ride, journey_of, ride_of, view_of }
 import ./tower/route { find_route }
 import ./tower/units { Delay, tick_ms }
@@ -66,16 +68,25 @@ pub type Tower {
   delivered: Size = 0,
   needs_dispatch: Bool = false,
 }
-  // **Waiting time.** No call loses a passenger's record, or restarts one of their waits.
-  claim every method { keeps_all_waits(old @passengers, @passengers) }
+  // The clock never passes someone who hasn't joined their queue.
+  claim is_heap(@arrivals.items(), comes_first)
+  claim every arrival in @arrivals.items() { @clock_ms <= arrival.time_ms }
+  claim 0 <= @clock_ms and @clock_ms % tick_ms == 0
+  // **Waiting time.** No call loses a passenger's record, restarts a wait or rewrites what has
+  // happened.
+  claim every method {
+    keeps_records(old @passengers, @passengers, old @clock_ms, @clock_ms)
+  }
   // **Capacity.** Each car keeps the size that it was built with.
   claim every method {
     @cars.size == old @cars.size
       and every i in 0..@cars.size { @cars[i].capacity == (old @cars)[i].capacity }
   }
 
-spec fn keeps_all_waits(was: [Passenger], now: [Passenger]) -> Bool {
-  was.size <= now.size and every id in 0..was.size { keeps_waits(was[id], now[id]) }
+spec fn keeps_records(was: [Passenger], now: [Passenger], start_ms: Int, end_ms: Int) -> Bool {
+  start_ms <= end_ms
+    and was.size <= now.size
+    and every id in 0..was.size { keeps_record(was[id], now[id], start_ms, end_ms) }
 }
 
 // Builds a tower whose cars wait at their lowest floors. The heights go from the bottom floor up,
@@ -108,14 +119,14 @@ export fn Tower.add_passenger(edit self, arrival_ms: Int, from: Int, to: Int) ->
   passenger = @passengers.size
   @passengers.push(Passenger(route, arrival_ms))
   @arrivals.push(Arrival { time_ms: arrival_ms, passenger }, comes_first)
-  @admit_arrivals()
+  @set_clock(@clock_ms)  // They may be due already.
   passenger
 }
 
 // Runs the tower up to the last tick at or before `time_ms`.
 export fn Tower.advance_to(edit self, time_ms: Int) fails Refusal {
   claim fails == (not old @clock_ms <= time_ms <= max_time_ms)
-  claim if fails { identical(self, old self) }
+  claim if fails { identical(self, old self) } else { @clock_ms <= time_ms < @clock_ms + tick_ms }
 
   @check_time(time_ms)
   end_ms = time_ms - time_ms % tick_ms
@@ -157,6 +168,9 @@ export fn Tower.waiting_at(self, floor: Int) -> Int? { @landings.count_at(try @f
 
 // Returns none if there's no such passenger.
 export fn Tower.journey(self, passenger: Int) -> Journey? {
+  claim (result is not none) == (0 <= passenger < @passengers.size)
+  claim if result is some(journey) { journey.describes(@passengers[passenger], @clock_ms) }
+
   journey_of(try @passengers.get(passenger), @clock_ms)
 }
 
@@ -165,7 +179,7 @@ export fn Tower.ride(self, passenger: Int, index: Int) -> Ride? {
   claim (result is not none)
     == (0 <= passenger < @passengers.size and 0 <= index < @passengers[passenger].legs.size)
   claim if result is some(ride) {
-    ride.waiting_since_ms == @passengers[passenger].legs[index].waiting_since_ms
+    ride.describes(@passengers[passenger].legs[index], @clock_ms)
   }
 
   claim if result is some(ride) and ride.car is none {
@@ -187,13 +201,15 @@ fn Tower.is_settled(self) -> Bool {
 }
 
 fn Tower.skip_to_next_arrival(edit self, end_ms: Int) {
-  @clock_ms = if @arrivals.peek() is some(next) {
+  proved require @clock_ms <= end_ms and end_ms % tick_ms == 0
+
+  time_ms = if @arrivals.peek() is some(next) {
     min(next.time_ms.round_up(tick_ms), end_ms)
   } else {
     end_ms
   }
 
-  @admit_arrivals()
+  @set_clock(time_ms)
 }
 
 fn Tower.tick(edit self) {
@@ -208,8 +224,7 @@ fn Tower.tick(edit self) {
     @move_car(index)
   }
 
-  @clock_ms += tick_ms
-  @admit_arrivals()
+  @set_clock(@clock_ms + tick_ms)
 }
 
 fn Tower.let_one_out(edit self, index: Size) {
@@ -263,7 +278,12 @@ fn Tower.leave_behind(edit self, index: Size) {
   }
 }
 
-fn Tower.admit_arrivals(edit self) {
+// Everyone who has come by this time joins a queue.
+fn Tower.set_clock(edit self, time_ms: Int) {
+  proved require @clock_ms <= time_ms and time_ms % tick_ms == 0
+  claim @clock_ms == time_ms
+
+  @clock_ms = time_ms
   while @arrivals.peek() is some(next) and next.time_ms <= @clock_ms {
     passenger = next.passenger
     _ = @arrivals.pop(comes_first)

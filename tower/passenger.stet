@@ -19,12 +19,37 @@ pub type Passenger {
   pub readonly legs: List<Leg>,  // A leg is added when the one before it ends.
 }
   claim 0 < @legs.size < @route.size
-  // **Waiting time.** Nothing that happens to a passenger restarts a wait.
-  claim every method { keeps_waits(old self, self) }
+  claim every i, leg in @legs {
+    leg.from == @route[i]
+      and leg.to == @route[i + 1]
+      and (leg.alighted_ms is none or leg.boarding is not none)
+  }
+  // Only the last ride of the route can end without another leg following it.
+  claim every i in 0..@legs.size - 1 { @legs[i].alighted_ms is not none }
+  claim @legs[@legs.size - 1].alighted_ms is none or @legs.size == @route.size - 1
 
-pub spec fn keeps_waits(was: Passenger, now: Passenger) -> Bool {
-  was.legs.size <= now.legs.size
-    and every i in 0..was.legs.size { now.legs[i].waiting_since_ms == was.legs[i].waiting_since_ms }
+// **Waiting time.** Whether a passenger's record was only added to while the clock ran from
+// `start_ms` to `end_ms`.
+pub spec fn keeps_record(was: Passenger, now: Passenger, start_ms: Int, end_ms: Int) -> Bool {
+  now.route == was.route
+    and was.legs.size <= now.legs.size
+    and every i in 0..was.legs.size { keeps_leg(was.legs[i], now.legs[i], start_ms, end_ms) }
+}
+
+// A wait is never restarted. A step in or out is dated when it happens, and never changes.
+spec fn keeps_leg(was: Leg, now: Leg, start_ms: Int, end_ms: Int) -> Bool {
+  keeps_boarding = if was.boarding is none {
+    (if now.boarding is some(boarding) { start_ms <= boarding.time_ms <= end_ms })
+      and (now.was_left_behind or not was.was_left_behind)
+  } else {
+    now.boarding == was.boarding and now.was_left_behind == was.was_left_behind
+  }
+
+  keeps_alighting = now.alighted_ms == was.alighted_ms
+    or (was.alighted_ms is none
+      and now.alighted_ms is some(time_ms)
+      and start_ms <= time_ms <= end_ms)
+  now.waiting_since_ms == was.waiting_since_ms and keeps_boarding and keeps_alighting
 }
 
 pub fn Passenger.new(take route: List<Floor>, arrival_ms: Int) -> Passenger {
@@ -56,15 +81,19 @@ pub fn Leg.ride_ms(self, now_ms: Int) -> Int {
 }
 
 pub fn Passenger.leave_behind(edit self) {
+  require @current_leg().boarding is none
+
   // The wait runs on as if the full car had never come.
   claim @legs.size == old @legs.size
   claim @current_leg() == Leg { ..old @current_leg(), was_left_behind: true }
+  claim @route == old @route and @legs == (old @legs).with_item_at(@legs.size - 1, @current_leg())
 
   @legs[@legs.size - 1].was_left_behind = true
 }
 
 pub fn Passenger.board(edit self, car: Size, now_ms: Int) {
   require @current_leg().boarding is none
+  claim keeps_record(old self, self, now_ms, now_ms)
 
   @legs[@legs.size - 1].boarding = Boarding { car, time_ms: now_ms }
 }
@@ -72,6 +101,7 @@ pub fn Passenger.board(edit self, car: Size, now_ms: Int) {
 // Ends the current ride. If there's another, the wait for it starts after a walk of `walk_ms`.
 pub fn Passenger.alight(edit self, now_ms: Int, walk_ms: Int) {
   require @current_leg().boarding is not none and not @is_delivered()
+  claim keeps_record(old self, self, now_ms, now_ms)
 
   done = @legs.size
   @legs[done - 1].alighted_ms = now_ms

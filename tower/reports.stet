@@ -41,6 +41,44 @@ pub data Ride {
   was_left_behind: Bool,
 }
 
+// Whether these are the right figures for the leg, when the clock says `now_ms`.
+pub spec fn Ride.describes(self, leg: Leg, now_ms: Int) -> Bool {
+  @from == leg.from.number
+    and @to == leg.to.number
+    and @waiting_since_ms == leg.waiting_since_ms
+    and @wait_ms == time_on_landing(leg, now_ms)
+    and @ride_ms == time_in_car(leg, now_ms)
+    and @car == leg.boarding?.car
+    and @was_left_behind == leg.was_left_behind
+}
+
+// The same for a journey, which covers every one of its rides.
+pub spec fn Journey.describes(self, passenger: Passenger, now_ms: Int) -> Bool {
+  legs = passenger.legs
+  last = legs[legs.size - 1]
+  is_right_stage = match @stage {
+    :expected => last.boarding is none and now_ms < last.waiting_since_ms and legs.size == 1
+    :walking => last.boarding is none and now_ms < last.waiting_since_ms and legs.size > 1
+    :waiting => last.boarding is none and last.waiting_since_ms <= now_ms
+    :riding => last.boarding is not none and last.alighted_ms is none
+    :delivered => last.alighted_ms is not none and last.to == passenger.route.last()
+  }
+
+  is_right_stage
+    and @wait_ms == legs.sum(leg => time_on_landing(leg, now_ms))
+    and @ride_ms == legs.sum(leg => time_in_car(leg, now_ms))
+    and @transfers == passenger.route.size - 2
+    and @was_left_behind == any leg in legs { leg.was_left_behind }
+}
+
+pub spec fn time_on_landing(leg: Leg, now_ms: Int) -> Int {
+  (leg.boarding?.time_ms else max(now_ms, leg.waiting_since_ms)) - leg.waiting_since_ms
+}
+
+pub spec fn time_in_car(leg: Leg, now_ms: Int) -> Int {
+  if leg.boarding is some(boarding) { (leg.alighted_ms else now_ms) - boarding.time_ms } else { 0 }
+}
+
 pub fn view_of(car: Car) -> CarView {
   CarView {
     height_mm: car.drive.height / nanometers_per_mm,

@@ -1,0 +1,55 @@
+// What a caller can rely on, stated in terms of what the tower reports. None of this is compiled.
+
+part of elevators
+
+// Whether `now` could be a later state of `was`. Tower claims this of every method, and the next
+// lemma extends it to any series of calls.
+spec fn leads_to(was: Tower, now: Tower) -> Bool {
+  keeps_records(was.passengers, now.passengers, was.clock_ms, now.clock_ms)
+}
+
+pub proof fn calls_can_be_chained(first: Tower, second: Tower, third: Tower) {
+  require leads_to(first, second), leads_to(second, third)
+  claim leads_to(first, third)
+}
+
+pub proof fn a_ride_stays_fixed(was: Tower, now: Tower, passenger: Int, index: Int) {
+  require leads_to(was, now)
+
+  spec before = was.ride(passenger, index)
+  spec after = now.ride(passenger, index)
+
+  claim if before is some(ride) {
+    after is some(later)
+      and later.from == ride.from
+      and later.to == ride.to
+      and later.waiting_since_ms == ride.waiting_since_ms
+      and (later.was_left_behind or not ride.was_left_behind)
+  }
+
+  // A wait never shrinks, or grows faster than the clock, even as they step in.
+  claim if before is some(ride) and after is some(later) {
+    ride.wait_ms == 0 or ride.wait_ms <= later.wait_ms <= ride.wait_ms + now.now_ms() - was.now_ms()
+  }
+
+  // Once they have stepped in, only the riding time changes, and no faster than the clock.
+  claim if before is some(ride) and ride.car is not none {
+    after is some(later)
+      and later == Ride { ..ride, ride_ms: later.ride_ms }
+      and 0 <= later.ride_ms - ride.ride_ms <= now.now_ms() - was.now_ms()
+  }
+
+  // Once they have stepped out, nothing does.
+  claim every next: Int {
+    if next > index and was.ride(passenger, next) is not none { after == before }
+  }
+
+  claim if was.journey(passenger)?.stage == :delivered { after == before }
+}
+
+pub proof fn a_finished_journey_stays_fixed(was: Tower, now: Tower, passenger: Int) {
+  require leads_to(was, now)
+  claim if was.journey(passenger)?.stage == :delivered {
+    now.journey(passenger) == was.journey(passenger)
+  }
+}
