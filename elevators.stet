@@ -3,13 +3,13 @@
 //
 // Floors, cars and passengers are each numbered from 0. Times are in milliseconds from the start.
 
-part laws
+part laws, whereabouts
 
 import ./tower/building { BadTower, CarSpec, build_cars, build_floors }
 import ./tower/car { Car, Rider }
 import ./tower/dispatch { Promises, dispatch }
 import ./tower/floor { Floor }
-import ./tower/landings { Landings, Waiter }
+import ./tower/landings { Call, Landings, Waiter }
 import ./tower/parking { Parking }
 import ./tower/passenger { Passenger, keeps_record }
 import ./tower/reports { CarView, Journey, Ride, journey_of, ride_of, view_of }
@@ -72,12 +72,19 @@ pub type Tower {
   claim is_heap(@arrivals.items(), comes_first)
   claim every arrival in @arrivals.items() { @clock_ms <= arrival.time_ms }
   claim 0 <= @clock_ms and @clock_ms % tick_ms == 0
+  // **Nobody is lost.** Each passenger is in one place, which is where their record says.
+  claim nobody_is_lost(@arrivals.items(), @landings, @passengers)
+  claim every arrival in @arrivals.items() { is_on_the_way(arrival, @passengers) }
+  claim queues_match(@landings.calls, @passengers, @clock_ms)
+  claim @delivered == @passengers.count(passenger => passenger.is_delivered())
   // **Waiting time.** No call loses a passenger's record, restarts a wait or rewrites what has
   // happened.
   claim every method {
     keeps_records(old @passengers, @passengers, old @clock_ms, @clock_ms)
   }
-  // **Capacity.** Each car keeps the size that it was built with.
+  // **Capacity.** The riders that a car counts are the passengers who are reported to be in it.
+  claim riders_match(@cars, @passengers)
+  // Each car keeps the size that it was built with.
   claim every method {
     @cars.size == old @cars.size
       and every i in 0..@cars.size { @cars[i].capacity == (old @cars)[i].capacity }
@@ -150,12 +157,20 @@ export fn Tower.hold_doors(edit self, car: Int, ms: Int) fails Refusal {
 export fn Tower.now_ms(self) -> Int { @clock_ms }
 
 // How many passengers have yet to reach their floors, including those who haven't come yet.
-export fn Tower.undelivered(self) -> Int { @passengers.size - @delivered }
+export fn Tower.undelivered(self) -> Int {
+  claim result == @passengers.count(passenger => not passenger.is_delivered())
+
+  @passengers.size - @delivered
+}
 
 // Returns none if there's no such car.
 export fn Tower.car(self, car: Int) -> CarView? {
   claim (result is not none) == (0 <= car < @cars.size)
   claim if result is some(view) { view.riders <= @cars[car].capacity }
+  claim if result is some(view) {
+    view.riders == @passengers.count(passenger => is_riding_in(passenger, car))
+  }
+
   claim if result is some(view) and view.velocity_mm_s != 0 {
     view.doors is :closed and view.doors_percent_open == 0
   }

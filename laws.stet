@@ -53,3 +53,14 @@ pub proof fn a_finished_journey_stays_fixed(was: Tower, now: Tower, passenger: I
     now.journey(passenger) == was.journey(passenger)
   }
 }
+
+// `Tower.car` counts the passengers that `is_riding_in` picks out, and this says who those are.
+pub proof fn riding_is_as_reported(tower: Tower, passenger: Size, car: Int) {
+  require passenger < tower.passengers.size
+
+  spec latest = tower.passengers[passenger].legs.size - 1
+
+  claim is_riding_in(tower.passengers[passenger], car)
+    == (tower.journey(passenger)?.stage == :riding and tower.ride(passenger, latest)?.car == car)
+  claim if is_riding_in(tower.passengers[passenger], car) { 0 <= car < tower.cars.size }
+}

@@ -29,8 +29,17 @@ pub type Landings { pub readonly calls: List<Call> = [] }
 
 pub fn Landings.new() -> Landings { Landings {} }
 
+// How many places in the queues this passenger has.
+pub spec fn Landings.places_of(self, passenger: Int) -> Int {
+  @calls.sum(call => call.queue.items().count(waiter => waiter.passenger == passenger))
+}
+
 // People have to join in the order of their `since_ms`. Returns whether this made a new call.
 pub fn Landings.join(edit self, cars: [Car], from: Floor, waiter: Waiter) -> Bool {
+  claim every id: Size {
+    @places_of(id) == (old self).places_of(id) + Int(id == waiter.passenger)
+  }
+
   direction = from.direction_to(waiter.to)
   var suitable = List<Size>()
   for index, car in cars {
@@ -52,6 +61,10 @@ pub fn Landings.join(edit self, cars: [Car], from: Floor, waiter: Waiter) -> Boo
 
 // Removes the person who has waited longest of those that this car could take from its stop.
 pub fn Landings.take_next(edit self, index: Size, car: Car) -> Waiter? {
+  claim every id: Size {
+    @places_of(id) == (old self).places_of(id) - Int(result?.passenger == id)
+  }
+
   var oldest: Size? = none
   for at, call in @calls {
     if not call.is_met_by(index, car) { continue }

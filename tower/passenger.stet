@@ -81,7 +81,7 @@ pub fn Leg.ride_ms(self, now_ms: Int) -> Int {
 }
 
 pub fn Passenger.leave_behind(edit self) {
-  require @current_leg().boarding is none
+  proved require @current_leg().boarding is none
 
   // The wait runs on as if the full car had never come.
   claim @legs.size == old @legs.size
@@ -92,7 +92,7 @@ pub fn Passenger.leave_behind(edit self) {
 }
 
 pub fn Passenger.board(edit self, car: Size, now_ms: Int) {
-  require @current_leg().boarding is none
+  proved require @current_leg().boarding is none
   claim keeps_record(old self, self, now_ms, now_ms)
 
   @legs[@legs.size - 1].boarding = Boarding { car, time_ms: now_ms }
@@ -100,7 +100,7 @@ pub fn Passenger.board(edit self, car: Size, now_ms: Int) {
 
 // Ends the current ride. If there's another, the wait for it starts after a walk of `walk_ms`.
 pub fn Passenger.alight(edit self, now_ms: Int, walk_ms: Int) {
-  require @current_leg().boarding is not none and not @is_delivered()
+  proved require @current_leg().boarding is not none and not @is_delivered()
   claim keeps_record(old self, self, now_ms, now_ms)
 
   done = @legs.size

@@ -1,0 +1,59 @@
+// Ties each passenger's record, which the reports are made from, to the lists that the tower works
+// by. None of this is compiled.
+
+part of elevators
+
+spec fn is_riding_in(passenger: Passenger, car: Int) -> Bool {
+  leg = passenger.current_leg()
+  leg.boarding is some(boarding) and boarding.car == car and leg.alighted_ms is none
+}
+
+// Each car's list has just the passengers who are riding in it, once each, with their own floors.
+spec fn riders_match(cars: [Car], passengers: [Passenger]) -> Bool {
+  (every index, car in cars { lists_its_riders(car.riders, index, passengers) })
+    and every id, passenger in passengers {
+      if passenger.current_leg().boarding is some(boarding) and not passenger.is_delivered() {
+        boarding.car < cars.size
+          and any rider in cars[boarding.car].riders { rider.passenger == id }
+      }
+    }
+}
+
+spec fn lists_its_riders(riders: [Rider], car: Int, passengers: [Passenger]) -> Bool {
+  riders.size == passengers.count(passenger => is_riding_in(passenger, car))
+    and riders.all_distinct(rider => rider.passenger)
+    and every rider in riders {
+      rider.passenger < passengers.size
+        and is_riding_in(passengers[rider.passenger], car)
+        and rider.floor == passengers[rider.passenger].current_leg().to
+    }
+}
+
+// Everyone who has yet to step in is either on their way to a landing or in a queue, and only once.
+spec fn nobody_is_lost(arrivals: [Arrival], landings: Landings, passengers: [Passenger]) -> Bool {
+  every id: Size {
+    arrivals.count(arrival => arrival.passenger == id) + landings.places_of(id)
+      == Int(id < passengers.size and passengers[id].current_leg().boarding is none)
+  }
+}
+
+spec fn is_on_the_way(arrival: Arrival, passengers: [Passenger]) -> Bool {
+  leg = passengers.get(arrival.passenger)?.current_leg() else return false
+  leg.boarding is none and leg.waiting_since_ms == arrival.time_ms
+}
+
+spec fn is_waiting(waiter: Waiter, floor: Floor, passengers: [Passenger]) -> Bool {
+  leg = passengers.get(waiter.passenger)?.current_leg() else return false
+  leg.boarding is none
+    and leg.waiting_since_ms == waiter.since_ms
+    and leg.from == floor
+    and leg.to == waiter.to
+}
+
+spec fn queues_match(calls: [Call], passengers: [Passenger], now_ms: Int) -> Bool {
+  every call in calls {
+    every waiter in call.queue.items() {
+      is_waiting(waiter, call.floor, passengers) and waiter.since_ms <= now_ms
+    }
+  }
+}
