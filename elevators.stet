@@ -11,7 +11,7 @@ import ./tower/dispatch { Promises, dispatch }
 import ./tower/floor { Floor }
 import ./tower/landings { Call, Landings, Waiter }
 import ./tower/parking { Parking }
-import ./tower/passenger { Passenger, keeps_record }
+import ./tower/passenger { Leg, Passenger, keeps_record }
 import ./tower/reports { CarView, Journey, Ride, journey_of, ride_of, view_of }
 import ./tower/route { find_route }
 import ./tower/units { Delay, tick_ms }
@@ -82,6 +82,10 @@ pub type Tower {
   claim every method {
     keeps_records(old @passengers, @passengers, old @clock_ms, @clock_ms)
   }
+  claim every passenger in @passengers {
+    has_steps_in_order(passenger.legs, @transfer_ms, @clock_ms)
+  }
+  claim every method { @transfer_ms == old @transfer_ms }
   // **Capacity.** The riders that a car counts are the passengers who are reported to be in it.
   claim riders_match(@cars, @passengers)
   // Each car keeps the size that it was built with.
@@ -104,6 +108,8 @@ export fn Tower.new(floor_heights_mm: [Int], cars: [CarSpec], transfer_ms: Int) 
     result.cars.size == cars.size
       and every i in 0..cars.size { result.cars[i].capacity == cars[i].capacity }
   }
+
+  claim if succeeds { result.transfer_ms == transfer_ms }
 
   floors = build_floors(floor_heights_mm)
   walk_ms = Delay.of(transfer_ms) else fail :bad_transfer_time

@@ -29,7 +29,7 @@ pub proof fn a_ride_stays_fixed(was: Tower, now: Tower, passenger: Int, index: I
 
   // A wait never shrinks, or grows faster than the clock, even as they step in.
   claim if before is some(ride) and after is some(later) {
-    ride.wait_ms == 0 or ride.wait_ms <= later.wait_ms <= ride.wait_ms + now.now_ms() - was.now_ms()
+    ride.wait_ms <= later.wait_ms <= ride.wait_ms + now.now_ms() - was.now_ms()
   }
 
   // Once they have stepped in, only the riding time changes, and no faster than the clock.
@@ -63,4 +63,35 @@ pub proof fn riding_is_as_reported(tower: Tower, passenger: Size, car: Int) {
   claim is_riding_in(tower.passengers[passenger], car)
     == (tower.journey(passenger)?.stage == :riding and tower.ride(passenger, latest)?.car == car)
   claim if is_riding_in(tower.passengers[passenger], car) { 0 <= car < tower.cars.size }
+}
+
+// Every moment from a passenger's arrival until they're delivered is counted once, as a wait, a
+// ride or a walk of `transfer_ms`. A walk counts in full as soon as it begins.
+pub proof fn no_time_goes_missing(tower: Tower, passenger: Size) {
+  require passenger < tower.passengers.size
+
+  spec legs = tower.passengers[passenger].legs
+  spec walks_ms = (legs.size - 1) * tower.transfer_ms
+
+  claim tower.journey(passenger) is some(journey)
+    and legs[0].waiting_since_ms + journey.wait_ms + journey.ride_ms + walks_ms
+      == counted_until(legs[legs.size - 1], tower.clock_ms)
+
+  legs_add_up(legs, legs.size, tower.transfer_ms, tower.clock_ms)
+}
+
+spec fn counted_until(leg: Leg, now_ms: Int) -> Int {
+  leg.alighted_ms else max(now_ms, leg.waiting_since_ms)
+}
+
+proof fn legs_add_up(legs: [Leg], count: Int, walk_ms: Int, now_ms: Int) {
+  require 0 < count <= legs.size, has_steps_in_order(legs, walk_ms, now_ms)
+  decreases count
+  claim legs[0].waiting_since_ms
+      + legs[..count].sum(leg => reports.time_on_landing(leg, now_ms))
+      + legs[..count].sum(leg => reports.time_in_car(leg, now_ms))
+      + (count - 1) * walk_ms
+    == counted_until(legs[count - 1], now_ms)
+
+  if count > 1 { legs_add_up(legs, count - 1, walk_ms, now_ms) }
 }

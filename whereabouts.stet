@@ -57,3 +57,17 @@ spec fn queues_match(calls: [Call], passengers: [Passenger], now_ms: Int) -> Boo
     }
   }
 }
+
+// A wait, a ride and a walk follow one another, and nobody steps in or out in the future.
+spec fn has_steps_in_order(legs: [Leg], walk_ms: Int, now_ms: Int) -> Bool {
+  (every leg in legs {
+    if leg.boarding is some(boarding) {
+      leg.waiting_since_ms <= boarding.time_ms <= (leg.alighted_ms else now_ms) <= now_ms
+    } else {
+      leg.alighted_ms is none
+    }
+  })
+    and every i in 1..legs.size {
+      legs[i - 1].alighted_ms is some(out_ms) and legs[i].waiting_since_ms == out_ms + walk_ms
+    }
+}
