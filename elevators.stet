@@ -76,6 +76,7 @@ pub type Tower {
   claim nobody_is_lost(@arrivals.items(), @landings, @passengers)
   claim every arrival in @arrivals.items() { is_on_the_way(arrival, @passengers) }
   claim queues_match(@landings.calls, @passengers, @clock_ms)
+  claim @landings.lists_cars_of(@cars)
   claim @delivered == @passengers.count(passenger => passenger.is_delivered())
   // **Waiting time.** No call loses a passenger's record, restarts a wait or rewrites what has
   // happened.
@@ -263,8 +264,20 @@ fn Tower.let_one_out(edit self, index: Size) {
 }
 
 fn Tower.let_one_in(edit self, index: Size) {
+  // **Place in the queue.** Whoever steps in has waited longest of those that the car could take.
+  claim every id, was in old @passengers {
+    if @passengers[id].current_leg().boarding != was.current_leg().boarding {
+      (old self).could_take(@cars[index], id) and every other, rival in old @passengers {
+        if (old self).could_take(@cars[index], other) {
+          was.current_leg().waiting_since_ms <= rival.current_leg().waiting_since_ms
+        }
+      }
+    }
+  }
+
   if not @cars[index].is_ready_to_board() { return }
 
+  proof met_queues_are_takeable(self, index)
   waiter = @landings.take_next(index, @cars[index]) else return
   if not @cars[index].let_in(Rider { passenger: waiter.passenger, floor: waiter.to }) {
     panic("a queue only has people who can use its cars")
@@ -306,6 +319,9 @@ fn Tower.set_clock(edit self, time_ms: Int) {
 
   @clock_ms = time_ms
   while @arrivals.peek() is some(next) and next.time_ms <= @clock_ms {
+    invariant nobody_is_lost(@arrivals.items(), @landings, @passengers)
+    invariant every arrival in @arrivals.items() { @landings.all_came_by(arrival.time_ms) }
+
     passenger = next.passenger
     _ = @arrivals.pop(comes_first)
 

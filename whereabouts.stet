@@ -71,3 +71,34 @@ spec fn has_steps_in_order(legs: [Leg], walk_ms: Int, now_ms: Int) -> Bool {
       legs[i - 1].alighted_ms is some(out_ms) and legs[i].waiting_since_ms == out_ms + walk_ms
     }
 }
+
+// Whether the passenger is standing at the car's stop, for a floor that it serves and is heading
+// toward.
+spec fn Tower.could_take(self, car: Car, id: Size) -> Bool {
+  leg = @passengers.get(id)?.current_leg() else return false
+  @landings.places_of(id) > 0
+    and leg.from == car.stop
+    and car.floors.has(leg.to)
+    and (car.heading is :up) == (leg.to.height > leg.from.height)
+}
+
+// Those that a car could take are just the people in the queues that it meets.
+proof fn met_queues_are_takeable(tower: Tower, index: Size) {
+  require index < tower.cars.size
+
+  spec car = tower.cars[index]
+
+  claim every call in tower.landings.calls {
+    every waiter in call.queue.items() {
+      tower.could_take(car, waiter.passenger) == call.is_met_by(index, car)
+    }
+  }
+
+  claim every id: Size {
+    if tower.could_take(car, id) {
+      any call in tower.landings.calls { call.is_met_by(index, car) and call.has(id) }
+    }
+  }
+
+  landings.places_are_in_queues(tower.landings)
+}

@@ -14,6 +14,11 @@ pub type Call {
   pub readonly queue: Deque<Waiter>,
 }
   claim @queue.size > 0
+  claim every waiter in @queue.items() { @floor.direction_to(waiter.to) == @direction }
+  // People stand in the order that they came.
+  claim every place, waiter in @queue.items() {
+    every ahead in 0..place { @queue.items()[ahead].since_ms <= waiter.since_ms }
+  }
 
 // A call is as old as its longest wait, so one that a full car leaves doesn't lose its priority.
 pub fn Call.since_ms(self) -> Int { @queue[0].since_ms }
@@ -34,18 +39,44 @@ pub spec fn Landings.places_of(self, passenger: Int) -> Int {
   @calls.sum(call => call.queue.items().count(waiter => waiter.passenger == passenger))
 }
 
-// People have to join in the order of their `since_ms`. Returns whether this made a new call.
+pub spec fn Call.has(self, passenger: Int) -> Bool {
+  any waiter in @queue.items() { waiter.passenger == passenger }
+}
+
+pub proof fn places_are_in_queues(landings: Landings) {
+  claim every id: Size {
+    (landings.places_of(id) > 0) == any call in landings.calls { call.has(id) }
+  }
+}
+
+// Whether each call lists just the cars that link its floor to that of anyone in its queue.
+pub spec fn Landings.lists_cars_of(self, cars: [Car]) -> Bool {
+  every call in @calls {
+    every waiter in call.queue.items() {
+      every index, car in cars {
+        call.cars.has(index) == (car.floors.has(call.floor) and car.floors.has(waiter.to))
+      }
+    }
+  }
+}
+
+pub spec fn Landings.all_came_by(self, time_ms: Int) -> Bool {
+  every call in @calls {
+    every waiter in call.queue.items() { waiter.since_ms <= time_ms }
+  }
+}
+
+// Returns whether this made a new call.
 pub fn Landings.join(edit self, cars: [Car], from: Floor, waiter: Waiter) -> Bool {
+  proved require @all_came_by(waiter.since_ms)
   claim every id: Size {
     @places_of(id) == (old self).places_of(id) + Int(id == waiter.passenger)
   }
 
-  direction = from.direction_to(waiter.to)
-  var suitable = List<Size>()
-  for index, car in cars {
-    if car.serves(from) and car.serves(waiter.to) { suitable.push(index) }
-  }
+  claim if (old self).lists_cars_of(cars) { @lists_cars_of(cars) }
 
+  direction = from.direction_to(waiter.to)
+  suitable = cars_linking(cars, from, waiter.to)
   for edit call in @calls {
     if call.floor == from and call.direction == direction and call.cars == suitable {
       call.queue.push_back(waiter)
@@ -59,10 +90,31 @@ pub fn Landings.join(edit self, cars: [Car], from: Floor, waiter: Waiter) -> Boo
   true
 }
 
+fn cars_linking(cars: [Car], from: Floor, to: Floor) -> List<Size> {
+  claim every index, car in cars {
+    result.has(index) == (car.floors.has(from) and car.floors.has(to))
+  }
+
+  var suitable = List<Size>()
+  for index, car in cars {
+    if car.serves(from) and car.serves(to) { suitable.push(index) }
+  }
+
+  suitable
+}
+
 // Removes the person who has waited longest of those that this car could take from its stop.
 pub fn Landings.take_next(edit self, index: Size, car: Car) -> Waiter? {
   claim every id: Size {
     @places_of(id) == (old self).places_of(id) - Int(result?.passenger == id)
+  }
+
+  claim (result is not none) == any call in old @calls { call.is_met_by(index, car) }
+  claim if result is some(waiter) {
+    (any call in old @calls { call.is_met_by(index, car) and call.queue[0] == waiter })
+      and every call in old @calls {
+        if call.is_met_by(index, car) { waiter.since_ms <= call.since_ms() }
+      }
   }
 
   var oldest: Size? = none
