@@ -77,6 +77,7 @@ pub type Tower {
   claim every arrival in @arrivals.items() { is_on_the_way(arrival, @passengers) }
   claim queues_match(@landings.calls, @passengers, @clock_ms)
   claim @landings.lists_cars_of(@cars)
+  claim marked_stand_first(@landings.calls, @passengers)
   claim @delivered == @passengers.count(passenger => passenger.is_delivered())
   // **Waiting time.** No call loses a passenger's record, restarts a wait or rewrites what has
   // happened.
@@ -279,6 +280,16 @@ fn Tower.let_one_in(edit self, index: Size) {
 
   proof met_queues_are_takeable(self, index)
   waiter = @landings.take_next(index, @cars[index]) else return
+  prove every call in @landings.calls { not call.has(waiter.passenger) } by {
+    landings.places_are_in_queues(@landings)
+  }
+
+  prove every id, rival in @passengers {
+    if (old self).could_take(@cars[index], id) {
+      waiter.since_ms <= rival.current_leg().waiting_since_ms
+    }
+  }
+
   if not @cars[index].let_in(Rider { passenger: waiter.passenger, floor: waiter.to }) {
     panic("a queue only has people who can use its cars")
   }
@@ -287,6 +298,12 @@ fn Tower.let_one_in(edit self, index: Size) {
 }
 
 fn Tower.move_car(edit self, index: Size) {
+  claim every id: Size {
+    is_marked(@passengers, id)
+      == (is_marked(old @passengers, id)
+        or (shuts_full((old @cars)[index], @cars[index]) and @could_take(@cars[index], id)))
+  }
+
   edit car = @cars[index]
   was_closed = car.doors.are_closed()
   was_at_rest = car.drive.is_at_rest()
@@ -300,15 +317,43 @@ fn Tower.move_car(edit self, index: Size) {
 
 // Marks the people whom a full car couldn't take. They stay in their queues as they are.
 fn Tower.leave_behind(edit self, index: Size) {
-  for call in @landings.calls {
-    if not call.is_met_by(index, @cars[index]) { continue }
+  proved require index < @cars.size
+  claim every id: Size {
+    is_marked(@passengers, id) == (is_marked(old @passengers, id) or @could_take(@cars[index], id))
+  }
 
-    // Everyone ahead of a marked person is marked too, so a long queue isn't gone through again.
-    for place in reverse 0..call.queue.size {
-      edit passenger = @passengers[call.queue[place].passenger]
-      if passenger.current_leg().was_left_behind { break }
-      passenger.leave_behind()
+  proof met_queues_are_takeable(self, index)
+  for at in 0..@landings.calls.size {
+    invariant every id: Size {
+      is_marked(@passengers, id)
+        == (is_marked(old @passengers, id) or any done in @landings.calls[..at] {
+          done.is_met_by(index, @cars[index]) and done.has(id)
+        })
     }
+
+    if @landings.calls[at].is_met_by(index, @cars[index]) { @mark_queue(at) }
+  }
+}
+
+// Those who are marked already stand at the front, so a long queue isn't gone through again.
+fn Tower.mark_queue(edit self, at: Size) {
+  proved require at < @landings.calls.size
+  claim every id: Size {
+    is_marked(@passengers, id) == (is_marked(old @passengers, id) or @landings.calls[at].has(id))
+  }
+
+  proof landings.single_places_are_distinct(@landings, at)
+  queue = @landings.calls[at].queue
+  for place in reverse 0..queue.size {
+    invariant every id: Size {
+      is_marked(@passengers, id)
+        == (is_marked(old @passengers, id)
+          or any behind in place..queue.size { queue.items()[behind].passenger == id })
+    }
+
+    edit passenger = @passengers[queue[place].passenger]
+    if passenger.current_leg().was_left_behind { break }
+    passenger.leave_behind()
   }
 }
 

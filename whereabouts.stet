@@ -39,7 +39,7 @@ spec fn nobody_is_lost(arrivals: [Arrival], landings: Landings, passengers: [Pas
 
 spec fn is_on_the_way(arrival: Arrival, passengers: [Passenger]) -> Bool {
   leg = passengers.get(arrival.passenger)?.current_leg() else return false
-  leg.boarding is none and leg.waiting_since_ms == arrival.time_ms
+  leg.boarding is none and leg.waiting_since_ms == arrival.time_ms and not leg.was_left_behind
 }
 
 spec fn is_waiting(waiter: Waiter, floor: Floor, passengers: [Passenger]) -> Bool {
@@ -54,6 +54,27 @@ spec fn queues_match(calls: [Call], passengers: [Passenger], now_ms: Int) -> Boo
   every call in calls {
     every waiter in call.queue.items() {
       is_waiting(waiter, call.floor, passengers) and waiter.since_ms <= now_ms
+    }
+  }
+}
+
+spec fn shuts_full(was: Car, now: Car) -> Bool {
+  was.doors.state is not :closed and now.doors.state is :closed and now.riders.size == now.capacity
+}
+
+spec fn is_marked(passengers: [Passenger], id: Size) -> Bool {
+  id < passengers.size and passengers[id].current_leg().was_left_behind
+}
+
+// Everyone who is ahead of someone that a full car has left was left too.
+spec fn marked_stand_first(calls: [Call], passengers: [Passenger]) -> Bool {
+  every call in calls {
+    every place, waiter in call.queue.items() {
+      every ahead in 0..place {
+        if is_marked(passengers, waiter.passenger) {
+          is_marked(passengers, call.queue.items()[ahead].passenger)
+        }
+      }
     }
   }
 }
@@ -96,7 +117,11 @@ proof fn met_queues_are_takeable(tower: Tower, index: Size) {
 
   claim every id: Size {
     if tower.could_take(car, id) {
-      any call in tower.landings.calls { call.is_met_by(index, car) and call.has(id) }
+      any call in tower.landings.calls {
+        call.is_met_by(index, car)
+          and call.has(id)
+          and call.since_ms() <= tower.passengers[id].current_leg().waiting_since_ms
+      }
     }
   }
 

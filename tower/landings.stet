@@ -35,8 +35,14 @@ pub type Landings { pub readonly calls: List<Call> = [] }
 pub fn Landings.new() -> Landings { Landings {} }
 
 // How many places in the queues this passenger has.
-pub spec fn Landings.places_of(self, passenger: Int) -> Int {
-  @calls.sum(call => call.queue.items().count(waiter => waiter.passenger == passenger))
+pub spec fn Landings.places_of(self, passenger: Int) -> Int { places_among(@calls, passenger) }
+
+spec fn places_among(calls: [Call], passenger: Int) -> Int {
+  calls.sum(call => places_in(call.queue.items(), passenger))
+}
+
+spec fn places_in(queue: [Waiter], passenger: Int) -> Int {
+  queue.count(waiter => waiter.passenger == passenger)
 }
 
 pub spec fn Call.has(self, passenger: Int) -> Bool {
@@ -47,6 +53,42 @@ pub proof fn places_are_in_queues(landings: Landings) {
   claim every id: Size {
     (landings.places_of(id) > 0) == any call in landings.calls { call.has(id) }
   }
+}
+
+// If nobody has two places, the people in one queue differ from each other and from all the rest.
+pub proof fn single_places_are_distinct(landings: Landings, at: Size) {
+  require at < landings.calls.size, every id: Size { landings.places_of(id) <= 1 }
+
+  spec calls = landings.calls
+  spec queue = calls[at].queue.items()
+
+  claim every place, waiter in queue {
+    (every ahead in 0..place { queue[ahead].passenger != waiter.passenger })
+      and every other, call in calls { other == at or not call.has(waiter.passenger) }
+  } by {
+    is_only_place(landings, at, place)
+  }
+}
+
+proof fn is_only_place(landings: Landings, at: Size, place: Size) {
+  require at < landings.calls.size, place < landings.calls[at].queue.items().size
+
+  spec calls = landings.calls
+  spec queue = calls[at].queue.items()
+  spec id = queue[place].passenger
+
+  require landings.places_of(id) <= 1
+
+  claim every ahead in 0..place { queue[ahead].passenger != id }
+  claim every other, call in calls { other == at or not call.has(id) }
+
+  prove places_in(queue, id)
+    == places_in(queue[..place], id) + 1 + places_in(queue[place + 1..], id)
+  prove landings.places_of(id)
+    == places_among(calls[..at], id) + places_in(queue, id) + places_among(calls[at + 1..], id)
+  prove places_in(queue[..place], id) == 0
+  prove every call in calls[..at] { not call.has(id) }
+  prove every call in calls[at + 1..] { not call.has(id) }
 }
 
 // Whether each call lists just the cars that link its floor to that of anyone in its queue.
@@ -115,6 +157,16 @@ pub fn Landings.take_next(edit self, index: Size, car: Car) -> Waiter? {
       and every call in old @calls {
         if call.is_met_by(index, car) { waiter.since_ms <= call.since_ms() }
       }
+  }
+
+  // Everyone else stays as they stood.
+  claim every call in @calls {
+    any was in old @calls {
+      call.floor == was.floor
+        and call.cars == was.cars
+        and (call.queue.items() == was.queue.items()
+          or call.queue.items() == was.queue.items()[1..])
+    }
   }
 
   var oldest: Size? = none
