@@ -5,7 +5,7 @@
 
 part laws, whereabouts
 
-import ./tower/building { BadTower, CarSpec, build_cars, build_floors }
+import ./tower/building { BadTower, CarSpec, are_at_heights, build_cars, build_floors, is_built_as }
 import ./tower/car { Car, Rider }
 import ./tower/dispatch { Promises, dispatch }
 import ./tower/floor { Floor }
@@ -87,14 +87,15 @@ pub type Tower {
   claim every passenger in @passengers {
     has_steps_in_order(passenger.legs, @transfer_ms, @clock_ms)
   }
-  claim every method { @transfer_ms == old @transfer_ms }
+  claim every method { @floors == old @floors and @transfer_ms == old @transfer_ms }
   // **Capacity.** The riders that a car counts are the passengers who are reported to be in it.
   claim riders_match(@cars, @passengers)
-  // Each car keeps the size that it was built with.
+  // Each car keeps the size, floors and motor that it was built with.
   claim every method {
     @cars.size == old @cars.size
-      and every i in 0..@cars.size { @cars[i].capacity == (old @cars)[i].capacity }
+      and every i in 0..@cars.size { @cars[i].is_built_like((old @cars)[i]) }
   }
+  claim every number, floor in @floors { floor.number == number }
 
 spec fn keeps_records(was: [Passenger], now: [Passenger], start_ms: Int, end_ms: Int) -> Bool {
   start_ms <= end_ms
@@ -108,10 +109,12 @@ export fn Tower.new(floor_heights_mm: [Int], cars: [CarSpec], transfer_ms: Int) 
     fails BadTower {
   claim if succeeds {
     result.cars.size == cars.size
-      and every i in 0..cars.size { result.cars[i].capacity == cars[i].capacity }
+      and every i in 0..cars.size { is_built_as(result.cars[i], cars[i], result.floors) }
   }
 
-  claim if succeeds { result.transfer_ms == transfer_ms }
+  claim if succeeds {
+    are_at_heights(result.floors, floor_heights_mm) and result.transfer_ms == transfer_ms
+  }
 
   floors = build_floors(floor_heights_mm)
   walk_ms = Delay.of(transfer_ms) else fail :bad_transfer_time
@@ -124,6 +127,10 @@ export fn Tower.new(floor_heights_mm: [Int], cars: [CarSpec], transfer_ms: Int) 
 export fn Tower.add_passenger(edit self, arrival_ms: Int, from: Int, to: Int) -> Int fails Refusal {
   claim if fails { identical(self, old self) } else { result == old @passengers.size }
   claim if succeeds { @passengers[result].legs[0].waiting_since_ms == arrival_ms }
+  claim if succeeds {
+    @passengers[result].route.first()?.number == from
+      and @passengers[result].route.last()?.number == to
+  }
 
   @check_time(arrival_ms)
   start = @floors.get(from) else fail :no_such_floor
@@ -181,6 +188,16 @@ export fn Tower.car(self, car: Int) -> CarView? {
 
   claim if result is some(view) and view.velocity_mm_s != 0 {
     view.doors is :closed and view.doors_percent_open == 0
+  }
+
+  claim if result is some(view) {
+    view.velocity_mm_s.abs() * units.speed_unit <= @cars[car].drive.top_speed
+  }
+
+  claim if result is some(view) and view.doors is not :closed {
+    any floor in @cars[car].floors {
+      view.stop == floor.number and view.height_mm == floor.height / units.nanometers_per_mm
+    }
   }
 
   view_of(try @cars.get(car))

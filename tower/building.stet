@@ -50,7 +50,15 @@ export fn BadTower.message(self) -> Text {
   }
 }
 
+pub spec fn are_at_heights(floors: [Floor], heights_mm: [Int]) -> Bool {
+  floors.size == heights_mm.size and every number, floor in floors {
+    floor.number == number and floor.height == heights_mm[number] * units.nanometers_per_mm
+  }
+}
+
 pub fn build_floors(heights_mm: [Int]) -> List<Floor> fails BadTower {
+  claim if succeeds { are_at_heights(result, heights_mm) }
+
   if heights_mm.size < 2 { fail :too_few_floors }
 
   var floors = List<Floor>()
@@ -78,13 +86,16 @@ pub fn build_cars(floors: [Floor], specs: [CarSpec]) -> List<Car> fails BadTower
   cars
 }
 
+// Whether the car that the rules are proved for is the one that the caller asked for.
+pub spec fn is_built_as(car: Car, wanted: CarSpec, floors: [Floor]) -> Bool {
+  car.capacity == wanted.capacity
+    and car.drive.top_speed == wanted.speed_mm_s * units.speed_unit
+    and car.drive.acceleration == wanted.acceleration_mm_s2 * units.acceleration_unit
+    and car.floors == floors.filter(floor => wanted.floors.has(floor.number))
+}
+
 fn build_car(floors: [Floor], wanted: CarSpec) -> Car fails CarSetting {
-  // The car that the rules are proved for is the one that the caller asked for.
-  claim if succeeds {
-    result.capacity == wanted.capacity
-      and result.drive.top_speed == wanted.speed_mm_s * units.speed_unit
-      and result.drive.acceleration == wanted.acceleration_mm_s2 * units.acceleration_unit
-  }
+  claim if succeeds { is_built_as(result, wanted, floors) }
 
   if not wanted.floors.all(number => 0 <= number < floors.size) { fail :floors }
   served = floors.filter(floor => wanted.floors.has(floor.number))

@@ -36,12 +36,8 @@ pub type Car {
       and every rider in @riders { @stop.height >= rider.floor.height }
   }
   claim every rider in @riders { @floors.has(rider.floor) }
+  claim every method { @is_built_like(old self) }
   // The same rules as a rider would feel them, across any one change to the car.
-  claim every method {
-    @capacity == old @capacity
-      and @drive.top_speed == old @drive.top_speed
-      and @drive.acceleration == old @drive.acceleration
-  }
   claim every method {
     @drive.height == old @drive.height or (old @doors.are_closed() and @doors.are_closed())
   }
@@ -54,6 +50,13 @@ pub type Car {
         or old @drive.height >= @drive.height >= rider.floor.height
     }
   }
+
+pub spec fn Car.is_built_like(self, other: Car) -> Bool {
+  @capacity == other.capacity
+    and @floors == other.floors
+    and @drive.top_speed == other.drive.top_speed
+    and @drive.acceleration == other.drive.acceleration
+}
 
 // The car starts at its lowest floor.
 pub fn Car.new(

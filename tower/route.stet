@@ -9,6 +9,8 @@ data Approach { rides: Size, distance: Int, previous: Floor }
 // Returns the floors where a passenger starts, changes cars and ends, or none if no cars link them.
 // The route has the fewest rides, and of those the least travel.
 pub fn find_route(cars: [Car], floor_count: Size, from: Floor, to: Floor) -> List<Floor>? {
+  claim if result is some(floors) { floors.first() == from and floors.last() == to }
+
   var best = List<Approach?>.filled(floor_count, none), frontier: List<Floor> = [from]
   best[from.number] = Approach { rides: 0, distance: 0, previous: from }
 
