@@ -151,6 +151,17 @@ test "a call moves to another car when the doors of its own are held" {
   expect tower.journey(0)?.ride_ms == if is_held { 149_000 } else { 38_000 }
 }
 
+test "held doors are noticed on the next tick, and not the next second" {
+  var tower =
+    tower_of([spec_serving(all_floors), CarSpec { ..spec_serving(all_floors), speed_mm_s: 500 }])
+  tower.add_all([(0, 0, 9), (1000, 5, 9)])
+  tower.advance_to(7100)
+  expect tower.car(1)?.stop == 0
+  tower.hold_doors(0, 120_000)
+  tower.advance_to(7150)
+  expect tower.car(1)?.stop == 5
+}
+
 test "in the morning, idle cars go back to the lobby before they're called" {
   var tower = tower_of([spec_serving(all_floors), spec_serving(all_floors)])
   tower.add_all([(0, 0, 20), (0, 0, 19), (0, 0, 18), (0, 0, 17), (300_000, 0, 5)])

@@ -9,17 +9,22 @@ import /tower/units { tick_ms }
 
 data Design { heights_mm: List<Int>, cars: List<CarSpec>, transfer_ms: Int }
 
-// Uneven floors, and a mix of cars whose delays aren't whole ticks.
+// Uneven floors, and a mix of cars whose delays aren't whole ticks. In a zoned tower each car has
+// its own stretch of floors, so that many journeys take three rides or more.
 fn random_design(edit rng: Rng) -> Design {
   var heights_mm: List<Int> = [rng.below(9000) - 9000]
   for below in 0..1 + rng.below(11) { heights_mm.push(heights_mm[below] + 1 + rng.below(6000)) }
 
   numbers = List.filled_by(heights_mm.size, number => number)
   var cars = List<CarSpec>()
-  for _ in 0..1 + rng.below(5) {
+  car_count = 1 + rng.below(5)
+  is_zoned = rng.chance(0.3) and car_count < numbers.size
+  top = numbers.size - 1
+  for index in 0..car_count {
+    zone = copy numbers[top * index / car_count..top * (index + 1) / car_count + 1]
     count = if rng.chance(0.5) { numbers.size } else { 2 + rng.below(numbers.size - 1) }
     cars.push(CarSpec {
-      floors: rng.sample(numbers, count),
+      floors: if is_zoned { zone } else { rng.sample(numbers, count) },
       capacity: 1 + rng.below(5),
       speed_mm_s: 500 + rng.below(8000),
       acceleration_mm_s2: 200 + rng.below(2000),
@@ -237,6 +242,43 @@ test "in any tower the rules hold and the reports are exact on every tick, and e
 ) {
   set_time_limit(120s)
   watch_random_tower(seed)
+}
+
+test "a busy tower ends up the same, whether it's run by ticks or in long strides" (seed: u32) {
+  set_time_limit(120s)
+  var rng = random.new(seed)
+  design = random_design(edit rng)
+  empty = Tower(design.heights_mm, design.cars, design.transfer_ms)
+  var draft = copy empty, by_ticks = copy empty, by_strides = copy empty
+  trips = add_random_passengers(edit draft, design.heights_mm.size, edit rng)
+    .sorted_by(trip => trip.arrival_ms)
+
+  // One tower hears of everyone at the start, and the other at the last moment.
+  for trip in trips {
+    _ = by_strides.add_passenger(trip.arrival_ms, trip.from, trip.to)
+  }
+
+  var unannounced = Deque.of(trips)
+  while by_strides.undelivered() > 0 {
+    expect by_strides.now_ms() < 3 * 3_600_000
+    by_strides.advance_to(by_strides.now_ms() + rng.below(200_000))
+    while by_ticks.now_ms() < by_strides.now_ms() {
+      end_ms = by_ticks.now_ms() + tick_ms
+      while unannounced.first() is some(trip) and trip.arrival_ms < end_ms {
+        _ = by_ticks.add_passenger(trip.arrival_ms, trip.from, trip.to)
+        unannounced.pop_front()
+      }
+
+      by_ticks.advance_to(end_ms)
+    }
+
+    (car, hold_ms) = (rng.below(design.cars.size), rng.below(20_000))
+    by_ticks.hold_doors(car, hold_ms) catch :doors_closed {}
+    by_strides.hold_doors(car, hold_ms) catch :doors_closed {}
+  }
+
+  expect look_at(by_ticks, design.cars.size, trips.size)
+    == look_at(by_strides, design.cars.size, trips.size)
 }
 
 test "a crowd that never lets up doesn't starve another floor" {
