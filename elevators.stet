@@ -378,6 +378,7 @@ fn Tower.mark_queue(edit self, at: Size) {
 fn Tower.set_clock(edit self, time_ms: Int) {
   proved require @clock_ms <= time_ms and time_ms % tick_ms == 0
   claim @clock_ms == time_ms
+  claim every arrival in @arrivals.items() { time_ms < arrival.time_ms }
 
   @clock_ms = time_ms
   while @arrivals.peek() is some(next) and next.time_ms <= @clock_ms {

@@ -40,10 +40,10 @@ test "an idle car is sent before a busy one is delayed" {
   expect pickups([car_at(0), car_at(0)], [(0, 5, 0), (1, 20, 0)]) == [[5], [20]]
 }
 
-test "an overdue call is served before a newer crowd that would fill the car" {
+test "a call that has waited 60 s is served before a newer crowd that would fill the car" {
   trips: List<(Int, Size, Size)> = [(0, 5, 0), (9000, 8, 0), (9000, 8, 0)]
-  expect pickups([car_at(10)], trips, overdue_ms - 1) == [[8, 5]]
-  expect pickups([car_at(10)], trips, overdue_ms) == [[5]]
+  expect pickups([car_at(10)], trips, 59_999) == [[8, 5]]
+  expect pickups([car_at(10)], trips, 60_000) == [[5]]
 }
 
 test "the car that was sent for an overdue call keeps coming when a sooner one is sent too" {
