@@ -3,6 +3,7 @@
 ## Open questions
 - **When does a wait end?** The spec doesn't say. Here it ends when the passenger steps into the car. Lift engineers often stop the clock when the doors begin to open, which gives figures a few seconds lower.
 - **Do passengers choose their floor at the landing?** Here they don't. Landings have up and down buttons, and the controller can tell how many people are waiting, but not where they're going.
+- **Is a car full if its last places are kept for an overdue call?** Here it isn't, so the people that it leaves aren't counted as left behind. They keep their waiting time and their place either way.
 
 ## Rules that must always hold
 1. A car never holds more people than its capacity.

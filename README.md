@@ -68,21 +68,34 @@ The office's rush takes about 50 ms to run. A day of 24,000 trips with 101 floor
 
 ## What's proved
 
-The dispatcher only makes requests, and each car refuses any that's unsafe (tower/car.stet). So these hold whatever it decides:
+The dispatcher only makes requests, and each car refuses any that's unsafe (tower/car.stet). So these hold whatever it decides, for the floors, capacities and motors that you described:
 
-- A car never holds more riders than the capacity that you gave it.
+- A car never holds more riders than its capacity. The riders that `car` counts are just the passengers whom `journey` and `ride` report as riding in it.
 - A car only moves with its doors shut. They only open when it's at rest and level with a floor that it serves.
 - A car never accepts a stop that it can't brake for. It keeps within its top speed and acceleration, and doesn't overshoot.
 - A car never moves away from a rider's floor or past it, and only lets a rider out there.
-- The time at which a passenger's wait began never changes, whether or not a full car leaves them. Until they step in, the wait that `ride` reports is all the time since then.
+
+The rules of motion are proved for each step of a car. That the tower gives it one step in every 50 ms is only tested.
+
+These hold for passengers, after any series of calls (elevators.stet, laws.stet and whereabouts.stet):
+
+- Nobody is lost or in two places. Each is on the way to a landing, in one queue, in one car, or delivered to the floor that you gave. `undelivered` counts all but the last kind.
+- The time at which a wait began never changes, whether or not a full car leaves the passenger. Until they step in, the wait that `ride` reports is all the time since then.
+- Once they step in, only that ride's riding time changes. Once they step out, nothing in it does, and once they're delivered, nothing in `journey` does.
+- `journey` adds up all their rides, and says that they were left behind if any ride does. Each walk takes `transfer_ms`, and the waits, rides and walks add up to the time from arrival to delivery.
+- Whoever steps into a car has waited longest of those that it could take. The order of people who came at the same moment is only tested.
+- When a car shuts its doors full, it marks as left behind everyone that it could have taken, and nobody else. One that shuts them with room marks nobody.
+
+The proofs cover calls that return. None says that a car ever comes.
 
 ## What's only tested
 
-- That everyone is delivered, that people board in the order they came, and that a crowd doesn't starve another floor. Random towers are watched from outside on every tick.
-- Routes, which are compared with trying every route, and the totals that `journey` reports.
+- That everyone is delivered, and that a crowd doesn't starve another floor. tests/starvation.tests has the traffic that once did, and random steady traffic.
+- `waiting_at`, and that nothing else marks a passenger as left behind. On every tick of random towers, an outside observer works out the passengers' figures for itself.
+- Routes between their two ends, which are compared with trying every route.
 - Door timings, arrival estimates, the choice of car, and parking. Capacity in a morning rush is within 3% of the textbook round-trip formula.
 - That the results don't depend on how you slice up the time.
 - That every valid tower and passenger is accepted.
-- The conversion of heights and speeds to and from millimeters, and the C interface (test/hosts.sh).
+- The exact height and velocity that `car` reports between floors, and the C interface (test/hosts.sh).
 
-Arithmetic, indexes, and that a car can do what the dispatcher asks, are checked at run time. A failure there would be a bug in the library, and aborts the process unless the call is inside `elevators_TRY`.
+Arithmetic, indexes, that a car can do what the dispatcher asks, and that it can take the person at the head of its queue, are checked at run time. A failure there would be a bug in the library, and aborts the process unless the call is inside `elevators_TRY`.
