@@ -52,6 +52,12 @@ pub proof fn a_finished_journey_stays_fixed(was: Tower, now: Tower, passenger: I
   claim if was.journey(passenger)?.stage == :delivered {
     now.journey(passenger) == was.journey(passenger)
   }
+
+  // The record is the same, and none of its figures still depends on the clock.
+  prove if was.passengers.get(passenger) is some(record) and record.is_delivered() {
+    now.passengers[passenger].legs == record.legs
+      and every leg in record.legs { leg.boarding is not none and leg.alighted_ms is not none }
+  }
 }
 
 // `Tower.car` counts the passengers that `is_riding_in` picks out, and this says who those are.

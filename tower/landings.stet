@@ -84,11 +84,6 @@ proof fn is_only_place(landings: Landings, at: Size, place: Size) {
 
   prove places_in(queue, id)
     == places_in(queue[..place], id) + 1 + places_in(queue[place + 1..], id)
-  prove landings.places_of(id)
-    == places_among(calls[..at], id) + places_in(queue, id) + places_among(calls[at + 1..], id)
-  prove places_in(queue[..place], id) == 0
-  prove every call in calls[..at] { not call.has(id) }
-  prove every call in calls[at + 1..] { not call.has(id) }
 }
 
 // Whether each call lists just the cars that link its floor to that of anyone in its queue.
