@@ -130,6 +130,17 @@ test "someone gets into a full car once a rider has got out to make room" {
   expect tower.waits() == [2000, 3000, 22_000]
 }
 
+test "someone gets into a car that opens going their way, though another was sent for them" {
+  var tower =
+    tower_of([spec_serving(all_floors), CarSpec { ..spec_serving(all_floors), speed_mm_s: 500 }])
+
+  // Car 0 lets a rider out on floor 4. The dispatcher would rather save the place for floor 6.
+  tower.add_all([(0, 0, 4), (0, 0, 9), (10_000, 6, 9), (15_000, 4, 9)])
+  tower.advance_to(300_000)
+  expect tower.ride(3, 0)?.car == 0 and tower.journey(3)?.wait_ms == 7000
+  expect tower.undelivered() == 0
+}
+
 test "closing doors reopen for one latecomer, but not for a second" {
   var tower = tower_of([spec_serving(all_floors, 9)])
   tower.add_all([(0, 0, 1), (7000, 0, 1), (13_000, 0, 1)])
