@@ -174,10 +174,36 @@ fn Observer.follow(edit self, design: Design, id: Int, was: Scene, now: Scene) {
 
 fn is_left_behind(ride: Ride, car: CarSpec, before: CarView, after: CarView) -> Bool {
   has_shut = before.doors is not :closed and after.doors is :closed
-  could_take_them = after.stop == ride.from
-    and (after.heading is :up) == (ride.to > ride.from)
+  has_shut and after.riders == car.capacity and after.stop == ride.from and suits(ride, car, after)
+}
+
+fn suits(ride: Ride, car: CarSpec, view: CarView) -> Bool {
+  (view.heading is :up) == (ride.to > ride.from)
+    and car.floors.has(ride.from)
     and car.floors.has(ride.to)
-  has_shut and after.riders == car.capacity and could_take_them
+}
+
+// A car with riders and room doesn't begin to close its doors on anyone who is going its way,
+// unless someone further on is overdue.
+fn check_nobody_is_shut_out(design: Design, index: Int, was: Scene, now: Scene, all: [Observer]) {
+  (car, view) = (design.cars[index], now.cars[index])
+  is_leaving = was.cars[index].doors is :open and view.doors is not :open
+  if not is_leaving or not 0 < view.riders < car.capacity { return }
+
+  rides = all.flat_map(observer => observer.rides).filter(ride => suits(ride, car, view))
+  is_keeping_places = rides.any(ride => {
+    is_further_on = if view.heading is :up { ride.from > view.stop } else { ride.from < view.stop }
+
+    // The dispatcher may take a second to notice that they have gone.
+    is_recent = ride.waiting_since_ms + ride.wait_ms >= was.time_ms - 1000
+    is_further_on and is_recent and ride.wait_ms >= 60_000
+  })
+
+  for ride in rides {
+    if ride.from == view.stop and ride.waiting_since_ms < was.time_ms {
+      expect ride.car is not none or is_keeping_places
+    }
+  }
 }
 
 fn Observer.check_reports(self, tower: Tower, id: Int, transfers: Int) {
@@ -225,6 +251,10 @@ fn watch_random_tower(seed: Int) {
       check_passenger(design, id, was, now)
       observers[id].follow(design, id, was, now)
       observers[id].check_reports(tower, id, was.journeys[id].transfers)
+    }
+
+    for index in 0..design.cars.size {
+      check_nobody_is_shut_out(design, index, was, now, observers)
     }
 
     check_head_counts(tower, design.heights_mm.size, observers)
