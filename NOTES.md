@@ -19,7 +19,7 @@
 - A delay is rounded up to whole ticks. A passenger's wait is counted from the exact time that they came.
 - A passenger's route has the fewest rides, and of those the least travel. It's chosen when they're added, and ignores how busy the cars are. One with no route, or who is already on their floor, is refused.
 - A passenger's wait is the sum of their waits at each landing. The walk between cars counts as neither waiting nor riding.
-- People go through a doorway one at a time. Riders get out first, and then people get in by how long they've waited, if the car is going their way and serves their next floor.
+- People go through a doorway one at a time. Riders get out first, and then people get in by how long they've waited, if the car is going their way and serves their next floor. A car that still has riders takes them even if another was sent for them. An empty one has no way of its own, and only takes a call that it's given.
 - Calls are shared out afresh every second, and whenever a call is made, a car arrives, or doors shut or are held. The oldest call chooses first. It takes the car with the earliest estimated arrival, counting any delay to that car's other calls, and takes more cars until its whole queue has a place.
 - Once a call has waited 60 s, no newer call is given the places that it needs. A car may then pass a crowd, let a rider out there without taking anyone on, or stop loading before it's full.
 - The first car that's sent for such an overdue call keeps coming until the person at its head has boarded, even if a sooner car is sent too. One of them may then find nobody there.

@@ -17,7 +17,7 @@ pub type Car {
   pub readonly heading: Direction = :up,
   pub readonly riders: List<Rider> = [],
   pub readonly kept_places: Size = 0,  // Room that nobody at this stop may have.
-  is_answering: Bool = false,  // Whether the doors are open for a call.
+  is_answering: Bool = false,  // Whether the doors are open for people to get in.
   openings: Size = 0,  // How often the doors have opened at this stop with riders aboard.
 }
   // **Capacity.**
@@ -106,8 +106,13 @@ pub fn Car.last_floor(self, direction: Direction) -> Floor {
 }
 
 // Whether the car's doors are open, or opening, for people who are going its way. That's only so
-// once it has answered their call, since its room may be promised to people further on.
+// once the dispatcher has had it answer, since its room may be promised to people further on.
 pub fn Car.is_loading(self) -> Bool { @is_answering and @doors.state is :opening | :open }
+
+// Whether the car stands open with riders who are all going further, so that its way is settled.
+pub fn Car.is_open_midway(self) -> Bool {
+  @doors.state is :open and not @riders.is_empty() and not @has_rider_for_stop()
+}
 
 // Doors open a second time for latecomers, but not a third, or a trickle of them could keep the
 // riders from ever leaving.

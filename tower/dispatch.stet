@@ -30,6 +30,9 @@ pub fn dispatch(
       idle.push(Spot { car: index, floor: plan.nearest_stop })
     }
 
+    // Anyone who is going its way gets in, even if another car was sent for them.
+    if car.is_open_midway() and not car.answer(car.heading) { panic("an open car is at rest") }
+
     // People board between one dispatch and the next, so the car itself has to stop them.
     if car.is_loading() { car.keep_places(plan.places_to_keep(car)) }
   }
