@@ -63,13 +63,16 @@ test "nor does a carful that comes each time the doors open" {
 // Some people who come once in every period, at `offset_ms` from its start.
 data Party { offset_ms: Int, from: Int, to: Int, people: Int }
 
-fn run_period(edit tower: Tower, period_ms: Int, parties: [Party]) {
+fn add_parties(edit tower: Tower, start_ms: Int, parties: [Party]) {
   for party in parties {
     for _ in 0..party.people {
-      _ = tower.add_passenger(tower.now_ms() + party.offset_ms, party.from, party.to)
+      _ = tower.add_passenger(start_ms + party.offset_ms, party.from, party.to)
     }
   }
+}
 
+fn run_period(edit tower: Tower, period_ms: Int, parties: [Party]) {
+  add_parties(edit tower, tower.now_ms(), parties)
   tower.advance_to(tower.now_ms() + period_ms)
 }
 
@@ -85,6 +88,36 @@ test "cars that are delayed in turn don't pass an overdue call between them for 
   lone = tower.add_passenger(60_000, 9, 0)
   while tower.now_ms() < 900_000 { run_period(edit tower, period_ms, parties) }
   expect tower.journey(lone)?.stage == :delivered
+}
+
+test "nor do they when the first car that was sent has its doors held" {
+  parties = [
+    Party { offset_ms: 2000, from: 2, to: 1, people: 13 },
+    Party { offset_ms: 6000, from: 0, to: 2, people: 11 },
+  ]
+  var tower = office_tower(3, 13)
+  lone = tower.add_passenger(6000, 9, 0)
+  for start_ms in 0..900_000 by 13_000 { add_parties(edit tower, start_ms, parties) }
+  tower.advance_to(67_000)
+  tower.hold_doors(1, 3_600_000)
+  tower.advance_to(900_000)
+  expect wait_of(tower, lone) < 240_000
+}
+
+test "doors that are held a second at a time don't keep a call from an idle car" {
+  var tower = office_tower(2, 4)
+
+  // One car parks on floor 9, and the other opens in the lobby.
+  _ = tower.add_passenger(0, 9, 8)
+  _ = tower.add_passenger(0, 9, 8)
+  _ = tower.add_passenger(0, 0, 5)
+  lone = tower.add_passenger(100_000, 1, 3)
+  for time_ms in 1000..600_000 by 1000 {
+    tower.advance_to(time_ms)
+    tower.hold_doors(1, 1000)
+  }
+
+  expect wait_of(tower, lone) < 90_000
 }
 
 test "in any steady traffic, the longest wait ends within three sweeps of being overdue" (
