@@ -120,15 +120,14 @@ test "doors that are held a second at a time don't keep a call from an idle car"
   expect wait_of(tower, lone) < 90_000
 }
 
-test "in any steady traffic, the longest wait ends within three sweeps of being overdue" (
-  seed: u32,
-) {
-  set_time_limit(120s)
-  var rng = random.new(seed)
-  capacity = 1 + rng.below(4)
-  var tower = office_tower(1 + rng.below(3), capacity)
-  lone = rng.sample(all_floors, 2)
-  _ = tower.add_passenger(60_000, lone[0], lone[1])
+fn add_stray(edit tower: Tower, arrival_ms: Int, edit rng: random.Rng) {
+  trip = rng.sample(all_floors, 2)
+  _ = tower.add_passenger(arrival_ms, trip[0], trip[1])
+}
+
+// Adds a lone passenger, and half an hour of parties who come at regular times.
+fn add_steady_traffic(edit tower: Tower, capacity: Int, edit rng: random.Rng) {
+  add_stray(edit tower, 60_000, edit rng)
 
   period_ms = (5 + rng.below(60)) * 1000
   busy_floors = all_floors[..2 + rng.below(9)]
@@ -139,17 +138,64 @@ test "in any steady traffic, the longest wait ends within three sweeps of being 
     parties.push(Party { offset_ms: rng.below(period_ms), from: trip[0], to: trip[1], people })
   }
 
-  while tower.now_ms() < 1_800_000 { run_period(edit tower, period_ms, parties) }
+  for period in 0..1_800_000.ceil_div(period_ms) {
+    add_parties(edit tower, period * period_ms, parties)
+  }
+}
 
+// Each wait ends within three sweeps of being both the longest and overdue, or of `start_ms`.
+fn check_waits(tower: Tower, capacity: Int, start_ms: Int) {
   // At worst a car takes 4 s to reach each floor, works its doors twice there at 5.5 s a time, and
   // changes all its riders, each of whom comes just as the doors' pause ends.
   sweep_ms = all_floors.size * (4000 + 2 * 5500 + capacity * 3500)
-  var earlier_gone_ms = 0
+  var turn_ms = start_ms
   for ride in first_rides(tower).sorted_by(ride => ride.waiting_since_ms) {
     end_ms = ride.waiting_since_ms + ride.wait_ms
-    expect end_ms <= max(earlier_gone_ms, ride.waiting_since_ms + 60_000) + 3 * sweep_ms
-    earlier_gone_ms = max(earlier_gone_ms, end_ms)
+    expect end_ms <= max(turn_ms, ride.waiting_since_ms + 60_000) + 3 * sweep_ms
+    turn_ms = max(turn_ms, end_ms)
   }
+}
+
+test "in any steady traffic, the longest wait ends within three sweeps of being overdue" (
+  seed: u32,
+) {
+  set_time_limit(120s)
+  var rng = random.new(seed)
+  capacity = 1 + rng.below(4)
+  var tower = office_tower(1 + rng.below(3), capacity)
+  add_steady_traffic(edit tower, capacity, edit rng)
+  tower.advance_to(1_900_000)
+  check_waits(tower, capacity, 0)
+}
+
+test "it still does when some cars' doors are held, for long or again and again" (seed: u32) {
+  set_time_limit(120s)
+  var rng = random.new(seed)
+  capacity = 1 + rng.below(4)
+  cars = List.filled_by(2 + rng.below(3), car => car)
+  var tower = office_tower(cars.size, capacity)
+  if rng.chance(0.5) { add_steady_traffic(edit tower, capacity, edit rng) }
+
+  // Each of these is caught when it next opens, and is never let go.
+  unlucky = rng.sample(cars, 1 + rng.below(cars.size - 1))
+  hold_ms = rng.below(if rng.chance(0.5) { 3000 } else { 600_000 })
+  var caught = Set<Int>(), last_caught_ms = 0
+  for time_ms in rng.below(300_000)..1_900_000 by 1000 {
+    tower.advance_to(time_ms)
+
+    // Stray passengers come one at a time, so that none is rescued by a car sent for the next.
+    if all_floors.all(floor => tower.waiting_at(floor) == 0) and rng.chance(0.1) {
+      add_stray(edit tower, time_ms, edit rng)
+    }
+
+    for car in unlucky {
+      tower.hold_doors(car, hold_ms) catch :doors_closed { continue }
+      if not caught.has(car) { last_caught_ms = time_ms }
+      caught.add(car)
+    }
+  }
+
+  check_waits(tower, capacity, last_caught_ms)
 }
 
 fn first_rides(tower: Tower) -> List<Ride> {
