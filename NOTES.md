@@ -11,7 +11,7 @@
 3. A car never accepts a stop that it can't brake for, and never goes faster or brakes harder than it was built to.
 4. A car never reverses while a rider's floor lies ahead, and never carries a rider past their floor.
 5. A passenger who is left by a full car keeps their original waiting time, and their place in the queue.
-6. Everyone who is accepted gets to their floor, and a crowd on one floor can't keep another floor waiting for ever.
+6. Everyone who is accepted gets to their floor, unless doors that they depend on are held for ever. A crowd on one floor can't keep another floor waiting for ever, and nor can a held car while another could come.
 7. The same tower and the same passengers give the same results, however the caller slices up the time.
 
 ## Other rules
@@ -23,6 +23,7 @@
 - Calls are shared out afresh every second, and whenever a call is made, a car arrives, or doors shut or are held. The oldest call chooses first. It takes the car with the earliest estimated arrival, counting any delay to that car's other calls, and takes more cars until its whole queue has a place.
 - Once a call has waited 60 s, no newer call is given the places that it needs. A car may then pass a crowd, let a rider out there without taking anyone on, or stop loading before it's full.
 - The first car that's sent for such an overdue call keeps coming until the person at its head has boarded, even if a sooner car is sent too. One of them may then find nobody there.
+- If that car's doors are held, a car that isn't held is sent as well, and keeps coming in the same way. A car counts as held from `hold_doors` until its doors shut.
 - A car with riders reopens its doors for latecomers once at each stop. `hold_doors` has no such limit, and doesn't stop people from getting in or out.
 - A passenger counts as left behind when a full car that could have taken them shuts its doors at their floor, and not when one passes without stopping, or leaves with places kept for an overdue call.
 - Cars that serve the same floors are parked together, as soon as they're idle. They're shared among floors in proportion to where the last 100 passengers that they could carry began to wait. Before the first of those, they stay put.

@@ -17,6 +17,7 @@ pub type Car {
   pub readonly heading: Direction = :up,
   pub readonly riders: List<Rider> = [],
   pub readonly kept_places: Size = 0,  // Room that nobody at this stop may have.
+  pub readonly is_held: Bool = false,  // From when someone holds the doors until they shut.
   is_answering: Bool = false,  // Whether the doors are open for people to get in.
   openings: Size = 0,  // How often the doors have opened at this stop with riders aboard.
 }
@@ -183,6 +184,7 @@ fn Car.open_doors(edit self) {
 pub fn Car.hold_doors(edit self, ms: Delay) -> Bool {
   if @doors.are_closed() { return false }
   @doors.hold(ms)
+  @is_held = true
   true
 }
 
@@ -230,6 +232,7 @@ pub fn Car.tick(edit self) {
     @doors.tick()
     if @doors.are_closed() {
       @is_answering = false
+      @is_held = false
       @kept_places = 0
     }
 

@@ -7,10 +7,10 @@ import ./landings { Call }
 import ./parking { Parking, Spot }
 import ./plan { Offer, Pickup, Plan, Visit, overdue_ms }
 
-// For the passenger at the head of each overdue call, the car that was first sent for them. It
-// keeps coming even if a sooner one is sent too. Otherwise two cars could pass a call back and
-// forth for ever, as newer calls delayed each in turn.
-pub type Promises = Map<Size, Size>
+// For the passenger at the head of each overdue call, the car that was first sent for them, and any
+// backups. These keep coming even if a sooner one is sent too. Otherwise two cars could pass a call
+// back and forth for ever, as newer calls delayed each in turn.
+pub type Promises = Map<Size, List<Size>>
 
 // Tells each car what to do next.
 pub fn dispatch(
@@ -77,24 +77,35 @@ fn assign_calls(cars: [Car], calls: [Call], edit promises: Promises, now_ms: Int
   for at in oldest_first {
     passenger = calls[at].first_passenger()
     while pickups[at].people > 0 {
-      (index, offer) = best_offer(cars, plans, calls[at], pickups[at]) else break
+      (index, offer) = best_offer(cars, plans, calls[at].cars, pickups[at]) else break
       accept(offer, edit plans[index], edit pickups[at])
-      if pickups[at].is_overdue and not promises.has(passenger) { promises[passenger] = index }
+      if pickups[at].is_overdue and not promises.has(passenger) { promises[passenger] = [index] }
     }
 
-    if promises.get(passenger) is some(index) {
-      keep_promise(cars[index], edit plans[index], pickups[at])
+    edit promised = promises.get(passenger) else continue
+    one_place = Pickup { ..pickups[at], people: 1 }
+    if promised.all(index => cars[index].is_held) {
+      if find_backup(cars, plans, calls[at], one_place) is some(index) { promised.push(index) }
     }
+
+    for index in promised { keep_promise(cars[index], edit plans[index], one_place) }
   }
 
   plans
 }
 
-// Has the car come with a place for one person, unless it's coming anyway. Only an older call can
-// leave it without one.
+// A hold can be renewed for ever, so an overdue call never relies on held cars alone. The backup is
+// a car that's coming anyway, if there's one.
+fn find_backup(cars: [Car], plans: [Plan], call: Call, pickup: Pickup) -> Size? {
+  free = call.cars.filter(index => not cars[index].is_held)
+  free.first_where(index => plans[index].picks_up(call.floor, call.direction))
+    else best_offer(cars, plans, free, pickup).map(((index, _)) => index)
+}
+
+// Has the car come, unless it's coming anyway. Only an older call can leave it without room.
 fn keep_promise(car: Car, edit plan: Plan, pickup: Pickup) {
   if plan.picks_up(pickup.floor, pickup.direction) { return }
-  if plan.offer(car, Pickup { ..pickup, people: 1 }) is some(offer) { plan = offer.plan }
+  if plan.offer(car, pickup) is some(offer) { plan = offer.plan }
 }
 
 fn pickup_for(call: Call, now_ms: Int) -> Pickup {
@@ -103,9 +114,9 @@ fn pickup_for(call: Call, now_ms: Int) -> Pickup {
 }
 
 // A tie goes to the car with the lowest number.
-fn best_offer(cars: [Car], plans: [Plan], call: Call, pickup: Pickup) -> (Size, Offer)? {
+fn best_offer(cars: [Car], plans: [Plan], among: [Size], pickup: Pickup) -> (Size, Offer)? {
   var best: (Size, Offer)? = none
-  for index in call.cars {
+  for index in among {
     offer = plans[index].offer(cars[index], pickup) else continue
     if best is some((_, rival)) and rival.cost_ms <= offer.cost_ms { continue }
     best = (index, offer)

@@ -58,6 +58,20 @@ test "the car that was sent for an overdue call keeps coming when a sooner one i
   expect promises.is_empty()
 }
 
+test "an overdue call whose car is held gets one more, and only one" {
+  var promises: Promises = Map(), cars = [car_at(4), car_at(20), car_at(15)]
+  expect cars[0].answer(:up)
+  expect pickups_after(edit promises, cars, [(0, 5, 9)], overdue_ms) == [[5], [], []]
+  expect cars[0].hold_doors(0)
+  for _ in 0..2 {
+    expect pickups_after(edit promises, cars, [(0, 5, 9)], overdue_ms) == [[5], [], [5]]
+  }
+
+  // Once its doors have shut, a car is trusted again.
+  while not cars[0].doors.are_closed() { cars[0].tick() }
+  expect pickups(cars, [(0, 5, 9)], overdue_ms) == [[5], [], []]
+}
+
 test "a car opens for a call where it stands, and sets off for one elsewhere" {
   var cars = [car_at(0), car_at(9)], promises: Promises = Map()
   dispatch(
