@@ -185,6 +185,16 @@ test "in the morning, idle cars go back to the lobby before they're called" {
   expect tower.journey(4)?.wait_ms == 2000
 }
 
+test "an empty car that's held elsewhere doesn't keep an idle one from the lobby" {
+  var tower = tower_of([spec_serving(all_floors, 9), spec_serving(all_floors, 9)])
+  tower.add_all([(0, 0, 7), (0, 0, 7), (0, 0, 7), (0, 9, 10), (0, 9, 10)])
+  tower.advance_to(30_000)
+  expect tower.car(0)?.stop == 7
+  tower.hold_doors(0, 3_600_000)
+  tower.advance_to(300_000)
+  expect tower.car(1)?.height_mm == 0
+}
+
 test "thousands of quiet years pass at once, and the clock works up to its limit" {
   var tower = tower_of([spec_serving(all_floors)])
   tower.add_all([(0, 0, 5), (max_time_ms - 60_001, 0, 5)])
