@@ -311,6 +311,33 @@ test "a busy tower ends up the same, whether it's run by ticks or in long stride
     == look_at(by_strides, design.cars.size, trips.size)
 }
 
+test "once the traffic is over, a car that's free to go stands where most people came" (seed: u32) {
+  var rng = random.new(seed)
+  floors = List.filled_by(8, number => number)
+  cars = List.filled_by(1 + rng.below(4), _ => spec_serving(floors, 1 + rng.below(4)))
+  var tower = Tower(floors.map(number => number * 4000), cars, 0)
+  var demand = List.filled(floors.size, 0)
+  for _ in 0..1 + rng.below(12) {
+    trip = rng.sample(floors, 2)
+    _ = tower.add_passenger(0, trip[0], trip[1])
+    demand[trip[0]] += 1
+  }
+
+  // Some cars are held open where they let their last rider out.
+  while tower.now_ms() < 900_000 {
+    tower.advance_to(tower.now_ms() + 1000)
+    car = rng.below(cars.size)
+    is_done = tower.car(car)?.riders == 0 and floors.all(floor => tower.waiting_at(floor) == 0)
+    if is_done and rng.chance(0.3) {
+      tower.hold_doors(car, 900_000) catch :doors_closed {}
+    }
+  }
+
+  free = look_at(tower, cars.size, 0).cars.filter(view => view.doors is :closed)
+  expect tower.undelivered() == 0
+  expect free.is_empty() or free.any(view => demand[view.stop] == demand.max())
+}
+
 test "a crowd that never lets up doesn't starve another floor" {
   // The crowd's floors and the lone passenger's: down past them, up past them, and short of them.
   (crowd_from, crowd_to, from, to) = each((9, 0, 4, 0), (0, 9, 4, 9), (0, 1, 9, 0))
