@@ -26,5 +26,5 @@
 - If that car's doors are held, a car that isn't held is sent as well, and keeps coming in the same way. A car counts as held from `hold_doors` until its doors shut.
 - A car with riders reopens its doors for latecomers once at each stop. `hold_doors` has no such limit, and doesn't stop people from getting in or out.
 - A passenger counts as left behind when a full car that could have taken them shuts its doors at their floor, and not when one passes without stopping, or leaves with places kept for an overdue call.
-- Cars that serve the same floors are parked together, as soon as they're idle. They're shared among floors in proportion to where the last 100 passengers that they could carry began to wait. Before the first of those, they stay put.
+- Cars that serve the same floors are parked together, as soon as they're idle and not held. They're shared among floors in proportion to where the last 100 passengers that they could carry began to wait. Before the first of those, they stay put.
 - Settings have generous upper limits, which are the header's `elevators_max_…` constants. They're only there to rule out overflow.

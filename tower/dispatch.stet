@@ -26,7 +26,7 @@ pub fn dispatch(
     edit car = cars[index]
     if plan.visits.first() is some(next) {
       make_visit(edit car, plan, next)
-    } else {
+    } else if not car.is_held {
       idle.push(Spot { car: index, floor: plan.nearest_stop })
     }
 
