@@ -71,7 +71,7 @@ The office's rush takes about 50 ms to run. A day of 24,000 trips with 101 floor
 The dispatcher only makes requests, and each car refuses any that's unsafe (tower/car.stet). So these hold whatever it decides, for the floors, capacities and motors that you described:
 
 - A car never holds more riders than its capacity. The riders that `car` counts are just the passengers whom `journey` and `ride` report as riding in it.
-- A car only moves with its doors shut. They only open when it's at rest and level with a floor that it serves.
+- A car only moves with its doors shut. They only open when it's at rest and level with a floor that it serves, and nobody steps in or out unless they're open.
 - A car never accepts a stop that it can't brake for. It keeps within its top speed and acceleration, and doesn't overshoot.
 - A car never moves away from a rider's floor or past it, and only lets a rider out there.
 

@@ -293,6 +293,8 @@ fn Tower.let_one_in(edit self, index: Size) {
     }
   }
 
+  claim @passengers == old @passengers or @cars[index].doors.state is :open
+
   if not @cars[index].is_ready_to_board() { return }
 
   proof met_queues_are_takeable(self, index)

@@ -42,6 +42,7 @@ pub type Car {
   claim every method {
     @drive.height == old @drive.height or (old @doors.are_closed() and @doors.are_closed())
   }
+  claim every method { @riders == old @riders or old @doors.state is :open }
   claim every method {
     (@drive.velocity - old @drive.velocity).abs() <= @drive.acceleration
   }
