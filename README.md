@@ -75,7 +75,7 @@ The dispatcher only makes requests, and each car refuses any that's unsafe (towe
 - A car never accepts a stop that it can't brake for. It keeps within its top speed and acceleration, and doesn't overshoot.
 - A car never moves away from a rider's floor or past it, and only lets a rider out there.
 
-The rules of motion are proved for each step of a car. That the tower gives it one step in every 50 ms is only tested.
+The rules of motion are proved for each step of a car. So is that a tick of 50 ms moves each car by one step, that time is only skipped while all cars stand still, and that `car` reports their true heights and velocities, cut to whole units. That `advance_to` does nothing but tick and skip is only tested.
 
 These hold for passengers, after any series of calls (elevators.stet, laws.stet and whereabouts.stet):
 
@@ -96,6 +96,6 @@ The proofs cover calls that return. None says that a car ever comes.
 - Door timings, arrival estimates, the choice of car, and parking. Capacity in a morning rush is within 3% of the textbook round-trip formula.
 - That the results don't depend on how you slice up the time.
 - That every valid tower and passenger is accepted.
-- The exact height and velocity that `car` reports between floors, and the C interface (test/hosts.sh).
+- The C interface (test/hosts.sh).
 
 Arithmetic, indexes, that a car can do what the dispatcher asks, and that it can take the person at the head of its queue, are checked at run time. A failure there would be a bug in the library, and aborts the process unless the call is inside `elevators_TRY`.

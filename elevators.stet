@@ -186,6 +186,11 @@ export fn Tower.car(self, car: Int) -> CarView? {
     view.riders == @passengers.count(passenger => is_riding_in(passenger, car))
   }
 
+  claim if result is some(view) {
+    view.height_mm == @cars[car].drive.height / units.nanometers_per_mm
+      and view.velocity_mm_s == @cars[car].drive.velocity / units.speed_unit
+  }
+
   claim if result is some(view) and view.velocity_mm_s != 0 {
     view.doors is :closed and view.doors_percent_open == 0
   }
@@ -242,6 +247,8 @@ fn Tower.is_settled(self) -> Bool {
 
 fn Tower.skip_to_next_arrival(edit self, end_ms: Int) {
   proved require @clock_ms <= end_ms and end_ms % tick_ms == 0
+  proved require every car in @cars { car.drive.velocity == 0 }
+  claim @cars == old @cars
 
   time_ms = if @arrivals.peek() is some(next) {
     min(next.time_ms.round_up(tick_ms), end_ms)
@@ -253,12 +260,21 @@ fn Tower.skip_to_next_arrival(edit self, end_ms: Int) {
 }
 
 fn Tower.tick(edit self) {
+  // **Motion.** Each car takes one step in a tick, so its limits are limits by the clock.
+  claim @clock_ms == old @clock_ms + tick_ms
+  claim every i, car in @cars { car.drive.is_step_after((old @cars)[i].drive) }
+
   if @needs_dispatch or @clock_ms % dispatch_period_ms == 0 {
     dispatch(edit @cars, @landings.calls, edit @promises, @parking, @clock_ms)
     @needs_dispatch = false
   }
 
   for index in 0..@cars.size {
+    invariant every i, car in @cars {
+      was = (old @cars)[i].drive
+      if i < index { car.drive.is_step_after(was) } else { car.drive.moves_like(was) }
+    }
+
     @let_one_out(index)
     @let_one_in(index)
     @move_car(index)
@@ -268,6 +284,8 @@ fn Tower.tick(edit self) {
 }
 
 fn Tower.let_one_out(edit self, index: Size) {
+  claim every i, car in @cars { car.drive == (old @cars)[i].drive }
+
   rider = @cars[index].let_out() else return
   if not @cars[index].has_rider_for_stop() { @needs_dispatch = true }
 
@@ -294,6 +312,7 @@ fn Tower.let_one_in(edit self, index: Size) {
   }
 
   claim @passengers == old @passengers or @cars[index].doors.state is :open
+  claim every i, car in @cars { car.drive == (old @cars)[i].drive }
 
   if not @cars[index].is_ready_to_board() { return }
 
@@ -321,6 +340,10 @@ fn Tower.move_car(edit self, index: Size) {
     is_marked(@passengers, id)
       == (is_marked(old @passengers, id)
         or (shuts_full((old @cars)[index], @cars[index]) and @could_take(@cars[index], id)))
+  }
+
+  claim every i, was in old @cars {
+    if i == index { @cars[i].drive.is_step_after(was.drive) } else { @cars[i].drive == was.drive }
   }
 
   edit car = @cars[index]

@@ -20,6 +20,8 @@ pub fn dispatch(
   parking: Parking,
   now_ms: Int,
 ) {
+  claim every i, car in cars { car.drive.moves_like((old cars)[i].drive) }
+
   plans = assign_calls(cars, calls, edit promises, now_ms)
   var idle = List<Spot>()
   for index, plan in plans {

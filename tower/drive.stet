@@ -57,9 +57,16 @@ pub fn Drive.aim_at(edit self, target: Height) -> Bool {
   true
 }
 
+pub spec fn Drive.moves_like(self, other: Drive) -> Bool {
+  @height == other.height and @velocity == other.velocity
+}
+
+pub spec fn Drive.is_step_after(self, was: Drive) -> Bool {
+  @height == was.height + @velocity and (@velocity - was.velocity).abs() <= @acceleration
+}
+
 pub fn Drive.tick(edit self) {
-  claim @height == old @height + @velocity
-  claim (@velocity - old @velocity).abs() <= @acceleration
+  claim @is_step_after(old self)
   claim @target == old @target
     and @top_speed == old @top_speed
     and @acceleration == old @acceleration
