@@ -3,7 +3,9 @@
 ## Open questions
 - **When does a wait end?** The spec doesn't say. Here it ends when the passenger steps into the car. Lift engineers often stop the clock when the doors begin to open, which gives figures a few seconds lower.
 - **Do passengers choose their floor at the landing?** Here they don't. Landings have up and down buttons, and the controller can tell how many people are waiting, but not where they're going.
-- **Is a car full if its last places are kept for an overdue call?** Here it isn't, so the people that it leaves aren't counted as left behind. They keep their waiting time and their place either way.
+- **Is a car full if its last places are kept for an overdue call?** Here it isn't, so the people that it leaves aren't counted as left behind. They keep their waiting time and their place either way. Counting them would hardly change a morning's figures, but in an overloaded evening it can nearly double the count.
+- **Should a car pass a crowd that it has only some room for?** Here it does if the crowd would take an overdue call's places, even when its other places are free. It could stop and fill those, which would take about 1 s off the office's mean wait with four cars.
+- **Is braking close enough if it's worked out in ticks?** A car's velocity is its average over the last 50 ms, so a braking car is a little slower than reported. By v²/2a on the reported figures, the office's cars would need up to 63 mm more than they have. A shorter tick would shrink that, and run slower.
 
 ## Rules that must always hold
 1. A car never holds more people than its capacity.
@@ -24,7 +26,7 @@
 - Once a call has waited 60 s, no newer call is given the places that it needs. A car may then pass a crowd, let a rider out there without taking anyone on, or stop loading before it's full.
 - The first car that's sent for such an overdue call keeps coming until the person at its head has boarded, even if a sooner car is sent too. One of them may then find nobody there.
 - If that car's doors are held, a car that isn't held is sent as well, and keeps coming in the same way. A car counts as held from `hold_doors` until its doors shut.
-- A car with riders reopens its doors for latecomers once at each stop. `hold_doors` has no such limit, and doesn't stop people from getting in or out.
+- A car with riders reopens its doors for latecomers at most once at each stop. `hold_doors` has no such limit, and doesn't stop people from getting in or out.
 - A passenger counts as left behind when a full car that could have taken them shuts its doors at their floor, and not when one passes without stopping, or leaves with places kept for an overdue call.
 - Cars that serve the same floors are parked together, as soon as they're idle and not held. They're shared among floors in proportion to where the last 100 passengers that they could carry began to wait. Before the first of those, they stay put.
 - Settings have generous upper limits, which are the header's `elevators_max_…` constants. They're only there to rule out overflow.

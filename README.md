@@ -90,7 +90,8 @@ The proofs cover calls that return. None says that a car ever comes.
 
 ## What's only tested
 
-- That everyone is delivered, and that a crowd doesn't starve another floor. tests/starvation.tests has the traffic that once did, and random steady traffic.
+- That everyone is delivered, and that neither a crowd nor a held car starves another floor (tests/starvation.tests).
+- That a car with riders and room takes everyone at its open doors who is going its way, unless someone further on is overdue.
 - `waiting_at`, and that nothing else marks a passenger as left behind. On every tick of random towers, an outside observer works out the passengers' figures for itself.
 - Routes between their two ends, which are compared with trying every route.
 - Door timings, arrival estimates, the choice of car, and parking. Capacity in a morning rush is within 3% of the textbook round-trip formula.

@@ -158,7 +158,8 @@ export fn Tower.advance_to(edit self, time_ms: Int) fails Refusal {
 }
 
 // Someone holds a car's doors open for the next `ms`, or catches them as they close. People can
-// still get in and out, and the car's calls go to other cars if those would now be sooner.
+// still get in and out. Other cars are sent for its calls if they'd now be sooner, and in any case
+// once a call has waited a minute.
 export fn Tower.hold_doors(edit self, car: Int, ms: Int) fails Refusal {
   claim if fails { identical(self, old self) }
 
