@@ -5,7 +5,9 @@
 
 part laws, whereabouts
 
-import ./tower/building { BadTower, CarSpec, are_at_heights, build_cars, build_floors, is_built_as }
+import ./tower/building {
+  BadTower, CarSpec, are_at_heights, build_cars, build_floors, build_panels, is_built_as,
+}
 import ./tower/car { Car, Rider }
 import ./tower/dispatch { Promises, dispatch }
 import ./tower/floor { Floor }
@@ -59,6 +61,7 @@ pub type Tower {
   floors: List<Floor>,
   cars: List<Car>,
   transfer_ms: Delay,
+  panels: Set<Int> = Set(),  // The numbers of the floors that have one.
   parking: Parking,
   passengers: List<Passenger> = [],
   arrivals: Heap<Arrival> = Heap(),
@@ -88,6 +91,7 @@ pub type Tower {
     has_steps_in_order(passenger.legs, @transfer_ms, @clock_ms)
   }
   claim every method { @floors == old @floors and @transfer_ms == old @transfer_ms }
+  claim every method { identical(@panels, old @panels) }
   // **Capacity.** The riders that a car counts are the passengers who are reported to be in it.
   claim riders_match(@cars, @passengers)
   // Each car keeps the size, floors and motor that it was built with.
@@ -104,7 +108,8 @@ spec fn keeps_records(was: [Passenger], now: [Passenger], start_ms: Int, end_ms:
 }
 
 // Builds a tower whose cars wait at their lowest floors. The heights go from the bottom floor up,
-// and `transfer_ms` is how long it takes to walk from one car to the next.
+// and `transfer_ms` is how long it takes to walk from one car to the next. Every floor has
+// up and down buttons.
 export fn Tower.new(floor_heights_mm: [Int], cars: [CarSpec], transfer_ms: Int) -> Tower
     fails BadTower {
   claim if succeeds {
@@ -116,10 +121,43 @@ export fn Tower.new(floor_heights_mm: [Int], cars: [CarSpec], transfer_ms: Int) 
     are_at_heights(result.floors, floor_heights_mm) and result.transfer_ms == transfer_ms
   }
 
+  claim if succeeds {
+    every floor: Int { not result.panels.has(floor) }
+  }
+
+  Tower.with_panels(floor_heights_mm, cars, transfer_ms, [])
+}
+
+// The same, but `panel_floors` have destination panels in place of buttons. People there enter
+// their floor, and are told which car to take. The floors may be in any order, and may repeat.
+export fn Tower.with_panels(
+  floor_heights_mm: [Int],
+  cars: [CarSpec],
+  transfer_ms: Int,
+  panel_floors: [Int],
+) -> Tower fails BadTower {
+  claim if succeeds {
+    result.cars.size == cars.size
+      and every i in 0..cars.size { is_built_as(result.cars[i], cars[i], result.floors) }
+  }
+
+  claim if succeeds {
+    are_at_heights(result.floors, floor_heights_mm) and result.transfer_ms == transfer_ms
+  }
+
+  claim if succeeds {
+    every floor: Int { result.panels.has(floor) == panel_floors.has(floor) }
+  }
+
+  claim if succeeds {
+    every floor in panel_floors { 0 <= floor < floor_heights_mm.size }
+  }
+
   floors = build_floors(floor_heights_mm)
   walk_ms = Delay.of(transfer_ms) else fail :bad_transfer_time
   built = build_cars(floors, cars)
-  Tower { floors, cars: built, transfer_ms: walk_ms, parking: Parking(built) }
+  panels = build_panels(floors, panel_floors)
+  Tower { floors, cars: built, transfer_ms: walk_ms, panels, parking: Parking(built) }
 }
 
 // Adds a passenger who comes to floor `from` at `arrival_ms`, and returns their number. Passengers

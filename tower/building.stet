@@ -28,13 +28,14 @@ pub type CarSetting =
 
 pub data BadCar { car: Size, setting: CarSetting }
 
-// `bad_height` holds the floor's number.
+// `bad_height` and `bad_panel` hold the floor's number.
 pub type BadTower =
   | too_few_floors
   | bad_height(Size)
   | no_cars
   | bad_car(BadCar)
   | bad_transfer_time
+  | bad_panel(Int)
 
 // Explains the problem in a sentence.
 export fn BadTower.message(self) -> Text {
@@ -47,6 +48,7 @@ export fn BadTower.message(self) -> Text {
       "car {car} must serve two or more floors, all of them in the tower"
     :bad_car(BadCar { car, setting }) => "car {car}'s {setting.name} is out of range"
     :bad_transfer_time => "transfer_ms must be from 0 to {max_delay_ms}"
+    :bad_panel(floor) => "the tower has no floor {floor} to put a panel on"
   }
 }
 
@@ -69,6 +71,19 @@ pub fn build_floors(heights_mm: [Int]) -> List<Floor> fails BadTower {
   }
 
   floors
+}
+
+pub fn build_panels(floors: [Floor], numbers: [Int]) -> Set<Int> fails BadTower {
+  claim fails == any number in numbers { not 0 <= number < floors.size }
+  claim if succeeds {
+    every number: Int { result.has(number) == numbers.has(number) }
+  }
+
+  for number in numbers {
+    if not 0 <= number < floors.size { fail :bad_panel(number) }
+  }
+
+  Set.of(numbers)
 }
 
 pub fn build_cars(floors: [Floor], specs: [CarSpec]) -> List<Car> fails BadTower {

@@ -12,6 +12,11 @@ test "a car's floors may be listed in any order" {
   expect cars[0] == car_serving([0, 2])
 }
 
+test "a floor that's listed twice has one panel" {
+  floors = build_floors([0, 4000])
+  expect build_panels(floors, [0, 0]) == build_panels(floors, [0])
+}
+
 test "a bad setting is named, along with its car" {
   floors = build_floors([0, 4000])
   good = spec_serving([0, 1])
