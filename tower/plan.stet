@@ -47,9 +47,12 @@ pub fn Plan.offer(self, car: Car, pickup: Pickup) -> Offer? {
 
 // The same, but only if the car needn't turn around first.
 pub fn Plan.offer_on_the_way(self, car: Car, pickup: Pickup) -> Offer? {
-  if pickup.direction != car.heading or not @lies_ahead(car, pickup.floor) { return none }
-  if car.is_standing_at(pickup.floor) and not car.may_open_again() { return none }
+  if pickup.direction != car.heading or not @can_open_on_the_way(car, pickup.floor) { return none }
   @offer_in_sweep(car, pickup, 0)
+}
+
+pub fn Plan.can_open_on_the_way(self, car: Car, floor: Floor) -> Bool {
+  @lies_ahead(car, floor) and (not car.is_standing_at(floor) or car.may_open_again())
 }
 
 pub fn Plan.picks_up(self, floor: Floor, direction: Direction) -> Bool {

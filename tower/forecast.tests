@@ -1,0 +1,46 @@
+import ./fixtures { car_at, floor, loaded_car }
+
+// In these tests a trip of n floors takes 2n + 2 s. Doors take 2 s each way and pause for 3 s, and
+// a person takes 1 s.
+
+fn line(from: Size, destinations: [Size]) -> Line {
+  direction = floor(from).direction_to(floor(destinations[0]))
+  Line { floor: floor(from), direction, destinations: Deque.of(destinations.map(floor)) }
+}
+
+test "an idle car has nothing to do" {
+  expect forecast(car_at(3), []) == Forecast { total_ms: 0, end_ms: 0 }
+}
+
+test "riders get out floor by floor, and one at a time" {
+  expect forecast(loaded_car(5, [9, 7, 7], 3), [])
+    == Forecast { total_ms: 8000 + 9000 + 23_000, end_ms: 24_000 }
+}
+
+test "those who don't fit wait for the car's next trip" {
+  // A round trip takes 38 s.
+  expect forecast(car_at(0), [line(0, [4, 4, 4])]).total_ms == 21_000 + 22_000 + 58_000
+}
+
+test "a full car passes a line, unless someone gets out there or before" {
+  expect forecast(loaded_car(0, [4, 4]), [line(4, [5])]).total_ms == 12_000 + 13_000 + 26_000
+  expect forecast(loaded_car(0, [4, 4]), [line(3, [5])]).total_ms == 12_000 + 13_000 + 39_000
+}
+
+test "a car finishes its sweep, takes those going back, and then those that it had passed" {
+  lines: List<Line> = [line(3, [4]), line(7, [6]), line(9, [6])]
+  expect forecast(loaded_car(5, [8]), lines).total_ms == 10_000 + 48_000 + 49_000 + 77_000
+}
+
+test "held doors delay everyone" {
+  var car = car_at(0)
+  expect car.answer(:up) and car.hold_doors(60_000)
+  expect forecast(car, [line(0, [1]), line(1, [2])]).total_ms == 68_000 + 81_000
+}
+
+test "the places that a car is keeping aren't filled at its stop" {
+  var car = car_at(0)
+  expect car.answer(:up)
+  car.keep_places(1)
+  expect forecast(car, [line(0, [4, 4])]).total_ms == 20_000 + 56_000
+}
