@@ -12,8 +12,10 @@ import ./tower/car { Car, Rider }
 import ./tower/dispatch { Promises, dispatch }
 import ./tower/floor { Floor }
 import ./tower/landings { Call, Landings, Waiter }
+import ./tower/panels { choose_car }
 import ./tower/parking { Parking }
 import ./tower/passenger { Leg, Passenger, keeps_record }
+import ./tower/plan { Plan }
 import ./tower/reports { CarView, Journey, Ride, journey_of, ride_of, view_of }
 import ./tower/route { find_route }
 import ./tower/units { Delay, tick_ms }
@@ -61,8 +63,9 @@ pub type Tower {
   floors: List<Floor>,
   cars: List<Car>,
   transfer_ms: Delay,
-  panels: Set<Int> = Set(),  // The numbers of the floors that have one.
+  panel_floors: Set<Int>,
   parking: Parking,
+  plans: List<Plan>,  // From the latest dispatch.
   passengers: List<Passenger> = [],
   arrivals: Heap<Arrival> = Heap(),
   landings: Landings = Landings.new(),
@@ -91,7 +94,7 @@ pub type Tower {
     has_steps_in_order(passenger.legs, @transfer_ms, @clock_ms)
   }
   claim every method { @floors == old @floors and @transfer_ms == old @transfer_ms }
-  claim every method { identical(@panels, old @panels) }
+  claim every method { identical(@panel_floors, old @panel_floors) }
   // **Capacity.** The riders that a car counts are the passengers who are reported to be in it.
   claim riders_match(@cars, @passengers)
   // Each car keeps the size, floors and motor that it was built with.
@@ -122,7 +125,7 @@ export fn Tower.new(floor_heights_mm: [Int], cars: [CarSpec], transfer_ms: Int) 
   }
 
   claim if succeeds {
-    every floor: Int { not result.panels.has(floor) }
+    every floor: Int { not result.panel_floors.has(floor) }
   }
 
   Tower.with_panels(floor_heights_mm, cars, transfer_ms, [])
@@ -146,7 +149,7 @@ export fn Tower.with_panels(
   }
 
   claim if succeeds {
-    every floor: Int { result.panels.has(floor) == panel_floors.has(floor) }
+    every floor: Int { result.panel_floors.has(floor) == panel_floors.has(floor) }
   }
 
   claim if succeeds {
@@ -156,8 +159,14 @@ export fn Tower.with_panels(
   floors = build_floors(floor_heights_mm)
   walk_ms = Delay.of(transfer_ms) else fail :bad_transfer_time
   built = build_cars(floors, cars)
-  panels = build_panels(floors, panel_floors)
-  Tower { floors, cars: built, transfer_ms: walk_ms, panels, parking: Parking(built) }
+  Tower {
+    floors,
+    cars: built,
+    transfer_ms: walk_ms,
+    panel_floors: build_panels(floors, panel_floors),
+    parking: Parking(built),
+    plans: built.map(car => Plan(car)),
+  }
 }
 
 // Adds a passenger who comes to floor `from` at `arrival_ms`, and returns their number. Passengers
@@ -250,6 +259,13 @@ export fn Tower.car(self, car: Int) -> CarView? {
 // How many people are waiting on a floor, or none if there's no such floor.
 export fn Tower.waiting_at(self, floor: Int) -> Int? { @landings.count_at(try @floors.get(floor)) }
 
+// How many of those have been told to take this car, which is 0 on a floor with buttons. It's none
+// if there's no such floor or car.
+export fn Tower.waiting_for(self, floor: Int, car: Int) -> Int? {
+  if not 0 <= car < @cars.size { return none }
+  @landings.count_told(try @floors.get(floor), car)
+}
+
 // Returns none if there's no such passenger.
 export fn Tower.journey(self, passenger: Int) -> Journey? {
   claim (result is not none) == (0 <= passenger < @passengers.size)
@@ -304,7 +320,7 @@ fn Tower.tick(edit self) {
   claim every i, car in @cars { car.drive.is_step_after((old @cars)[i].drive) }
 
   if @needs_dispatch or @clock_ms % dispatch_period_ms == 0 {
-    dispatch(edit @cars, @landings.calls, edit @promises, @parking, @clock_ms)
+    @plans = dispatch(edit @cars, @landings.calls, edit @promises, @parking, @clock_ms)
     @needs_dispatch = false
   }
 
@@ -438,7 +454,7 @@ fn Tower.mark_queue(edit self, at: Size) {
   }
 }
 
-// Everyone who has come by this time joins a queue.
+// Everyone who has come by this time joins a queue, and is told a car if it's at a panel.
 fn Tower.set_clock(edit self, time_ms: Int) {
   proved require @clock_ms <= time_ms and time_ms % tick_ms == 0
   claim @clock_ms == time_ms
@@ -455,6 +471,12 @@ fn Tower.set_clock(edit self, time_ms: Int) {
     leg = @passengers[passenger].current_leg()
     @parking.record(leg.from, leg.to)
     waiter = Waiter { passenger, since_ms: leg.waiting_since_ms, to: leg.to }
-    if @landings.join(@cars, leg.from, waiter) { @needs_dispatch = true }
+    if @panel_floors.has(leg.from.number) {
+      car = choose_car(@cars, @plans, @landings.calls, leg.from, waiter)
+      @passengers[passenger].tell(car)
+      if @landings.join_told(car, leg.from, waiter) { @needs_dispatch = true }
+    } else if @landings.join(@cars, leg.from, waiter) {
+      @needs_dispatch = true
+    }
   }
 }

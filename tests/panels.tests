@@ -2,6 +2,7 @@
 
 import /elevators { Tower }
 import /tower/building { BadTower, CarSpec }
+import /tower/reports { Ride }
 
 const all_floors: List<Int> = List.filled_by(13, number => number)
 
@@ -21,9 +22,88 @@ fn office(cars: [CarSpec], panels: [Int]) -> Tower {
   Tower.with_panels(all_floors.map(number => number * 3800), cars, 10_000, panels)
 }
 
+fn ride(tower: Tower, passenger: Int, index: Int = 0) -> Ride {
+  tower.ride(passenger, index) else panic("no such ride")
+}
+
 test "a panel on a floor that doesn't exist is refused" {
   floor = each(13, -1, Int.min_value())
   expect office([office_car()], [0, floor]) fails :bad_panel(named) and named == floor
 }
 
 expect BadTower.bad_panel(13).message() == "the tower has no floor 13 to put a panel on"
+
+test "someone is told a car as they come, and a lone trip takes as long as with buttons" {
+  has_panels = each(true, false)
+  var tower = office([office_car()], if has_panels { all_floors } else { [] })
+  _ = tower.add_passenger(1000, 2, 0)
+  tower.advance_to(950)
+  expect ride(tower, 0).told_car is none and tower.waiting_for(2, 0) == 0
+
+  told: Int? = if has_panels { 0 } else { none }
+  for time_ms in [1000, 1100] {
+    tower.advance_to(time_ms)
+    expect ride(tower, 0).told_car == told
+    expect tower.waiting_for(2, 0) == Int(has_panels) and tower.waiting_at(2) == 1
+  }
+
+  tower.advance_to(60_000)
+  expect ride(tower, 0) == Ride {
+    from: 2,
+    to: 0,
+    waiting_since_ms: 1000,
+    wait_ms: 7550,
+    ride_ms: 12_050,
+    car: 0,
+    was_left_behind: false,
+    told_car: told,
+  }
+}
+
+test "there's no queue for a floor or a car that doesn't exist" {
+  (floor, car) = each((-1, 0), (13, 0), (0, -1), (0, 1))
+  expect office([office_car()], [0]).waiting_for(floor, car) is none
+}
+
+test "people for the same floor ride together" {
+  var tower = office([office_car(4), office_car(4)], each<List<Int>>([0], [0, 0]))
+  floors = [3, 12, 12, 3, 3, 12, 12, 3]
+  for to in floors { _ = tower.add_passenger(0, 0, to) }
+  expect tower.waiting_for(0, 0) == 4 and tower.waiting_for(0, 1) == 4 and tower.waiting_at(0) == 8
+
+  tower.advance_to(60_000)
+  for id, to in floors {
+    (car, ride_ms) = if to == 3 { (0, 16_600) } else { (1, 30_250) }
+    taken = ride(tower, id)
+    expect taken.told_car == car and taken.car == car and taken.ride_ms == ride_ms
+    expect taken.wait_ms == 2000 + id / 2 * 1000 and not taken.was_left_behind
+  }
+}
+
+test "nobody steps into another car, though it stands open with room" {
+  var tower = office([office_car(), office_car()], [0])
+  for to in [3, 12, 12, 12, 12] { _ = tower.add_passenger(0, 0, to) }
+  tower.advance_to(1000)
+  tower.hold_doors(0, 50_000)
+  tower.advance_to(4000)
+  expect tower.car(0)?.doors == :open and tower.car(0)?.riders == 1
+  expect tower.waiting_for(0, 1) == 2
+
+  tower.advance_to(200_000)
+  for id in 1..5 { expect ride(tower, id).car == 1 }
+}
+
+test "after a transfer's walk, a panel tells a car for the next ride" {
+  var tower = office([office_car(13, [0, 6]), office_car(13, all_floors[6..])], [6])
+  _ = tower.add_passenger(0, 0, 12)
+  tower.advance_to(30_000)
+  expect tower.journey(0)?.stage == :walking and ride(tower, 0, 1).told_car is none
+  tower.advance_to(30_250)
+  expect ride(tower, 0, 1).told_car == 1
+
+  tower.advance_to(60_000)
+  expect ride(tower, 0, 0).told_car is none
+  for index in 0..2 {
+    expect ride(tower, 0, index).wait_ms == 2000 and ride(tower, 0, index).ride_ms == 18_150
+  }
+}

@@ -12,14 +12,14 @@ import ./plan { Offer, Pickup, Plan, Visit, overdue_ms }
 // back and forth for ever, as newer calls delayed each in turn.
 pub type Promises = Map<Size, List<Size>>
 
-// Tells each car what to do next.
+// Tells each car what to do next, and returns the plans that they are following.
 pub fn dispatch(
   edit cars: [Car],
   calls: [Call],
   edit promises: Promises,
   parking: Parking,
   now_ms: Int,
-) {
+) -> List<Plan> {
   claim every i, car in cars { car.drive.moves_like((old cars)[i].drive) }
 
   plans = assign_calls(cars, calls, edit promises, now_ms)
@@ -40,6 +40,7 @@ pub fn dispatch(
   }
 
   for spot in parking.spots_for(idle) { steer(edit cars[spot.car], plans[spot.car], spot.floor) }
+  plans
 }
 
 fn make_visit(edit car: Car, plan: Plan, visit: Visit) {

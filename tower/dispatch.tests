@@ -74,7 +74,7 @@ test "an overdue call whose car is held gets one more, and only one" {
 
 test "a car opens for a call where it stands, and sets off for one elsewhere" {
   var cars = [car_at(0), car_at(9)], promises: Promises = Map()
-  dispatch(
+  _ = dispatch(
     edit cars,
     landings_with(cars, [(0, 0, 3), (0, 7, 0)]).calls,
     edit promises,

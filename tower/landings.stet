@@ -6,13 +6,16 @@ import ./floor { Direction, Floor }
 pub data Waiter { passenger: Size, since_ms: Int, to: Floor }
 
 // A lit button, and the people behind it. Those who need different cars queue separately, so any
-// of a call's cars can take anyone in its queue.
+// of a call's cars can take anyone in its queue. At a panel, it's the people who were told the
+// same car and are going the same way.
 pub type Call {
   pub readonly floor: Floor,
   pub readonly direction: Direction,
   pub readonly cars: List<Size>,
   pub readonly queue: Deque<Waiter>,
+  pub readonly told: Size? = none,  // It's none at buttons.
 }
+  claim if @told is some(car) { @cars == [car] }
   claim @queue.size > 0
   claim every waiter in @queue.items() { @floor.direction_to(waiter.to) == @direction }
   // People stand in the order that they came.
@@ -24,6 +27,26 @@ pub type Call {
 pub fn Call.since_ms(self) -> Int { @queue[0].since_ms }
 
 pub fn Call.first_passenger(self) -> Size { @queue[0].passenger }
+
+// How many people in the queue came before this one.
+pub fn Call.place_for(self, waiter: Waiter) -> Size {
+  claim result <= @queue.size
+  claim every place, other in @queue.items() {
+    if place < result {
+      other.since_ms <= waiter.since_ms
+    } else {
+      other.since_ms >= waiter.since_ms
+    }
+  }
+
+  var low = 0, high = @queue.size
+  while low < high {
+    middle = (low + high) / 2
+    if @queue[middle].turn() < waiter.turn() { low = middle + 1 } else { high = middle }
+  }
+
+  low
+}
 
 // Whether this call's queue is for the floor where the car has its stop, and the way it's heading.
 pub fn Call.is_met_by(self, index: Size, car: Car) -> Bool {
@@ -103,7 +126,7 @@ pub spec fn Landings.all_came_by(self, time_ms: Int) -> Bool {
   }
 }
 
-// Returns whether this made a new call.
+// Adds someone who has come to buttons, and returns whether this made a new call.
 pub fn Landings.join(edit self, cars: [Car], from: Floor, waiter: Waiter) -> Bool {
   proved require @all_came_by(waiter.since_ms)
   claim every id: Size {
@@ -127,7 +150,23 @@ pub fn Landings.join(edit self, cars: [Car], from: Floor, waiter: Waiter) -> Boo
   true
 }
 
-fn cars_linking(cars: [Car], from: Floor, to: Floor) -> List<Size> {
+// The same for someone at a panel who has been told `car`. They stand ahead of any who came later.
+pub fn Landings.join_told(edit self, car: Size, from: Floor, waiter: Waiter) -> Bool {
+  direction = from.direction_to(waiter.to)
+  for edit call in @calls {
+    if call.floor == from and call.direction == direction and call.told == car {
+      call.queue.insert(call.place_for(waiter), waiter)
+      return false
+    }
+  }
+
+  var queue = Deque<Waiter>()
+  queue.push_back(waiter)
+  @calls.push(Call { floor: from, direction, cars: [car], queue, told: car })
+  true
+}
+
+pub fn cars_linking(cars: [Car], from: Floor, to: Floor) -> List<Size> {
   claim every index, car in cars {
     result.has(index) == (car.floors.has(from) and car.floors.has(to))
   }
@@ -175,8 +214,14 @@ pub fn Landings.take_next(edit self, index: Size, car: Car) -> Waiter? {
   if @calls[at].queue.size == 1 { @calls.remove(at).queue[0] } else { @calls[at].queue.pop_front() }
 }
 
-fn Call.turn(self) -> (Int, Size) { (@since_ms(), @first_passenger()) }
+fn Call.turn(self) -> (Int, Size) { @queue[0].turn() }
+
+fn Waiter.turn(self) -> (Int, Size) { (@since_ms, @passenger) }
 
 pub fn Landings.count_at(self, floor: Floor) -> Int {
   @calls.sum(call => if call.floor == floor { call.queue.size } else { 0 })
+}
+
+pub fn Landings.count_told(self, floor: Floor, car: Size) -> Int {
+  @calls.sum(call => if call.floor == floor and call.told == car { call.queue.size } else { 0 })
 }

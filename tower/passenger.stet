@@ -10,6 +10,7 @@ pub data Leg {
   to: Floor,
   waiting_since_ms: Int,  // When they reach the landing, which may still be in the future.
   was_left_behind: Bool = false,
+  told_car: Size? = none,  // The car that a panel last told them.
   boarding: Boarding? = none,
   alighted_ms: Int? = none,
 }
@@ -89,6 +90,12 @@ pub fn Passenger.leave_behind(edit self) {
   claim @route == old @route and @legs == (old @legs).with_item_at(@legs.size - 1, @current_leg())
 
   @legs[@legs.size - 1].was_left_behind = true
+}
+
+pub fn Passenger.tell(edit self, car: Size) {
+  proved require @current_leg().boarding is none
+
+  @legs[@legs.size - 1].told_car = car
 }
 
 pub fn Passenger.board(edit self, car: Size, now_ms: Int) {

@@ -56,7 +56,11 @@ pub fn Plan.can_open_on_the_way(self, car: Car, floor: Floor) -> Bool {
 }
 
 pub fn Plan.picks_up(self, floor: Floor, direction: Direction) -> Bool {
-  @visits.any(visit => visit.floor == floor and visit.pickup?.direction == direction)
+  @visits.any(visit => visit.picks_up(floor, direction))
+}
+
+pub fn Plan.places_for(self, floor: Floor, direction: Direction) -> Int {
+  @visits.sum(visit => if visit.picks_up(floor, direction) { visit.places } else { 0 })
 }
 
 // Where the car has to go to get to `floor`. If it's too late to brake, it stops beyond it first.
@@ -142,6 +146,10 @@ fn Visit.position(self, car: Car) -> (Int, Int) {
 fn Visit.max_load(self, car: Car) -> Int {
   is_under_way = @sweep == 0 and @floor == car.stop and car.is_loading()
   if is_under_way { car.capacity - car.kept_places } else { car.capacity }
+}
+
+fn Visit.picks_up(self, floor: Floor, direction: Direction) -> Bool {
+  @floor == floor and @pickup?.direction == direction
 }
 
 fn Visit.is_short(self) -> Bool { @places < @promised }

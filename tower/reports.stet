@@ -39,6 +39,8 @@ pub data Ride {
   ride_ms: Int,
   car: Int?,  // None until they step in.
   was_left_behind: Bool,
+  // The car that a panel last told them. None at buttons, or until they come.
+  told_car: Int? = none,
 }
 
 // Whether these are the right figures for the leg, when the clock says `now_ms`.
@@ -50,6 +52,7 @@ pub spec fn Ride.describes(self, leg: Leg, now_ms: Int) -> Bool {
     and @ride_ms == time_in_car(leg, now_ms)
     and @car == leg.boarding?.car
     and @was_left_behind == leg.was_left_behind
+    and @told_car == leg.told_car
 }
 
 // The same for a journey, which covers every one of its rides.
@@ -118,5 +121,6 @@ pub fn ride_of(leg: Leg, now_ms: Int) -> Ride {
     ride_ms: leg.ride_ms(now_ms),
     car: leg.boarding?.car,
     was_left_behind: leg.was_left_behind,
+    told_car: leg.told_car,
   }
 }
