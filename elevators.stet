@@ -324,6 +324,7 @@ fn Tower.tick(edit self) {
     @needs_dispatch = false
   }
 
+  var left = List<Waiter>()
   for index in 0..@cars.size {
     invariant every i, car in @cars {
       was = (old @cars)[i].drive
@@ -332,9 +333,10 @@ fn Tower.tick(edit self) {
 
     @let_one_out(index)
     @let_one_in(index)
-    @move_car(index)
+    if @move_car(index) { left.append(@landings.told_to_board(index, @cars[index])) }
   }
 
+  @tell_again(left)
   @set_clock(@clock_ms + tick_ms)
 }
 
@@ -390,7 +392,8 @@ fn Tower.let_one_in(edit self, index: Size) {
   @passengers[waiter.passenger].board(index, @clock_ms)
 }
 
-fn Tower.move_car(edit self, index: Size) {
+// Returns whether the car has just shut its doors full.
+fn Tower.move_car(edit self, index: Size) -> Bool {
   claim every id: Size {
     is_marked(@passengers, id)
       == (is_marked(old @passengers, id)
@@ -409,7 +412,10 @@ fn Tower.move_car(edit self, index: Size) {
   has_arrived = car.drive.is_at_rest() and not was_at_rest
   has_closed = car.doors.are_closed() and not was_closed
   if has_arrived or has_closed { @needs_dispatch = true }
-  if has_closed and car.is_full() { @leave_behind(index) }
+  if not has_closed or not car.is_full() { return false }
+
+  @leave_behind(index)
+  true
 }
 
 // Marks the people whom a full car couldn't take. They stay in their queues as they are.
@@ -432,7 +438,8 @@ fn Tower.leave_behind(edit self, index: Size) {
   }
 }
 
-// Those who are marked already stand at the front, so a long queue isn't gone through again.
+// At buttons, those who are marked already stand at the front, so a long queue isn't gone through
+// again. At a panel, they may have come from another car's queue.
 fn Tower.mark_queue(edit self, at: Size) {
   proved require at < @landings.calls.size
   claim every id: Size {
@@ -441,6 +448,7 @@ fn Tower.mark_queue(edit self, at: Size) {
 
   proof landings.single_places_are_distinct(@landings, at)
   queue = @landings.calls[at].queue
+  is_at_buttons = @landings.calls[at].told is none
   for place in reverse 0..queue.size {
     invariant every id: Size {
       is_marked(@passengers, id)
@@ -449,8 +457,20 @@ fn Tower.mark_queue(edit self, at: Size) {
     }
 
     edit passenger = @passengers[queue[place].passenger]
-    if passenger.current_leg().was_left_behind { break }
+    if is_at_buttons and passenger.current_leg().was_left_behind { break }
     passenger.leave_behind()
+  }
+}
+
+// Tells each of them a car afresh, starting with the longest wait.
+fn Tower.tell_again(edit self, waiters: [Waiter]) {
+  for waiter in waiters.sorted_by(waiter => waiter.turn()) {
+    leg = @passengers[waiter.passenger].current_leg()
+    @landings.leave_told(leg.told_car else panic("no told car"), leg.from, waiter)
+    car = choose_car(@cars, @plans, @landings.calls, leg.from, waiter)
+    @passengers[waiter.passenger].tell(car)
+    _ = @landings.join_told(car, leg.from, waiter)
+    @needs_dispatch = true
   }
 }
 

@@ -107,3 +107,56 @@ test "after a transfer's walk, a panel tells a car for the next ride" {
     expect ride(tower, 0, index).wait_ms == 2000 and ride(tower, 0, index).ride_ms == 18_150
   }
 }
+
+test "someone who is left behind may be told the same car, which isn't a change" {
+  var tower = office([office_car(2)], [0])
+  for _ in 0..3 { _ = tower.add_passenger(0, 0, 5) }
+  tower.advance_to(100_000)
+  for id, wait_ms in [2000, 3000, 37_200] {
+    taken = ride(tower, id)
+    expect taken.told_car == 0 and taken.car_changes == 0
+    expect taken.wait_ms == wait_ms and taken.was_left_behind == (id == 2)
+  }
+}
+
+test "if they're told another car, they board ahead of those who came later" {
+  var tower = office([office_car(2, [0, 5]), office_car(2)], [0])
+  _ = tower.add_passenger(0, 0, 12)
+  for _ in 0..2 { _ = tower.add_passenger(10_000, 0, 5) }
+  left = tower.add_passenger(10_000, 0, 5)
+  later = tower.add_passenger(60_500, 0, 5)
+
+  // Car 1 is back by the time that car 0 shuts, at 61 s.
+  tower.advance_to(14_000)
+  tower.hold_doors(0, 45_000)
+  tower.advance_to(60_950)
+  expect ride(tower, left).told_car == 0 and ride(tower, later).told_car == 1
+  tower.advance_to(61_000)
+  expect ride(tower, left).told_car == 1 and tower.waiting_for(0, 1) == 2
+
+  tower.advance_to(100_000)
+  expect ride(tower, left).wait_ms == 52_500 and ride(tower, later).wait_ms == 3000
+  expect ride(tower, left).was_left_behind and ride(tower, left).car_changes == 1
+}
+
+test "a full car doesn't leave behind those who were told another" {
+  var tower = office([office_car(1), CarSpec { ..office_car(1), door_ms: 9000 }], [0])
+  for _ in 0..2 { _ = tower.add_passenger(0, 0, 12) }
+  tower.advance_to(7000)
+  expect tower.car(0)?.doors == :closed and tower.waiting_for(0, 1) == 1
+  expect not ride(tower, 1).was_left_behind
+}
+
+fn mean_trip_ms_in_a_rush(panels: [Int]) -> Int {
+  var tower = office(List.filled(4, office_car()), panels)
+  people = List.filled_by(900, n => n)
+  for n in people { _ = tower.add_passenger(2000 * n, 0, 1 + 5 * n % 12) }
+  tower.advance_to(4_000_000)
+  expect tower.undelivered() == 0
+  people.sum(n => ride(tower, n).wait_ms + ride(tower, n).ride_ms) / people.size
+}
+
+test "a lobby panel copes with a rush that overwhelms buttons" {
+  expect mean_trip_ms_in_a_rush([0]) <= 120_000
+  expect (mean_trip_ms_in_a_rush([]) + 50) / 100 == 5781
+}

@@ -28,6 +28,11 @@ pub fn Call.since_ms(self) -> Int { @queue[0].since_ms }
 
 pub fn Call.first_passenger(self) -> Size { @queue[0].passenger }
 
+// Whether this is the queue at a panel for that car.
+pub fn Call.is_for(self, car: Size, floor: Floor, direction: Direction) -> Bool {
+  @told == car and @floor == floor and @direction == direction
+}
+
 // How many people in the queue came before this one.
 pub fn Call.place_for(self, waiter: Waiter) -> Size {
   claim result <= @queue.size
@@ -154,7 +159,7 @@ pub fn Landings.join(edit self, cars: [Car], from: Floor, waiter: Waiter) -> Boo
 pub fn Landings.join_told(edit self, car: Size, from: Floor, waiter: Waiter) -> Bool {
   direction = from.direction_to(waiter.to)
   for edit call in @calls {
-    if call.floor == from and call.direction == direction and call.told == car {
+    if call.is_for(car, from, direction) {
       call.queue.insert(call.place_for(waiter), waiter)
       return false
     }
@@ -164,6 +169,15 @@ pub fn Landings.join_told(edit self, car: Size, from: Floor, waiter: Waiter) -> 
   queue.push_back(waiter)
   @calls.push(Call { floor: from, direction, cars: [car], queue, told: car })
   true
+}
+
+// Takes someone out of the queue for the car that they were told, so that they can be told again.
+pub fn Landings.leave_told(edit self, car: Size, from: Floor, waiter: Waiter) {
+  direction = from.direction_to(waiter.to)
+  at = @calls.find_where(call => call.is_for(car, from, direction)) else panic("no such queue")
+  place = @calls[at].place_for(waiter)
+  if @calls[at].queue[place] != waiter { panic("a queue is in the order of its people's turns") }
+  if @calls[at].queue.size == 1 { _ = @calls.remove(at) } else { @calls[at].queue.remove(place) }
 }
 
 pub fn cars_linking(cars: [Car], from: Floor, to: Floor) -> List<Size> {
@@ -214,9 +228,15 @@ pub fn Landings.take_next(edit self, index: Size, car: Car) -> Waiter? {
   if @calls[at].queue.size == 1 { @calls.remove(at).queue[0] } else { @calls[at].queue.pop_front() }
 }
 
+// Those who were told this car, and are waiting at its stop to go the way that it's heading.
+pub fn Landings.told_to_board(self, index: Size, car: Car) -> List<Waiter> {
+  call = @calls.first_where(call => call.is_for(index, car.stop, car.heading)) else return []
+  call.queue.map(waiter => waiter)
+}
+
 fn Call.turn(self) -> (Int, Size) { @queue[0].turn() }
 
-fn Waiter.turn(self) -> (Int, Size) { (@since_ms, @passenger) }
+pub fn Waiter.turn(self) -> (Int, Size) { (@since_ms, @passenger) }
 
 pub fn Landings.count_at(self, floor: Floor) -> Int {
   @calls.sum(call => if call.floor == floor { call.queue.size } else { 0 })

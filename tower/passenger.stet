@@ -11,6 +11,7 @@ pub data Leg {
   waiting_since_ms: Int,  // When they reach the landing, which may still be in the future.
   was_left_behind: Bool = false,
   told_car: Size? = none,  // The car that a panel last told them.
+  car_changes: Size = 0,
   boarding: Boarding? = none,
   alighted_ms: Int? = none,
 }
@@ -95,7 +96,9 @@ pub fn Passenger.leave_behind(edit self) {
 pub fn Passenger.tell(edit self, car: Size) {
   proved require @current_leg().boarding is none
 
-  @legs[@legs.size - 1].told_car = car
+  edit leg = @legs[@legs.size - 1]
+  if leg.told_car is some(before) and before != car { leg.car_changes += 1 }
+  leg.told_car = car
 }
 
 pub fn Passenger.board(edit self, car: Size, now_ms: Int) {

@@ -41,6 +41,7 @@ pub data Ride {
   was_left_behind: Bool,
   // The car that a panel last told them. None at buttons, or until they come.
   told_car: Int? = none,
+  car_changes: Int = 0,  // How often that changed to a different car.
 }
 
 // Whether these are the right figures for the leg, when the clock says `now_ms`.
@@ -53,6 +54,7 @@ pub spec fn Ride.describes(self, leg: Leg, now_ms: Int) -> Bool {
     and @car == leg.boarding?.car
     and @was_left_behind == leg.was_left_behind
     and @told_car == leg.told_car
+    and @car_changes == leg.car_changes
 }
 
 // The same for a journey, which covers every one of its rides.
@@ -122,5 +124,6 @@ pub fn ride_of(leg: Leg, now_ms: Int) -> Ride {
     car: leg.boarding?.car,
     was_left_behind: leg.was_left_behind,
     told_car: leg.told_car,
+    car_changes: leg.car_changes,
   }
 }
