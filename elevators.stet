@@ -12,7 +12,7 @@ import ./tower/car { Car, Rider }
 import ./tower/dispatch { Promises, dispatch }
 import ./tower/floor { Floor }
 import ./tower/landings { Call, Landings, Waiter }
-import ./tower/panels { choose_car }
+import ./tower/panels { choose_car, stranded }
 import ./tower/parking { Parking }
 import ./tower/passenger { Leg, Passenger, keeps_record }
 import ./tower/plan { Plan }
@@ -206,7 +206,8 @@ export fn Tower.advance_to(edit self, time_ms: Int) fails Refusal {
 
 // Someone holds a car's doors open for the next `ms`, or catches them as they close. People can
 // still get in and out. Other cars are sent for its calls if they'd now be sooner, and in any case
-// once a call has waited a minute.
+// once a call has waited a minute. At a panel, people keep to their told car until that minute is
+// up.
 export fn Tower.hold_doors(edit self, car: Int, ms: Int) fails Refusal {
   claim if fails { identical(self, old self) }
 
@@ -336,7 +337,11 @@ fn Tower.tick(edit self) {
     if @move_car(index) { left.append(@landings.told_to_board(index, @cars[index])) }
   }
 
-  @tell_again(left)
+  // This waits until every car has moved, so that they're all compared at the same moment.
+  if not @panel_floors.is_empty() {
+    @tell_again(left + stranded(@cars, @plans, @landings.calls, @clock_ms))
+  }
+
   @set_clock(@clock_ms + tick_ms)
 }
 
@@ -467,7 +472,7 @@ fn Tower.tell_again(edit self, waiters: [Waiter]) {
   for waiter in waiters.sorted_by(waiter => waiter.turn()) {
     leg = @passengers[waiter.passenger].current_leg()
     @landings.leave_told(leg.told_car else panic("no told car"), leg.from, waiter)
-    car = choose_car(@cars, @plans, @landings.calls, leg.from, waiter)
+    car = choose_car(@cars, @plans, @landings.calls, leg.from, waiter, @clock_ms)
     @passengers[waiter.passenger].tell(car)
     _ = @landings.join_told(car, leg.from, waiter)
     @needs_dispatch = true
@@ -492,7 +497,7 @@ fn Tower.set_clock(edit self, time_ms: Int) {
     @parking.record(leg.from, leg.to)
     waiter = Waiter { passenger, since_ms: leg.waiting_since_ms, to: leg.to }
     if @panel_floors.has(leg.from.number) {
-      car = choose_car(@cars, @plans, @landings.calls, leg.from, waiter)
+      car = choose_car(@cars, @plans, @landings.calls, leg.from, waiter, @clock_ms)
       @passengers[passenger].tell(car)
       if @landings.join_told(car, leg.from, waiter) { @needs_dispatch = true }
     } else if @landings.join(@cars, leg.from, waiter) {

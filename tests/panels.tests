@@ -160,3 +160,71 @@ test "a lobby panel copes with a rush that overwhelms buttons" {
   expect mean_trip_ms_in_a_rush([0]) <= 120_000
   expect (mean_trip_ms_in_a_rush([]) + 50) / 100 == 5781
 }
+
+// Car 0 is told to someone on floor 10 at 1 s, and is held in the lobby from 3 s for ten minutes.
+fn office_with_a_hold(other_car: CarSpec) -> Tower {
+  var tower = office([office_car(), CarSpec { ..other_car, speed_mm_s: 500 }], all_floors)
+  _ = tower.add_passenger(0, 0, 12)
+  _ = tower.add_passenger(1000, 10, 12)
+  tower.advance_to(3000)
+  expect ride(tower, 0).told_car == 0 and ride(tower, 1).told_car == 0
+  tower.hold_doors(0, 600_000)
+  tower
+}
+
+test "someone whose car is held is told another once they've waited a minute" {
+  var tower = office_with_a_hold(office_car())
+  tower.advance_to(61_000)
+  expect ride(tower, 1).told_car == 0
+  tower.advance_to(61_050)
+  expect ride(tower, 1).told_car == 1
+
+  tower.advance_to(600_000)
+  expect tower.journey(1)?.stage == :delivered
+  taken = ride(tower, 1)
+  expect taken.car == 1 and taken.waiting_since_ms == 1000
+  expect taken.car_changes == 1 and not taken.was_left_behind
+}
+
+test "but not one that doesn't serve both their floors" {
+  var tower = office_with_a_hold(office_car(13, each<List<Int>>([0, 10, 11], [0, 11, 12])))
+  tower.advance_to(700_000)
+  expect ride(tower, 1).car == 0 and ride(tower, 1).car_changes == 0
+}
+
+test "nor one that's held too, until its doors shut" {
+  var tower = office_with_a_hold(office_car())
+  _ = tower.add_passenger(3000, 0, 1)
+  tower.advance_to(4000)
+  tower.hold_doors(1, 100_000)
+  tower.advance_to(105_950)
+  expect ride(tower, 1).told_car == 0
+  tower.advance_to(106_000)
+  expect ride(tower, 1).told_car == 1
+}
+
+test "those whom a held car is taking in stay with it, and those that it has no room for don't" {
+  crawling = CarSpec { ..office_car(), speed_mm_s: 10 }
+  var tower = office([CarSpec { ..office_car(3), step_ms: 40_000 }, crawling], [0])
+  for _ in 0..4 { _ = tower.add_passenger(0, 0, 12) }
+  tower.advance_to(1000)
+  tower.hold_doors(0, 600_000)
+
+  tower.advance_to(100_000)
+  expect ride(tower, 2).car == 0 and ride(tower, 2).wait_ms == 82_000
+  expect ride(tower, 3).car == 1 and ride(tower, 3).wait_ms < 63_000
+}
+
+test "a held car that's still letting riders out counts as taking them in" {
+  crawling = CarSpec { ..office_car(), speed_mm_s: 10 }
+  var tower = office([CarSpec { ..office_car(2), step_ms: 20_000 }, crawling], all_floors)
+  for _ in 0..2 { _ = tower.add_passenger(0, 0, 5) }
+  waiting = tower.add_passenger(0, 5, each(0, 12))
+  tower.advance_to(57_000)
+  expect tower.car(0)?.stop == 5 and tower.car(0)?.riders == 2
+  tower.hold_doors(0, 600_000)
+
+  tower.advance_to(120_000)
+  expect ride(tower, waiting).car == 0 and ride(tower, waiting).wait_ms > 60_000
+  expect ride(tower, waiting).car_changes == 0
+}

@@ -1,10 +1,11 @@
-// Chooses the car that someone at a destination panel is told to take.
+// Chooses the car that someone at a destination panel is told to take, and finds those who can't
+// be left to wait for a held one.
 
 import ./car { Car }
 import ./floor { Floor }
 import ./forecast { Line, forecast }
 import ./landings { Call, Waiter }
-import ./plan { Plan }
+import ./plan { Plan, overdue_ms }
 
 // A forecast follows this many carloads of each queue, so a crowd doesn't make a choice slower.
 const carloads_followed = 3
@@ -12,10 +13,58 @@ const carloads_followed = 3
 // Returns the car that this person would add least to everyone's waiting and riding by taking. A
 // tie goes to the lowest number. `plans` are the dispatcher's latest, and say which cars have been
 // sent to buttons.
-pub fn choose_car(cars: [Car], plans: [Plan], calls: [Call], from: Floor, waiter: Waiter) -> Size {
-  suitable = landings.cars_linking(cars, from, waiter.to)
+pub fn choose_car(
+  cars: [Car],
+  plans: [Plan],
+  calls: [Call],
+  from: Floor,
+  waiter: Waiter,
+  now_ms: Int,
+) -> Size {
+  var suitable = landings.cars_linking(cars, from, waiter.to)
+  if can_avoid_holds(cars, from, waiter, now_ms) {
+    suitable.retain(index => not cars[index].is_held)
+  }
+
   suitable.min_by(index => added_ms(index, cars[index], plans[index], calls, from, waiter))
     else panic("a route only has rides that some car can give")
+}
+
+// Returns those who have to be told another car because their own is held.
+pub fn stranded(cars: [Car], plans: [Plan], calls: [Call], now_ms: Int) -> List<Waiter> {
+  var found = List<Waiter>()
+  for call in calls {
+    index = call.told else continue
+    if not cars[index].is_held { continue }
+    if not cars.any(car => not car.is_held and car.serves(call.floor)) { continue }
+
+    room = room_for(call, cars[index], plans[index])
+    for place, waiter in call.queue {
+      if place >= room and can_avoid_holds(cars, call.floor, waiter, now_ms) { found.push(waiter) }
+    }
+  }
+
+  found
+}
+
+// Whether they have waited too long to rely on a held car, and there's another.
+fn can_avoid_holds(cars: [Car], from: Floor, waiter: Waiter, now_ms: Int) -> Bool {
+  now_ms - waiter.since_ms >= overdue_ms
+    and cars.any(car => not car.is_held and car.serves(from) and car.serves(waiter.to))
+}
+
+// How many of the call's people a car with open doors is taking in, once its riders for that floor
+// are out. If that leaves it empty, it has no way of its own, and goes by its plan.
+fn room_for(call: Call, car: Car, plan: Plan) -> Int {
+  staying = car.riders.count(rider => rider.floor != car.stop)
+  is_going_their_way = if staying > 0 {
+    car.heading == call.direction
+  } else {
+    plan.first_picks_up(call.floor, call.direction)
+  }
+
+  if car.stop != call.floor or not is_going_their_way { return 0 }
+  car.capacity - staying - car.kept_places
 }
 
 fn added_ms(index: Size, car: Car, plan: Plan, calls: [Call], from: Floor, waiter: Waiter) -> i128 {

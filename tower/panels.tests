@@ -7,7 +7,7 @@ fn told(cars: [Car], trips: [(Size, Size)]) -> List<Size> {
   var queues = Landings.new(), chosen = List<Size>()
   for passenger, (from, to) in trips {
     waiter = Waiter { passenger, since_ms: 0, to: floor(to) }
-    car = choose_car(cars, plans, queues.calls, floor(from), waiter)
+    car = choose_car(cars, plans, queues.calls, floor(from), waiter, 0)
     _ = queues.join_told(car, floor(from), waiter)
     chosen.push(car)
   }
@@ -40,6 +40,6 @@ test "the people that a car has been sent to buttons for are counted" {
   pickup = plan.Pickup { floor: floor(9), direction: :down, people: 1, is_overdue: false }
   sent = Plan(cars[0]).offer(cars[0], pickup)?.plan else panic("no offer")
   waiter = Waiter { passenger: 1, since_ms: 0, to: floor(3) }
-  expect choose_car(cars, [sent, Plan(cars[1])], calls, floor(0), waiter) == 1
-  expect choose_car(cars, [Plan(cars[0]), sent], calls, floor(0), waiter) == 0
+  expect choose_car(cars, [sent, Plan(cars[1])], calls, floor(0), waiter, 0) == 1
+  expect choose_car(cars, [Plan(cars[0]), sent], calls, floor(0), waiter, 0) == 0
 }

@@ -59,6 +59,11 @@ pub fn Plan.picks_up(self, floor: Floor, direction: Direction) -> Bool {
   @visits.any(visit => visit.picks_up(floor, direction))
 }
 
+pub fn Plan.first_picks_up(self, floor: Floor, direction: Direction) -> Bool {
+  @visits.first_where(visit => visit.pickup is not none) is some(first)
+    and first.picks_up(floor, direction)
+}
+
 pub fn Plan.places_for(self, floor: Floor, direction: Direction) -> Int {
   @visits.sum(visit => if visit.picks_up(floor, direction) { visit.places } else { 0 })
 }
