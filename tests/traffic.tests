@@ -7,11 +7,13 @@ import /tower/fixtures { spec_serving }
 import /tower/reports { CarView, Journey, Ride, Stage }
 import /tower/units { tick_ms }
 
-data Design { heights_mm: List<Int>, cars: List<CarSpec>, transfer_ms: Int }
+data Design { heights_mm: List<Int>, cars: List<CarSpec>, transfer_ms: Int, panels: List<Int> = [] }
+
+fn Design.build(self) -> Tower { Tower.with_panels(@heights_mm, @cars, @transfer_ms, @panels) }
 
 // Uneven floors, and a mix of cars whose delays aren't whole ticks. In a zoned tower each car has
 // its own stretch of floors, so that many journeys take three rides or more.
-fn random_design(edit rng: Rng) -> Design {
+fn random_design(edit rng: Rng, has_panels: Bool) -> Design {
   var heights_mm: List<Int> = [rng.below(9000) - 9000]
   for below in 0..1 + rng.below(11) { heights_mm.push(heights_mm[below] + 1 + rng.below(6000)) }
 
@@ -34,7 +36,11 @@ fn random_design(edit rng: Rng) -> Design {
     })
   }
 
-  Design { heights_mm, cars, transfer_ms: rng.below(2) * rng.below(9000) }
+  transfer_ms = rng.below(2) * rng.below(9000)
+  if not has_panels { return Design { heights_mm, cars, transfer_ms } }
+
+  count = if rng.chance(0.3) { numbers.size } else { 1 + rng.below(numbers.size) }
+  Design { heights_mm, cars, transfer_ms, panels: rng.sample(numbers, count) }
 }
 
 data Trip { arrival_ms: Int, from: Int, to: Int }
@@ -59,7 +65,13 @@ fn add_random_passengers(edit tower: Tower, floor_count: Int, edit rng: Rng) -> 
 }
 
 // Everything that a caller can see at one moment. `rides` has each passenger's latest.
-data Scene { time_ms: Int, cars: List<CarView>, journeys: List<Journey>, rides: List<Ride> }
+data Scene {
+  time_ms: Int,
+  cars: List<CarView>,
+  journeys: List<Journey>,
+  rides: List<Ride>,
+  held: List<Int> = [],  // The cars whose doors the caller has held since they were last shut.
+}
 
 fn look_at(tower: Tower, car_count: Int, passenger_count: Int) -> Scene {
   Scene {
@@ -107,7 +119,7 @@ fn check_passenger(design: Design, id: Int, was: Scene, now: Scene) {
 
   expect after.wait_ms >= before.wait_ms
   car = ride.car else {
-    if now.rides[id].car is some(boarded) { check_boarding(design, id, boarded, now) }
+    if now.rides[id].car is some(boarded) { check_boarding(design, id, boarded, was, now) }
     return
   }
 
@@ -120,10 +132,12 @@ fn check_passenger(design: Design, id: Int, was: Scene, now: Scene) {
 
 // They got in at their own floor, and nobody who came earlier and could have used this car was
 // passed over.
-fn check_boarding(design: Design, id: Int, car: Int, now: Scene) {
+fn check_boarding(design: Design, id: Int, car: Int, was: Scene, now: Scene) {
   ride = now.rides[id]
   expect now.cars[car].height_mm == design.heights_mm[ride.from] and now.cars[car].doors is :open
-  for other in now.rides {
+  expect may_board(was.rides[id], car)
+  for other_id, other in now.rides {
+    if not may_board(was.rides[other_id], car) { continue }
     is_same_way = other.from == ride.from and (other.to > other.from) == (ride.to > ride.from)
     if other.car is none and is_same_way and design.cars[car].floors.has(other.to) {
       expect other.waiting_since_ms >= ride.waiting_since_ms
@@ -131,13 +145,25 @@ fn check_boarding(design: Design, id: Int, car: Int, now: Scene) {
   }
 }
 
-// Follows one passenger with a stopwatch. It sees when they step in and out, and where they change
-// cars, and works out every other figure for itself.
+fn may_board(ride: Ride, car: Int) -> Bool { ride.told_car is none or ride.told_car == car }
+
+// Follows one passenger with a stopwatch. It sees when they step in and out, where they change
+// cars and what they're told, and works out every other figure for itself.
 type Observer { goal: Int, stage: Stage, rides: List<Ride> }
 
-fn Observer.new(trip: Trip, first_stop: Int) -> Observer {
+fn Observer.new(design: Design, trip: Trip, seen: Ride) -> Observer {
   stage: Stage = if trip.arrival_ms == 0 { :waiting } else { :expected }
-  Observer { goal: trip.to, stage, rides: [new_ride(trip.from, first_stop, trip.arrival_ms)] }
+  var ride = new_ride(trip.from, seen.to, trip.arrival_ms)
+  if stage is :waiting { note_told_car(design, edit ride, seen) }
+  Observer { goal: trip.to, stage, rides: [ride] }
+}
+
+// Someone who is waiting has a told car just if they're at a panel, and it serves both floors.
+fn note_told_car(design: Design, edit ride: Ride, seen: Ride) {
+  expect (seen.told_car is not none) == design.panels.has(ride.from)
+  if seen.told_car is some(car) { expect links(design.cars[car], ride) }
+  if ride.told_car is not none and ride.told_car != seen.told_car { ride.car_changes += 1 }
+  ride.told_car = seen.told_car
 }
 
 fn new_ride(from: Int, to: Int, waiting_since_ms: Int) -> Ride {
@@ -160,17 +186,65 @@ fn Observer.follow(edit self, design: Design, id: Int, was: Scene, now: Scene) {
     if ride.car is not none { @stage = :riding }
 
     // Within a tick, cars act in the order of their numbers.
+    var is_left = false
     for car in 0..(ride.car else design.cars.size) {
-      if is_left_behind(ride, design.cars[car], was.cars[car], now.cars[car]) {
-        ride.was_left_behind = true
-      }
+      if not may_board(ride, car) { continue }
+      if is_left_behind(ride, design.cars[car], was.cars[car], now.cars[car]) { is_left = true }
     }
+
+    if is_left { ride.was_left_behind = true }
+    if @stage is :waiting and not is_left { check_told_car(design, id, was, now) }
   }
 
   if @stage is :expected | :walking and ride.waiting_since_ms <= now.time_ms { @stage = :waiting }
-  if @stage is :waiting { ride.wait_ms = now.time_ms - ride.waiting_since_ms }
+  if @stage is :waiting {
+    ride.wait_ms = now.time_ms - ride.waiting_since_ms
+    note_told_car(design, edit ride, now.rides[id])
+  }
+
   if @stage is :riding { ride.ride_ms += tick_ms }
 }
+
+// Unless it has left them behind, someone's car only changes to get them away from a hold, and then
+// it has to.
+fn check_told_car(design: Design, id: Int, was: Scene, now: Scene) {
+  ride = was.rides[id]
+  before = ride.told_car else return
+  after = now.rides[id].told_car else panic("no told car")
+
+  var has_other = false
+  for index, car in design.cars {
+    if not now.held.has(index) and links(car, ride) { has_other = true }
+  }
+
+  may_change = ride.wait_ms >= 60_000 and now.held.has(before) and has_other
+  if after != before { expect may_change and not now.held.has(after) }
+  if not may_change { return }
+
+  view = now.cars[before]
+  var staying = 0, ahead = 0
+  for other, trip in now.rides {
+    is_aboard = now.journeys[other].stage is :riding and trip.car == before
+    if is_aboard and trip.to != view.stop { staying += 1 }
+
+    is_in_queue =
+      trip.car is none and was.rides[other].told_car == before and trip.from == ride.from
+    is_earlier = (trip.waiting_since_ms, other) < (ride.waiting_since_ms, id)
+    if is_in_queue and is_earlier and is_up(trip) == is_up(ride) { ahead += 1 }
+  }
+
+  // An empty car's way and the places that a car keeps can't be seen from outside.
+  is_wrong_way = staying > 0 and (view.heading is :up) != is_up(ride)
+  if view.stop != ride.from or is_wrong_way or staying + ahead >= design.cars[before].capacity {
+    expect after != before
+  } else if staying > 0 and not may_keep_places(design.cars[before], view, now.rides, was.time_ms) {
+    expect after == before
+  }
+}
+
+fn is_up(ride: Ride) -> Bool { ride.to > ride.from }
+
+fn links(car: CarSpec, ride: Ride) -> Bool { car.floors.has(ride.from) and car.floors.has(ride.to) }
 
 fn is_left_behind(ride: Ride, car: CarSpec, before: CarView, after: CarView) -> Bool {
   has_shut = before.doors is not :closed and after.doors is :closed
@@ -178,9 +252,7 @@ fn is_left_behind(ride: Ride, car: CarSpec, before: CarView, after: CarView) -> 
 }
 
 fn suits(ride: Ride, car: CarSpec, view: CarView) -> Bool {
-  (view.heading is :up) == (ride.to > ride.from)
-    and car.floors.has(ride.from)
-    and car.floors.has(ride.to)
+  (view.heading is :up) == is_up(ride) and links(car, ride)
 }
 
 // A car with riders and room doesn't begin to close its doors on anyone who is going its way,
@@ -190,20 +262,24 @@ fn check_nobody_is_shut_out(design: Design, index: Int, was: Scene, now: Scene, 
   is_leaving = was.cars[index].doors is :open and view.doors is not :open
   if not is_leaving or not 0 < view.riders < car.capacity { return }
 
-  rides = all.flat_map(observer => observer.rides).filter(ride => suits(ride, car, view))
-  is_keeping_places = rides.any(ride => {
+  rides = all.flat_map(observer => observer.rides)
+  is_keeping_places = may_keep_places(car, view, rides, was.time_ms)
+  for id, ride in was.rides {
+    if not suits(ride, car, view) or not may_board(ride, index) { continue }
+    if ride.from == view.stop and ride.waiting_since_ms < was.time_ms {
+      expect ride.car is not none or now.rides[id].car is not none or is_keeping_places
+    }
+  }
+}
+
+fn may_keep_places(car: CarSpec, view: CarView, rides: [Ride], time_ms: Int) -> Bool {
+  rides.any(ride => {
     is_further_on = if view.heading is :up { ride.from > view.stop } else { ride.from < view.stop }
 
     // The dispatcher may take a second to notice that they have gone.
-    is_recent = ride.waiting_since_ms + ride.wait_ms >= was.time_ms - 1000
-    is_further_on and is_recent and ride.wait_ms >= 60_000
+    is_recent = ride.waiting_since_ms + ride.wait_ms >= time_ms - 1000
+    suits(ride, car, view) and is_further_on and is_recent and ride.wait_ms >= 60_000
   })
-
-  for ride in rides {
-    if ride.from == view.stop and ride.waiting_since_ms < was.time_ms {
-      expect ride.car is not none or is_keeping_places
-    }
-  }
 }
 
 fn Observer.check_reports(self, tower: Tower, id: Int, transfers: Int) {
@@ -219,33 +295,44 @@ fn Observer.check_reports(self, tower: Tower, id: Int, transfers: Int) {
   }
 }
 
-fn check_head_counts(tower: Tower, floor_count: Int, observers: [Observer]) {
-  var waiting = List.filled(floor_count, 0)
+fn check_head_counts(tower: Tower, design: Design, observers: [Observer]) {
+  var waiting = List.filled(design.heights_mm.size, List<Int?>())
   for observer in observers {
-    if observer.stage is :waiting { waiting[observer.rides[observer.rides.size - 1].from] += 1 }
+    ride = observer.rides[observer.rides.size - 1]
+    if observer.stage is :waiting { waiting[ride.from].push(ride.told_car) }
   }
 
-  for floor, count in waiting { expect tower.waiting_at(floor) == count }
+  for floor, told in waiting {
+    expect tower.waiting_at(floor) == told.size
+    for car in 0..design.cars.size {
+      expect tower.waiting_for(floor, car) == told.count(told_car => told_car == car)
+    }
+  }
+
   expect tower.undelivered() == observers.count(observer => observer.stage is not :delivered)
 }
 
-fn watch_random_tower(seed: Int) {
+fn watch_random_tower(seed: Int, has_panels: Bool) {
   var rng = random.new(seed)
-  design = random_design(edit rng)
-  var tower = Tower(design.heights_mm, design.cars, design.transfer_ms)
+  design = random_design(edit rng, has_panels)
+  var tower = design.build()
   trips = add_random_passengers(edit tower, design.heights_mm.size, edit rng)
   count = trips.size
 
   var was = look_at(tower, design.cars.size, count)
-  var observers = List.filled_by(count, id => Observer(trips[id], was.rides[id].to))
+  var observers = List.filled_by(count, id => Observer(design, trips[id], was.rides[id]))
   while tower.undelivered() > 0 {
     expect tower.now_ms() < 3 * 3_600_000
+    var held = copy was.held
     if rng.chance(0.005) {
-      tower.hold_doors(rng.below(design.cars.size), rng.below(20_000)) catch :doors_closed {}
+      car = rng.below(design.cars.size)
+      tower.hold_doors(car, rng.below(20_000)) catch :doors_closed {}
+      if was.cars[car].doors is not :closed { held.push_unique(car) }
     }
 
     tower.advance_to(tower.now_ms() + tick_ms)
-    now = look_at(tower, design.cars.size, count)
+    var now = look_at(tower, design.cars.size, count)
+    now.held = held.filter(car => now.cars[car].doors is not :closed)
     for index in 0..design.cars.size { check_car(design, index, was, now) }
     for id in 0..count {
       check_passenger(design, id, was, now)
@@ -257,7 +344,7 @@ fn watch_random_tower(seed: Int) {
       check_nobody_is_shut_out(design, index, was, now, observers)
     }
 
-    check_head_counts(tower, design.heights_mm.size, observers)
+    check_head_counts(tower, design, observers)
     was = now
   }
 
@@ -271,14 +358,19 @@ test "in any tower the rules hold and the reports are exact on every tick, and e
   seed: u32,
 ) {
   set_time_limit(120s)
-  watch_random_tower(seed)
+  watch_random_tower(seed, has_panels: false)
+}
+
+test "so they are with any mix of panels and buttons" (seed: u32) {
+  set_time_limit(120s)
+  watch_random_tower(seed, has_panels: true)
 }
 
 test "a busy tower ends up the same, whether it's run by ticks or in long strides" (seed: u32) {
   set_time_limit(120s)
   var rng = random.new(seed)
-  design = random_design(edit rng)
-  empty = Tower(design.heights_mm, design.cars, design.transfer_ms)
+  design = random_design(edit rng, each(false, true))
+  empty = design.build()
   var draft = copy empty, by_ticks = copy empty, by_strides = copy empty
   trips = add_random_passengers(edit draft, design.heights_mm.size, edit rng)
     .sorted_by(trip => trip.arrival_ms)
