@@ -41,3 +41,5 @@ These hold with any mix of panels and buttons.
 - Someone enters the floor where that ride ends, and is told a car as they join the queue, even if all are full. People who come together are told one at a time, and the controller knows nothing of those who are still to come.
 - They're told the car that is estimated to add least to everyone's waiting and riding, and in a tie the one with the lowest number.
 - A ride's count of changes only goes up when they're told a different car.
+- Someone who has waited 60 s isn't told a held car while another serves their floors.
+- Short holds could pass an overdue person from car to car for ever. So once their told cars have been held 8 times while they head a queue, those cars and their present one take no newer calls until they have boarded.

@@ -9,7 +9,7 @@ import /tower/reports { Ride }
 const all_floors: List<Int> = List.filled_by(10, number => number)
 
 // Ten floors 4 m apart, with cars that serve them all.
-fn office_tower(car_count: Size, capacity: Int) -> Tower {
+fn office_tower(car_count: Size, capacity: Int, panels: [Int] = []) -> Tower {
   car = CarSpec {
     floors: all_floors,
     capacity,
@@ -20,7 +20,7 @@ fn office_tower(car_count: Size, capacity: Int) -> Tower {
     step_ms: 1000,
   }
 
-  Tower(all_floors.map(number => number * 4000), List.filled(car_count, car), 0)
+  Tower.with_panels(all_floors.map(number => number * 4000), List.filled(car_count, car), 0, panels)
 }
 
 fn wait_of(tower: Tower, passenger: Int) -> Int {
@@ -120,6 +120,23 @@ test "doors that are held a second at a time don't keep a call from an idle car"
   expect wait_of(tower, lone) < 90_000
 }
 
+test "short holds don't pass someone at a panel from car to car for ever" {
+  var tower = office_tower(2, 4, [4])
+  lone = tower.add_passenger(30_000, 4, 9)
+
+  // Each car is held in the lobby, so they're told the other one just before it would come.
+  for time_ms in 0..900_000 by 1000 {
+    tower.advance_to(time_ms)
+    _ = tower.add_passenger(time_ms, 0, 9)
+    for index in 0..2 {
+      car = tower.car(index) else panic("no such car")
+      if car.doors is :opening and car.stop == 0 { tower.hold_doors(index, 0) }
+    }
+  }
+
+  expect wait_of(tower, lone) < 300_000
+}
+
 fn add_stray(edit tower: Tower, arrival_ms: Int, edit rng: random.Rng) {
   trip = rng.sample(all_floors, 2)
   _ = tower.add_passenger(arrival_ms, trip[0], trip[1])
@@ -162,7 +179,8 @@ test "in any steady traffic, the longest wait ends within three sweeps of being 
   set_time_limit(120s)
   var rng = random.new(seed)
   capacity = 1 + rng.below(4)
-  var tower = office_tower(1 + rng.below(3), capacity)
+  panels = if each(false, true) { random_panels(edit rng) } else { [] }
+  var tower = office_tower(1 + rng.below(3), capacity, panels)
   add_steady_traffic(edit tower, capacity, edit rng)
   tower.advance_to(1_900_000)
   check_waits(tower, capacity, 0)
@@ -173,7 +191,8 @@ test "it still does when some cars' doors are held, for long or again and again"
   var rng = random.new(seed)
   capacity = 1 + rng.below(4)
   cars = List.filled_by(2 + rng.below(3), car => car)
-  var tower = office_tower(cars.size, capacity)
+  panels = if each(false, true) { random_panels(edit rng) } else { [] }
+  var tower = office_tower(cars.size, capacity, panels)
   if rng.chance(0.5) { add_steady_traffic(edit tower, capacity, edit rng) }
 
   // Each of these is caught when it next opens, and is never let go.
@@ -196,6 +215,30 @@ test "it still does when some cars' doors are held, for long or again and again"
   }
 
   check_waits(tower, capacity, last_caught_ms)
+}
+
+test "nor when every car is held for a moment whenever it opens on certain floors" (seed: u32) {
+  set_time_limit(120s)
+  var rng = random.new(seed)
+  capacity = 1 + rng.below(4)
+  car_count = 2 + rng.below(3)
+  var tower = office_tower(car_count, capacity, random_panels(edit rng))
+  add_steady_traffic(edit tower, capacity, edit rng)
+
+  chatty = rng.sample(all_floors, 1 + rng.below(all_floors.size))
+  for time_ms in 0..1_900_000 by 1000 {
+    tower.advance_to(time_ms)
+    for index in 0..car_count {
+      car = tower.car(index) else panic("no such car")
+      if car.doors is :opening and chatty.has(car.stop) { tower.hold_doors(index, 0) }
+    }
+  }
+
+  check_waits(tower, capacity, 0)
+}
+
+fn random_panels(edit rng: random.Rng) -> List<Int> {
+  if rng.chance(0.3) { all_floors } else { rng.sample(all_floors, 1 + rng.below(all_floors.size)) }
 }
 
 fn first_rides(tower: Tower) -> List<Ride> {

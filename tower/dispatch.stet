@@ -10,7 +10,14 @@ import ./plan { Offer, Pickup, Plan, Visit, overdue_ms }
 // For the passenger at the head of each overdue call, the car that was first sent for them, and any
 // backups. These keep coming even if a sooner one is sent too. Otherwise two cars could pass a call
 // back and forth for ever, as newer calls delayed each in turn.
+//
+// At a panel only the told car can come, so this lists their told car each time that it was held.
 pub type Promises = Map<Size, List<Size>>
+
+// Holds can pass an overdue person at a panel from car to car for ever. After this many, the cars
+// involved take no newer calls. They soon have no stops to be held at, so the next one gets there.
+// That idles cars, and a lower number slowed busy towers that only had a hold now and then.
+const holds_before_reserving = 8
 
 // Tells each car what to do next, and returns the plans that they are following.
 pub fn dispatch(
@@ -77,21 +84,33 @@ fn assign_calls(cars: [Car], calls: [Call], edit promises: Promises, now_ms: Int
   }
 
   promises.retain((passenger, _) => calls.any(call => call.first_passenger() == passenger))
+  var reserved = List<Size>()
   for at in oldest_first {
     passenger = calls[at].first_passenger()
+    among = calls[at].cars.filter(index => not reserved.has(index))
+    needs_promise = pickups[at].is_overdue and calls[at].told is none
     while pickups[at].people > 0 {
-      (index, offer) = best_offer(cars, plans, calls[at].cars, pickups[at]) else break
+      (index, offer) = best_offer(cars, plans, among, pickups[at]) else break
       accept(offer, edit plans[index], edit pickups[at])
-      if pickups[at].is_overdue and not promises.has(passenger) { promises[passenger] = [index] }
+      if needs_promise and not promises.has(passenger) { promises[passenger] = [index] }
+    }
+
+    if calls[at].told is some(index) and pickups[at].is_overdue {
+      edit held = promises.get_or_insert(passenger, [])
+      if cars[index].is_held and held.last() != index { held.push(index) }
+      if held.size >= holds_before_reserving { reserved += held + [index] }
+      continue
     }
 
     edit promised = promises.get(passenger) else continue
     one_place = Pickup { ..pickups[at], people: 1 }
     if promised.all(index => cars[index].is_held) {
-      if find_backup(cars, plans, calls[at], one_place) is some(index) { promised.push(index) }
+      if find_backup(cars, plans, among, one_place) is some(index) { promised.push(index) }
     }
 
-    for index in promised { keep_promise(cars[index], edit plans[index], one_place) }
+    for index in promised {
+      if not reserved.has(index) { keep_promise(cars[index], edit plans[index], one_place) }
+    }
   }
 
   plans
@@ -99,9 +118,9 @@ fn assign_calls(cars: [Car], calls: [Call], edit promises: Promises, now_ms: Int
 
 // A hold can be renewed for ever, so an overdue call never relies on held cars alone. The backup is
 // a car that's coming anyway, if there's one.
-fn find_backup(cars: [Car], plans: [Plan], call: Call, pickup: Pickup) -> Size? {
-  free = call.cars.filter(index => not cars[index].is_held)
-  free.first_where(index => plans[index].picks_up(call.floor, call.direction))
+fn find_backup(cars: [Car], plans: [Plan], among: [Size], pickup: Pickup) -> Size? {
+  free = among.filter(index => not cars[index].is_held)
+  free.first_where(index => plans[index].picks_up(pickup.floor, pickup.direction))
     else best_offer(cars, plans, free, pickup).map(((index, _)) => index)
 }
 
