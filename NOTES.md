@@ -43,3 +43,4 @@ These hold with any mix of panels and buttons.
 - A ride's count of changes only goes up when they're told a different car.
 - Someone who has waited 60 s isn't told a held car while another serves their floors.
 - Short holds could pass an overdue person from car to car for ever. So once their told cars have been held 8 times while they head a queue, those cars and their present one take no newer calls until they have boarded.
+- A panel notices a hold on the next tick, so someone who comes at that very moment may be told the held car.

@@ -73,6 +73,9 @@ pub type Tower {
   clock_ms: Int = 0,
   delivered: Size = 0,
   needs_dispatch: Bool = false,
+  // Panels only notice a hold on the next tick, as the dispatcher does. Otherwise it would matter
+  // whether someone who comes at that moment was added after it or ahead of time.
+  cars_before_holds: List<Car>? = none,
 }
   // The clock never passes someone who hasn't joined their queue.
   claim is_heap(@arrivals.items(), comes_first)
@@ -213,7 +216,10 @@ export fn Tower.hold_doors(edit self, car: Int, ms: Int) fails Refusal {
 
   if not 0 <= car < @cars.size { fail :no_such_car }
   delay = Delay.of(ms) else fail :bad_delay
-  if not @cars[car].hold_doors(delay) { fail :doors_closed }
+  if @cars[car].doors.are_closed() { fail :doors_closed }
+
+  if @cars_before_holds is none and not @panel_floors.is_empty() { @cars_before_holds = @cars }
+  if not @cars[car].hold_doors(delay) { panic("doors can be held until they have shut") }
   @needs_dispatch = true
 }
 
@@ -320,6 +326,7 @@ fn Tower.tick(edit self) {
   claim @clock_ms == old @clock_ms + tick_ms
   claim every i, car in @cars { car.drive.is_step_after((old @cars)[i].drive) }
 
+  @cars_before_holds = none
   if @needs_dispatch or @clock_ms % dispatch_period_ms == 0 {
     @plans = dispatch(edit @cars, @landings.calls, edit @promises, @parking, @clock_ms)
     @needs_dispatch = false
@@ -497,7 +504,8 @@ fn Tower.set_clock(edit self, time_ms: Int) {
     @parking.record(leg.from, leg.to)
     waiter = Waiter { passenger, since_ms: leg.waiting_since_ms, to: leg.to }
     if @panel_floors.has(leg.from.number) {
-      car = choose_car(@cars, @plans, @landings.calls, leg.from, waiter, @clock_ms)
+      cars = @cars_before_holds else @cars
+      car = choose_car(cars, @plans, @landings.calls, leg.from, waiter, @clock_ms)
       @passengers[passenger].tell(car)
       if @landings.join_told(car, leg.from, waiter) { @needs_dispatch = true }
     } else if @landings.join(@cars, leg.from, waiter) {

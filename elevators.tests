@@ -5,7 +5,9 @@ import ./tower/fixtures { spec_serving }
 
 const all_floors: List<Int> = List.filled_by(21, i => i)
 
-fn tower_of(cars: [CarSpec]) -> Tower { Tower(all_floors.map(i => i * 4000), cars, 10_000) }
+fn tower_of(cars: [CarSpec], panels: [Int] = []) -> Tower {
+  Tower.with_panels(all_floors.map(i => i * 4000), cars, 10_000, panels)
+}
 
 // Each trip is (arrival_ms, from, to).
 fn Tower.add_all(edit self, trips: [(Int, Int, Int)]) {
@@ -212,7 +214,8 @@ test "slicing up the time, or skipping the quiet parts, changes nothing" (
     spec_serving(all_floors[..11]),
     spec_serving(all_floors[9..]),
   ]
-  var sliced = tower_of(cars), at_once = tower_of(cars), plain = tower_of(cars), time_ms = 0
+  empty = tower_of(cars, each<List<Int>>([], [0, 3, 9, 20], all_floors))
+  var sliced = copy empty, at_once = copy empty, plain = copy empty, time_ms = 0
   for (gap_ms, from, to) in trips {
     if from == to { continue }
     time_ms += 3 * Int(gap_ms)

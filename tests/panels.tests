@@ -228,3 +228,19 @@ test "a held car that's still letting riders out counts as taking them in" {
   expect ride(tower, waiting).car == 0 and ride(tower, waiting).wait_ms > 60_000
   expect ride(tower, waiting).car_changes == 0
 }
+
+test "someone who comes just as doors are held is told the same car, whichever call is first" {
+  var tower = office([office_car(), CarSpec { ..office_car(), speed_mm_s: 500 }], all_floors)
+  is_added_early = each(true, false)
+  _ = tower.add_passenger(0, 0, 12)
+  if is_added_early { _ = tower.add_passenger(3000, 10, 12) }
+  tower.advance_to(3000)
+  tower.hold_doors(0, 600_000)
+  if not is_added_early { _ = tower.add_passenger(3000, 10, 12) }
+  expect ride(tower, 1).told_car == 0
+
+  // A tick later, the hold is known.
+  _ = tower.add_passenger(3050, 10, 12)
+  tower.advance_to(3050)
+  expect ride(tower, 2).told_car == 1
+}

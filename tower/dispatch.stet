@@ -98,7 +98,11 @@ fn assign_calls(cars: [Car], calls: [Call], edit promises: Promises, now_ms: Int
     if calls[at].told is some(index) and pickups[at].is_overdue {
       edit held = promises.get_or_insert(passenger, [])
       if cars[index].is_held and held.last() != index { held.push(index) }
-      if held.size >= holds_before_reserving { reserved += held + [index] }
+      if held.size >= holds_before_reserving {
+        reserved.extend(held)
+        reserved.push(index)
+      }
+
       continue
     }
 
