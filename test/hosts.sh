@@ -13,7 +13,9 @@ dist/tests
 
 compile office
 dist/office | diff hosts/c/office.expected -
+dist/office panels | diff hosts/c/office-panels.expected -
 dist/office at 1350 | grep -q '^22:30 into the rush$'
 
 compile skyscraper
 dist/skyscraper
+dist/skyscraper panels

@@ -1,6 +1,7 @@
 // Will four elevators be enough? This runs an office tower's morning rush.
 //
 //   office              compares the waits with three to six cars
+//   office panels       compares buttons with destination panels, for each of those
 //   office watch        animates the rush with four cars, at ten times real speed
 //   office at SECONDS   draws one frame of that animation
 #include <math.h>
@@ -16,6 +17,15 @@ enum { PEOPLE = 640, RUSH_MS = 45 * 60 * 1000 };
 
 // The planner's standard: nine people in ten wait no longer than this.
 enum { GOOD_WAIT_MS = 45000 };
+
+// What the landings have. The panels are on the lowest floors.
+typedef struct {
+  const char *name;
+  int panel_count;
+} Landings;
+
+static const Landings buttons = {"buttons", 0}, lobby_panel = {"lobby panel", 1},
+                      all_panels = {"all panels", FLOORS};
 
 static void give_up(const char *message, size_t size) {
   fprintf(stderr, "office: %.*s\n", (int)size, message);
@@ -52,7 +62,7 @@ static void add_morning_rush(elevators_Tower *tower) {
   }
 }
 
-static elevators_Tower build_office(int car_count) {
+static elevators_Tower build_office(int car_count, Landings landings) {
   int64_t heights_mm[FLOORS], served[FLOORS];
   for (int floor = 0; floor < FLOORS; floor++) {
     heights_mm[floor] = floor * STOREY_MM;
@@ -72,8 +82,9 @@ static elevators_Tower build_office(int car_count) {
     };
   }
 
-  elevators_TowerOrBadTower made = elevators_Tower_new(
-      (elevators_IntSlice){heights_mm, FLOORS}, (elevators_CarSpecSlice){cars, car_count}, 0);
+  elevators_TowerOrBadTower made = elevators_Tower_with_panels(
+      (elevators_IntSlice){heights_mm, FLOORS}, (elevators_CarSpecSlice){cars, car_count}, 0,
+      (elevators_IntSlice){served, landings.panel_count});
   if (made.kind == elevators_TowerOrBadTower_failed) {
     elevators_Text message = elevators_BadTower_message(&made.failed);
     give_up(message.data, message.size);
@@ -88,27 +99,75 @@ static int compare_times(const void *a, const void *b) {
   return (first > second) - (first < second);
 }
 
-static void report(int car_count) {
-  elevators_Tower tower = build_office(car_count);
+// A trip is the time from arrival to delivery.
+typedef struct {
+  double mean_wait_s, mean_trip_s;
+  int64_t most_ms, longest_ms;
+  int left_behind;
+} Morning;
+
+static Morning run_morning(int car_count, Landings landings) {
+  elevators_Tower tower = build_office(car_count, landings);
   while (elevators_Tower_undelivered(&tower) > 0) {
     advance(&tower, elevators_Tower_now_ms(&tower) + 60000);
   }
 
-  int64_t waits_ms[PEOPLE], total_ms = 0;
+  int64_t waits_ms[PEOPLE], total_ms = 0, riding_ms = 0;
   int left_behind = 0;
   for (int person = 0; person < PEOPLE; person++) {
     elevators_Journey journey = elevators_Tower_journey(&tower, person).value;
     waits_ms[person] = journey.wait_ms;
     total_ms += journey.wait_ms;
+    riding_ms += journey.ride_ms;
     left_behind += journey.was_left_behind;
   }
   elevators_drop_Tower(&tower);
 
   qsort(waits_ms, PEOPLE, sizeof waits_ms[0], compare_times);
-  int64_t most_ms = waits_ms[PEOPLE * 9 / 10 - 1];
-  printf("%4d %8.1f s %8.1f s %6.1f s %12d   %s\n", car_count, total_ms / 1000.0 / PEOPLE,
-         most_ms / 1000.0, waits_ms[PEOPLE - 1] / 1000.0, left_behind,
-         most_ms <= GOOD_WAIT_MS ? "yes" : "no");
+  return (Morning){
+      .mean_wait_s = total_ms / 1000.0 / PEOPLE,
+      .mean_trip_s = (total_ms + riding_ms) / 1000.0 / PEOPLE,
+      .most_ms = waits_ms[PEOPLE * 9 / 10 - 1],
+      .longest_ms = waits_ms[PEOPLE - 1],
+      .left_behind = left_behind,
+  };
+}
+
+static void print_waits(Morning morning) {
+  printf(" %8.1f s %8.1f s %6.1f s %12d", morning.mean_wait_s, morning.most_ms / 1000.0,
+         morning.longest_ms / 1000.0, morning.left_behind);
+}
+
+static const char *verdict(Morning morning) { return morning.most_ms <= GOOD_WAIT_MS ? "yes" : "no"; }
+
+static void print_title(void) {
+  printf("%d people come to a tower of %d floors in %d minutes. Each car holds %d.\n\n", PEOPLE,
+         FLOORS, RUSH_MS / 60000, CAPACITY);
+}
+
+static void compare_car_counts(void) {
+  print_title();
+  puts("cars  mean wait  90% within  longest  left behind   enough?");
+  for (int car_count = 3; car_count <= MAX_CARS; car_count++) {
+    Morning morning = run_morning(car_count, buttons);
+    printf("%4d", car_count);
+    print_waits(morning);
+    printf("   %s\n", verdict(morning));
+  }
+}
+
+static void compare_landings(void) {
+  const Landings choices[] = {buttons, lobby_panel, all_panels};
+  print_title();
+  puts("cars  landings     mean wait  90% within  longest  left behind   enough?  mean trip");
+  for (int car_count = 3; car_count <= MAX_CARS; car_count++) {
+    for (size_t i = 0; i < sizeof choices / sizeof choices[0]; i++) {
+      Morning morning = run_morning(car_count, choices[i]);
+      printf("%4d  %-11s", car_count, choices[i].name);
+      print_waits(morning);
+      printf("   %-7s %8.1f s\n", verdict(morning), morning.mean_trip_s);
+    }
+  }
 }
 
 // A car shows its riders, as "[ 7^]" on the way up, "[ 7v]" on the way down, and "] 7 [" when open.
@@ -136,7 +195,7 @@ static void draw(const elevators_Tower *tower) {
 }
 
 static void watch(void) {
-  elevators_Tower tower = build_office(PLANNED_CARS);
+  elevators_Tower tower = build_office(PLANNED_CARS, buttons);
   for (int64_t time_ms = 0; elevators_Tower_undelivered(&tower) > 0; time_ms += 500) {
     advance(&tower, time_ms);
     printf("\033[H\033[J");
@@ -151,19 +210,18 @@ int main(int argc, char **argv) {
   int seconds;
   char extra;
   if (argc == 1) {
-    printf("%d people come to a tower of %d floors in %d minutes. Each car holds %d.\n\n", PEOPLE,
-           FLOORS, RUSH_MS / 60000, CAPACITY);
-    puts("cars  mean wait  90% within  longest  left behind   enough?");
-    for (int car_count = 3; car_count <= MAX_CARS; car_count++) report(car_count);
+    compare_car_counts();
+  } else if (argc == 2 && strcmp(argv[1], "panels") == 0) {
+    compare_landings();
   } else if (argc == 2 && strcmp(argv[1], "watch") == 0) {
     watch();
   } else if (argc == 3 && strcmp(argv[1], "at") == 0 && sscanf(argv[2], "%9d%c", &seconds, &extra) == 1) {
-    elevators_Tower tower = build_office(PLANNED_CARS);
+    elevators_Tower tower = build_office(PLANNED_CARS, buttons);
     advance(&tower, (int64_t)seconds * 1000);
     draw(&tower);
     elevators_drop_Tower(&tower);
   } else {
-    fputs("usage: office [watch | at SECONDS]\n", stderr);
+    fputs("usage: office [panels | watch | at SECONDS]\n", stderr);
     return 2;
   }
 }

@@ -1,9 +1,11 @@
 // Runs a whole day in a very large tower, and checks that everyone gets where they're going.
 //
 // It has 101 floors and five banks of eight cars. Four banks serve 25 floors each, from the lobby
-// or from a sky lobby, and the fifth is a shuttle between those two.
+// or from a sky lobby, and the fifth is a shuttle between those two. Given the word `panels`, it has
+// one on every floor.
 #include <stdio.h>
 #include <stdlib.h>
+#include <string.h>
 
 #include "elevators.h"
 
@@ -23,9 +25,12 @@ static void add_trip(elevators_Tower *tower, int hour, int64_t from, int64_t to)
   if (elevators_Tower_add_passenger(tower, time_ms, from, to).kind != elevators_IntOrRefusal_ok) abort();
 }
 
-static elevators_Tower build_skyscraper(void) {
-  int64_t heights_mm[FLOORS];
-  for (int floor = 0; floor < FLOORS; floor++) heights_mm[floor] = floor * 4000;
+static elevators_Tower build_skyscraper(bool has_panels) {
+  int64_t heights_mm[FLOORS], numbers[FLOORS];
+  for (int floor = 0; floor < FLOORS; floor++) {
+    heights_mm[floor] = floor * 4000;
+    numbers[floor] = floor;
+  }
 
   int64_t served[BANKS][ZONE + 1] = {[BANKS - 1] = {0, SKY_LOBBY}};
   for (int bank = 0; bank < BANKS - 1; bank++) {
@@ -47,15 +52,16 @@ static elevators_Tower build_skyscraper(void) {
     };
   }
 
-  elevators_TowerOrBadTower made = elevators_Tower_new(
+  elevators_TowerOrBadTower made = elevators_Tower_with_panels(
       (elevators_IntSlice){heights_mm, FLOORS},
-      (elevators_CarSpecSlice){cars, BANKS * CARS_PER_BANK}, 15000);
+      (elevators_CarSpecSlice){cars, BANKS * CARS_PER_BANK}, 15000,
+      (elevators_IntSlice){numbers, has_panels ? FLOORS : 0});
   if (made.kind != elevators_TowerOrBadTower_ok) abort();
   return made.ok;
 }
 
-int main(void) {
-  elevators_Tower tower = build_skyscraper();
+int main(int argc, char **argv) {
+  elevators_Tower tower = build_skyscraper(argc == 2 && strcmp(argv[1], "panels") == 0);
   for (int worker = 0; worker < WORKERS; worker++) {
     int64_t desk = 1 + random_below(FLOORS - 1);
     add_trip(&tower, 7, 0, desk);

@@ -102,9 +102,42 @@ static void test_bad_input_is_refused_without_stopping_the_program(void) {
   elevators_drop_Tower(&tower);
 }
 
+static elevators_TowerOrBadTower try_tower_with_a_panel(int64_t floor) {
+  elevators_CarSpec cars[] = {car_serving(low_floors, 3, 2), car_serving(high_floors, 3, 2)};
+  return elevators_Tower_with_panels((elevators_IntSlice){heights_mm, 6}, (elevators_CarSpecSlice){cars, 2},
+                                     10000, (elevators_IntSlice){&floor, 1});
+}
+
+static void test_a_panel_where_passengers_change_cars(void) {
+  elevators_TowerOrBadTower made = try_tower_with_a_panel(2);
+  CHECK(made.kind == elevators_TowerOrBadTower_ok);
+  elevators_Tower *tower = &made.ok;
+  int64_t passenger = add(tower, 0, 0, 4);
+
+  advance(tower, 26000);
+  CHECK(!elevators_Tower_ride(tower, passenger, 0).value.told_car.is_some);
+  elevators_Ride second = elevators_Tower_ride(tower, passenger, 1).value;
+  CHECK(second.told_car.is_some && second.told_car.value == 1 && second.car_changes == 0);
+  CHECK(elevators_Tower_waiting_for(tower, 2, 1).value == 1);
+  CHECK(elevators_Tower_waiting_for(tower, 2, 0).value == 0);
+  CHECK(!elevators_Tower_waiting_for(tower, 2, 2).is_some);
+  elevators_drop_Tower(tower);
+}
+
+static void test_a_panel_on_no_floor_is_refused(void) {
+  elevators_TowerOrBadTower made = try_tower_with_a_panel(-1);
+  CHECK(made.kind == elevators_TowerOrBadTower_failed && made.failed.kind == elevators_BadTower_bad_panel);
+  elevators_Text message = elevators_BadTower_message(&made.failed);
+  const char *expected = "the tower has no floor -1 to put a panel on";
+  CHECK(message.size == strlen(expected) && memcmp(message.data, expected, message.size) == 0);
+  elevators_drop_Text(&message);
+}
+
 int main(void) {
   test_a_journey_with_a_transfer();
   test_a_passenger_left_by_a_full_car();
   test_bad_input_is_refused_without_stopping_the_program();
+  test_a_panel_where_passengers_change_cars();
+  test_a_panel_on_no_floor_is_refused();
   puts("The C tests passed.");
 }
