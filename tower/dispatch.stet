@@ -87,7 +87,12 @@ fn assign_calls(cars: [Car], calls: [Call], edit promises: Promises, now_ms: Int
   var reserved = List<Size>()
   for at in oldest_first {
     passenger = calls[at].first_passenger()
-    among = calls[at].cars.filter(index => not reserved.has(index))
+    among = if reserved.is_empty() {
+      calls[at].cars
+    } else {
+      calls[at].cars.filter(index => not reserved.has(index))
+    }
+
     needs_promise = pickups[at].is_overdue and calls[at].told is none
     while pickups[at].people > 0 {
       (index, offer) = best_offer(cars, plans, among, pickups[at]) else break
