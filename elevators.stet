@@ -12,7 +12,7 @@ import ./tower/car { Car, Rider }
 import ./tower/dispatch { Promises, dispatch }
 import ./tower/floor { Floor }
 import ./tower/landings { Call, Landings, Waiter }
-import ./tower/panels { choose_car, stranded }
+import ./tower/panels { choose_car, has_way_out, to_tell_again }
 import ./tower/parking { Parking }
 import ./tower/passenger { Leg, Passenger, keeps_record }
 import ./tower/plan { Plan }
@@ -98,6 +98,20 @@ pub type Tower {
   }
   claim every method { @floors == old @floors and @transfer_ms == old @transfer_ms }
   claim every method { identical(@panel_floors, old @panel_floors) }
+  // **Told cars.** Everyone who is waiting at a panel has one, and steps into no other.
+  claim every call in @landings.calls {
+    (call.told is not none) == @panel_floors.has(call.floor.number)
+  }
+  claim every passenger in @passengers { took_told_cars(passenger.legs, @panel_floors) }
+  claim every pub method {
+    if (old self).has_nobody_due() { @has_nobody_due() }
+  }
+  claim every method except [advance_to, tick, tell_again, tell_one_again] {
+    keeps_told_cars(old @passengers, @passengers)
+  }
+  claim if @cars_before_holds is some(cars) {
+    cars.size == @cars.size and every i, car in cars { car.floors == @cars[i].floors }
+  }
   // **Capacity.** The riders that a car counts are the passengers who are reported to be in it.
   claim riders_match(@cars, @passengers)
   // Each car keeps the size, floors and motor that it was built with.
@@ -131,6 +145,8 @@ export fn Tower.new(floor_heights_mm: [Int], cars: [CarSpec], transfer_ms: Int) 
     every floor: Int { not result.panel_floors.has(floor) }
   }
 
+  claim if succeeds { result.has_nobody_due() }
+
   Tower.with_panels(floor_heights_mm, cars, transfer_ms, [])
 }
 
@@ -158,6 +174,8 @@ export fn Tower.with_panels(
   claim if succeeds {
     every floor in panel_floors { 0 <= floor < floor_heights_mm.size }
   }
+
+  claim if succeeds { result.has_nobody_due() }
 
   floors = build_floors(floor_heights_mm)
   walk_ms = Delay.of(transfer_ms) else fail :bad_transfer_time
@@ -310,7 +328,7 @@ fn Tower.is_settled(self) -> Bool {
 fn Tower.skip_to_next_arrival(edit self, end_ms: Int) {
   proved require @clock_ms <= end_ms and end_ms % tick_ms == 0
   proved require every car in @cars { car.drive.velocity == 0 }
-  claim @cars == old @cars
+  claim @cars == old @cars and @has_nobody_due()
 
   time_ms = if @arrivals.peek() is some(next) {
     min(next.time_ms.round_up(tick_ms), end_ms)
@@ -324,7 +342,18 @@ fn Tower.skip_to_next_arrival(edit self, end_ms: Int) {
 fn Tower.tick(edit self) {
   // **Motion.** Each car takes one step in a tick, so its limits are limits by the clock.
   claim @clock_ms == old @clock_ms + tick_ms
+  claim @has_nobody_due()
   claim every i, car in @cars { car.drive.is_step_after((old @cars)[i].drive) }
+
+  // **Changing cars.** Someone's told car only changes if it has shut its doors full on them, or to
+  // get them away from a hold.
+  claim every id, was in old @passengers {
+    leg = @passengers[id].legs[was.legs.size - 1]
+    if was.current_leg().told_car is some(before) and leg.told_car != before {
+      (shuts_full((old @cars)[before], @cars[before]) and is_going_their_way(@cars[before], leg))
+        or escapes_hold(@cars, before, leg, old @clock_ms)
+    }
+  }
 
   @cars_before_holds = none
   if @needs_dispatch or @clock_ms % dispatch_period_ms == 0 {
@@ -332,22 +361,26 @@ fn Tower.tick(edit self) {
     @needs_dispatch = false
   }
 
-  var left = List<Waiter>()
+  var full_cars = List<Size>()
   for index in 0..@cars.size {
     invariant every i, car in @cars {
       was = (old @cars)[i].drive
       if i < index { car.drive.is_step_after(was) } else { car.drive.moves_like(was) }
     }
 
+    invariant keeps_told_cars(old @passengers, @passengers)
+    invariant every i in full_cars { i < index and shuts_full((old @cars)[i], @cars[i]) }
+    invariant every i in index..@cars.size {
+      if (old @cars)[i].doors.state is :closed { @cars[i].doors.state is :closed | :opening }
+    }
+
     @let_one_out(index)
     @let_one_in(index)
-    if @move_car(index) { left.append(@landings.told_to_board(index, @cars[index])) }
+    if @move_car(index) { full_cars.push(index) }
   }
 
   // This waits until every car has moved, so that they're all compared at the same moment.
-  if not @panel_floors.is_empty() {
-    @tell_again(left + stranded(@cars, @plans, @landings.calls, @clock_ms))
-  }
+  if not @panel_floors.is_empty() { @tell_again(full_cars) }
 
   @set_clock(@clock_ms + tick_ms)
 }
@@ -372,8 +405,8 @@ fn Tower.let_one_in(edit self, index: Size) {
   // **Place in the queue.** Whoever steps in has waited longest of those that the car could take.
   claim every id, was in old @passengers {
     if @passengers[id].current_leg().boarding != was.current_leg().boarding {
-      (old self).could_take(@cars[index], id) and every other, rival in old @passengers {
-        if (old self).could_take(@cars[index], other) {
+      (old self).could_take(index, id) and every other, rival in old @passengers {
+        if (old self).could_take(index, other) {
           was.current_leg().waiting_since_ms <= rival.current_leg().waiting_since_ms
         }
       }
@@ -392,9 +425,7 @@ fn Tower.let_one_in(edit self, index: Size) {
   }
 
   prove every id, rival in @passengers {
-    if (old self).could_take(@cars[index], id) {
-      waiter.since_ms <= rival.current_leg().waiting_since_ms
-    }
+    if (old self).could_take(index, id) { waiter.since_ms <= rival.current_leg().waiting_since_ms }
   }
 
   if not @cars[index].let_in(Rider { passenger: waiter.passenger, floor: waiter.to }) {
@@ -406,14 +437,16 @@ fn Tower.let_one_in(edit self, index: Size) {
 
 // Returns whether the car has just shut its doors full.
 fn Tower.move_car(edit self, index: Size) -> Bool {
+  claim result == shuts_full((old @cars)[index], @cars[index])
+  claim if result { (old @cars)[index].doors.state is not :opening }
   claim every id: Size {
     is_marked(@passengers, id)
       == (is_marked(old @passengers, id)
-        or (shuts_full((old @cars)[index], @cars[index]) and @could_take(@cars[index], id)))
+        or (shuts_full((old @cars)[index], @cars[index]) and @could_take(index, id)))
   }
 
   claim every i, was in old @cars {
-    if i == index { @cars[i].drive.is_step_after(was.drive) } else { @cars[i].drive == was.drive }
+    if i == index { @cars[i].drive.is_step_after(was.drive) } else { @cars[i] == was }
   }
 
   edit car = @cars[index]
@@ -434,7 +467,7 @@ fn Tower.move_car(edit self, index: Size) -> Bool {
 fn Tower.leave_behind(edit self, index: Size) {
   proved require index < @cars.size
   claim every id: Size {
-    is_marked(@passengers, id) == (is_marked(old @passengers, id) or @could_take(@cars[index], id))
+    is_marked(@passengers, id) == (is_marked(old @passengers, id) or @could_take(index, id))
   }
 
   proof met_queues_are_takeable(self, index)
@@ -474,42 +507,158 @@ fn Tower.mark_queue(edit self, at: Size) {
   }
 }
 
-// Tells each of them a car afresh, starting with the longest wait.
-fn Tower.tell_again(edit self, waiters: [Waiter]) {
-  for waiter in waiters.sorted_by(waiter => waiter.turn()) {
-    leg = @passengers[waiter.passenger].current_leg()
-    @landings.leave_told(leg.told_car else panic("no told car"), leg.from, waiter)
-    car = choose_car(@cars, @plans, @landings.calls, leg.from, waiter, @clock_ms)
-    @passengers[waiter.passenger].tell(car)
-    _ = @landings.join_told(car, leg.from, waiter)
-    @needs_dispatch = true
+// Tells a car afresh to those whom `full_cars` have just left behind, or whose car is held.
+fn Tower.tell_again(edit self, full_cars: [Size]) {
+  claim @cars == old @cars and @clock_ms == old @clock_ms
+  claim are_told_with_reason(old @passengers, @passengers, @cars, full_cars, @clock_ms)
+
+  waiters = to_tell_again(@cars, @plans, @landings.calls, full_cars, @clock_ms)
+  for waiter in waiters {
+    invariant are_told_with_reason(old @passengers, @passengers, @cars, full_cars, @clock_ms)
+
+    @tell_one_again(waiter)
   }
+}
+
+fn Tower.tell_one_again(edit self, waiter: Waiter) {
+  claim @cars == old @cars
+    and @clock_ms == old @clock_ms
+    and @passengers.size == old @passengers.size
+  claim every id, was in old @passengers {
+    if id == waiter.passenger {
+      @passengers[id].legs.size == was.legs.size
+    } else {
+      @passengers[id] == was
+    }
+  }
+
+  claim @passengers[waiter.passenger].current_leg().told_car is some(car) and car < @cars.size
+  claim {
+    leg = @passengers[waiter.passenger].current_leg()
+    if leg.told_car is some(car)
+        and has_way_out(@cars, leg.from, leg.to, @clock_ms - leg.waiting_since_ms) {
+      not @cars[car].is_held
+    }
+  }
+
+  leg = @passengers[waiter.passenger].current_leg()
+  @landings.leave_told(leg.told_car else panic("only a panel tells a car"), leg.from, waiter)
+  prove @panel_floors.has(leg.from.number)
+  prove every call in @landings.calls {
+    (call.told is not none) == @panel_floors.has(call.floor.number)
+  }
+
+  car = choose_car(@cars, @plans, @landings.calls, leg.from, waiter, @clock_ms)
+  _ = join_queue(edit @landings, edit @passengers, @cars, waiter, car)
+  @needs_dispatch = true
 }
 
 // Everyone who has come by this time joins a queue, and is told a car if it's at a panel.
 fn Tower.set_clock(edit self, time_ms: Int) {
   proved require @clock_ms <= time_ms and time_ms % tick_ms == 0
   claim @clock_ms == time_ms
-  claim every arrival in @arrivals.items() { time_ms < arrival.time_ms }
+  claim @has_nobody_due()
 
   @clock_ms = time_ms
   while @arrivals.peek() is some(next) and next.time_ms <= @clock_ms {
+    invariant is_heap(@arrivals.items(), comes_first)
+    invariant every arrival in @arrivals.items() { is_on_the_way(arrival, @passengers) }
+    invariant queues_match(@landings.calls, @passengers, @clock_ms)
+    invariant @landings.lists_cars_of(@cars)
+    invariant marked_stand_first(@landings.calls, @passengers)
     invariant nobody_is_lost(@arrivals.items(), @landings, @passengers)
     invariant every arrival in @arrivals.items() { @landings.all_came_by(arrival.time_ms) }
+    invariant keeps_told_cars(old @passengers, @passengers)
+    invariant keeps_records(old @passengers, @passengers, old @clock_ms, @clock_ms)
 
     passenger = next.passenger
-    _ = @arrivals.pop(comes_first)
-
     leg = @passengers[passenger].current_leg()
+    prove leg.told_car is none and leg.boarding is none and not leg.was_left_behind
+    prove every arrival in @arrivals.items() { leg.waiting_since_ms <= arrival.time_ms }
+    prove @landings.all_came_by(leg.waiting_since_ms)
+    _ = @arrivals.pop(comes_first)
+    prove @landings.places_of(passenger) == 0
+    prove @arrivals.items().count(arrival => arrival.passenger == passenger) == 0
+    prove every arrival in @arrivals.items() {
+      arrival.passenger != passenger and is_on_the_way(arrival, @passengers)
+    }
+
+    prove every arrival in @arrivals.items() { @landings.all_came_by(arrival.time_ms) }
+    prove every arrival in @arrivals.items() { leg.waiting_since_ms <= arrival.time_ms }
+
     @parking.record(leg.from, leg.to)
     waiter = Waiter { passenger, since_ms: leg.waiting_since_ms, to: leg.to }
-    if @panel_floors.has(leg.from.number) {
+    told: Size? = if @panel_floors.has(leg.from.number) {
       cars = @cars_before_holds else @cars
-      car = choose_car(cars, @plans, @landings.calls, leg.from, waiter, @clock_ms)
-      @passengers[passenger].tell(car)
-      if @landings.join_told(car, leg.from, waiter) { @needs_dispatch = true }
-    } else if @landings.join(@cars, leg.from, waiter) {
-      @needs_dispatch = true
+      choose_car(cars, @plans, @landings.calls, leg.from, waiter, @clock_ms)
+    } else {
+      none
+    }
+
+    if join_queue(edit @landings, edit @passengers, @cars, waiter, told) { @needs_dispatch = true }
+  }
+}
+
+// Puts someone in the queue for the car that they're told, or else at the buttons. Returns whether
+// that made a new call.
+fn join_queue(
+  edit queues: Landings,
+  edit passengers: [Passenger],
+  cars: [Car],
+  waiter: Waiter,
+  told: Size?,
+) -> Bool {
+  proved require waiter.passenger < passengers.size and queues.places_of(waiter.passenger) == 0
+  proved require stands_for(waiter, passengers[waiter.passenger].current_leg())
+  proved require told is not none or queues.all_came_by(waiter.since_ms)
+
+  spec was = (old passengers)[waiter.passenger]
+  spec leg = was.current_leg()
+
+  claim every id: Size {
+    queues.places_of(id) == (old queues).places_of(id) + Int(id == waiter.passenger)
+  }
+
+  claim passengers == (old passengers).with_item_at(waiter.passenger, passengers[waiter.passenger])
+  claim is_told(was, passengers[waiter.passenger], told)
+  claim every time_ms: Int {
+    if (old queues).all_came_by(time_ms) and waiter.since_ms <= time_ms {
+      queues.all_came_by(time_ms)
     }
   }
+
+  claim every call in queues.calls {
+    (call.floor == leg.from and call.told == told) or any before in (old queues).calls {
+      before.floor == call.floor and before.told == call.told
+    }
+  }
+
+  claim every now_ms: Int {
+    if queues_match((old queues).calls, old passengers, now_ms)
+        and waiter.since_ms <= now_ms
+        and (told is not none or leg.told_car is none) {
+      queues_match(queues.calls, passengers, now_ms)
+    }
+  }
+
+  claim if marked_stand_first((old queues).calls, old passengers)
+      and (told is not none or not leg.was_left_behind) {
+    marked_stand_first(queues.calls, passengers)
+  }
+
+  claim if (old queues).lists_cars_of(cars)
+      and (if told is some(car) {
+        car < cars.size and landings.links(cars[car], leg.from, leg.to)
+      }) {
+    queues.lists_cars_of(cars)
+  }
+
+  prove every call in queues.calls { not call.has(waiter.passenger) } by {
+    landings.places_are_in_queues(queues)
+  }
+
+  from = passengers[waiter.passenger].current_leg().from
+  car = told else return queues.join(cars, from, waiter)
+  passengers[waiter.passenger].tell(car)
+  queues.join_told(car, from, waiter)
 }

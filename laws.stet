@@ -32,6 +32,12 @@ pub proof fn a_ride_stays_fixed(was: Tower, now: Tower, passenger: Int, index: I
     ride.wait_ms <= later.wait_ms <= ride.wait_ms + now.now_ms() - was.now_ms()
   }
 
+  // A told car is never taken away, and no change goes uncounted.
+  claim if before is some(ride) and after is some(later) and ride.told_car is not none {
+    later.told_car is not none
+      and ride.car_changes + Int(later.told_car != ride.told_car) <= later.car_changes
+  }
+
   // Once they have stepped in, only the riding time changes, and no faster than the clock.
   claim if before is some(ride) and ride.car is not none {
     after is some(later)
@@ -58,6 +64,30 @@ pub proof fn a_finished_journey_stays_fixed(was: Tower, now: Tower, passenger: I
     now.passengers[passenger].legs == record.legs
       and every leg in record.legs { leg.boarding is not none and leg.alighted_ms is not none }
   }
+}
+
+// A ride has a told car just if it starts at a panel and they have come, and they take no other.
+pub proof fn a_panel_tells_everyone_a_car(tower: Tower, passenger: Int, index: Int) {
+  require tower.has_nobody_due()
+
+  claim if tower.ride(passenger, index) is some(ride) {
+    (ride.told_car is not none)
+      == (tower.panel_floors.has(ride.from) and ride.waiting_since_ms <= tower.now_ms())
+  }
+
+  claim if tower.ride(passenger, index) is some(ride) and ride.told_car is some(told) {
+    ride.car is none or ride.car == told
+  }
+
+  // While they wait for it, it's one that they can use.
+  claim if tower.ride(passenger, index) is some(ride) and ride.car is none {
+    if ride.told_car is some(told) {
+      leg = tower.passengers[passenger].legs[index]
+      0 <= told < tower.cars.size and landings.links(tower.cars[told], leg.from, leg.to)
+    }
+  }
+
+  landings.places_are_in_queues(tower.landings)
 }
 
 // `Tower.car` counts the passengers that `is_riding_in` picks out, and this says who those are.

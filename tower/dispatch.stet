@@ -28,6 +28,9 @@ pub fn dispatch(
   now_ms: Int,
 ) -> List<Plan> {
   claim every i, car in cars { car.drive.moves_like((old cars)[i].drive) }
+  claim every i, car in cars {
+    if (old cars)[i].doors.state is :closed { car.doors.state is :closed | :opening }
+  }
 
   plans = assign_calls(cars, calls, edit promises, now_ms)
   var idle = List<Spot>()

@@ -46,6 +46,10 @@ pub fn Call.place_for(self, waiter: Waiter) -> Size {
 
   var low = 0, high = @queue.size
   while low < high {
+    invariant 0 <= low <= high <= @queue.size
+    invariant low == 0 or @queue[low - 1].since_ms <= waiter.since_ms
+    invariant high == @queue.size or @queue[high].since_ms >= waiter.since_ms
+
     middle = (low + high) / 2
     if @queue[middle].turn() < waiter.turn() { low = middle + 1 } else { high = middle }
   }
@@ -75,6 +79,12 @@ spec fn places_in(queue: [Waiter], passenger: Int) -> Int {
 
 pub spec fn Call.has(self, passenger: Int) -> Bool {
   any waiter in @queue.items() { waiter.passenger == passenger }
+}
+
+pub spec fn Landings.has_in_queue(self, waiter: Waiter, floor: Floor, told: Size?) -> Bool {
+  any call in @calls {
+    call.floor == floor and call.told == told and call.queue.items().has(waiter)
+  }
 }
 
 pub proof fn places_are_in_queues(landings: Landings) {
@@ -114,15 +124,22 @@ proof fn is_only_place(landings: Landings, at: Size, place: Size) {
     == places_in(queue[..place], id) + 1 + places_in(queue[place + 1..], id)
 }
 
-// Whether each call lists just the cars that link its floor to that of anyone in its queue.
+// Whether each call at buttons lists just the cars that link its floor to that of anyone in its
+// queue, and each at a panel is for one such car.
 pub spec fn Landings.lists_cars_of(self, cars: [Car]) -> Bool {
   every call in @calls {
     every waiter in call.queue.items() {
-      every index, car in cars {
-        call.cars.has(index) == (car.floors.has(call.floor) and car.floors.has(waiter.to))
+      if call.told is some(told) {
+        told < cars.size and links(cars[told], call.floor, waiter.to)
+      } else {
+        every index, car in cars { call.cars.has(index) == links(car, call.floor, waiter.to) }
       }
     }
   }
+}
+
+pub spec fn links(car: Car, from: Floor, to: Floor) -> Bool {
+  car.floors.has(from) and car.floors.has(to)
 }
 
 pub spec fn Landings.all_came_by(self, time_ms: Int) -> Bool {
@@ -138,11 +155,22 @@ pub fn Landings.join(edit self, cars: [Car], from: Floor, waiter: Waiter) -> Boo
     @places_of(id) == (old self).places_of(id) + Int(id == waiter.passenger)
   }
 
+  claim every call in @calls {
+    every other in call.queue.items() {
+      (other == waiter and call.floor == from and call.told is none)
+        or (old self).has_in_queue(other, call.floor, call.told)
+    }
+  }
+
   claim if (old self).lists_cars_of(cars) { @lists_cars_of(cars) }
+  claim every time_ms: Int {
+    if (old self).all_came_by(time_ms) and waiter.since_ms <= time_ms { @all_came_by(time_ms) }
+  }
 
   direction = from.direction_to(waiter.to)
   suitable = cars_linking(cars, from, waiter.to)
   for edit call in @calls {
+    if call.told is not none { continue }
     if call.floor == from and call.direction == direction and call.cars == suitable {
       call.queue.push_back(waiter)
       return false
@@ -157,6 +185,25 @@ pub fn Landings.join(edit self, cars: [Car], from: Floor, waiter: Waiter) -> Boo
 
 // The same for someone at a panel who has been told `car`. They stand ahead of any who came later.
 pub fn Landings.join_told(edit self, car: Size, from: Floor, waiter: Waiter) -> Bool {
+  claim every id: Size {
+    @places_of(id) == (old self).places_of(id) + Int(id == waiter.passenger)
+  }
+
+  claim every time_ms: Int {
+    if (old self).all_came_by(time_ms) and waiter.since_ms <= time_ms { @all_came_by(time_ms) }
+  }
+
+  claim every call in @calls {
+    (old @calls).has(call) or (call.floor == from and call.told == car)
+  }
+
+  claim every call in @calls {
+    every other in call.queue.items() {
+      (other == waiter and call.floor == from and call.told == car)
+        or (old self).has_in_queue(other, call.floor, call.told)
+    }
+  }
+
   direction = from.direction_to(waiter.to)
   for edit call in @calls {
     if call.is_for(car, from, direction) {
@@ -173,6 +220,19 @@ pub fn Landings.join_told(edit self, car: Size, from: Floor, waiter: Waiter) -> 
 
 // Takes someone out of the queue for the car that they were told, so that they can be told again.
 pub fn Landings.leave_told(edit self, car: Size, from: Floor, waiter: Waiter) {
+  claim (old self).has_in_queue(waiter, from, car)
+  claim every id: Size {
+    @places_of(id) == (old self).places_of(id) - Int(id == waiter.passenger)
+  }
+
+  claim every call in @calls {
+    (old @calls).has(call) or (call.floor == from and call.told == car)
+  }
+
+  claim every call in @calls {
+    every other in call.queue.items() { (old self).has_in_queue(other, call.floor, call.told) }
+  }
+
   direction = from.direction_to(waiter.to)
   at = @calls.find_where(call => call.is_for(car, from, direction)) else panic("no such queue")
   place = @calls[at].place_for(waiter)
@@ -181,9 +241,8 @@ pub fn Landings.leave_told(edit self, car: Size, from: Floor, waiter: Waiter) {
 }
 
 pub fn cars_linking(cars: [Car], from: Floor, to: Floor) -> List<Size> {
-  claim every index, car in cars {
-    result.has(index) == (car.floors.has(from) and car.floors.has(to))
-  }
+  claim every index, car in cars { result.has(index) == links(car, from, to) }
+  claim every index in result { index < cars.size }
 
   var suitable = List<Size>()
   for index, car in cars {
@@ -212,6 +271,7 @@ pub fn Landings.take_next(edit self, index: Size, car: Car) -> Waiter? {
     any was in old @calls {
       call.floor == was.floor
         and call.cars == was.cars
+        and call.told == was.told
         and (call.queue.items() == was.queue.items()
           or call.queue.items() == was.queue.items()[1..])
     }
@@ -226,12 +286,6 @@ pub fn Landings.take_next(edit self, index: Size, car: Car) -> Waiter? {
 
   at = try oldest
   if @calls[at].queue.size == 1 { @calls.remove(at).queue[0] } else { @calls[at].queue.pop_front() }
-}
-
-// Those who were told this car, and are waiting at its stop to go the way that it's heading.
-pub fn Landings.told_to_board(self, index: Size, car: Car) -> List<Waiter> {
-  call = @calls.first_where(call => call.is_for(index, car.stop, car.heading)) else return []
-  call.queue.map(waiter => waiter)
 }
 
 fn Call.turn(self) -> (Int, Size) { @queue[0].turn() }

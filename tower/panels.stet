@@ -21,6 +21,9 @@ pub fn choose_car(
   waiter: Waiter,
   now_ms: Int,
 ) -> Size {
+  claim result < cars.size and landings.links(cars[result], from, waiter.to)
+  claim if has_way_out(cars, from, waiter.to, now_ms - waiter.since_ms) { not cars[result].is_held }
+
   var suitable = landings.cars_linking(cars, from, waiter.to)
   if can_avoid_holds(cars, from, waiter, now_ms) {
     suitable.retain(index => not cars[index].is_held)
@@ -30,25 +33,75 @@ pub fn choose_car(
     else panic("a route only has rides that some car can give")
 }
 
-// Returns those who have to be told another car because their own is held.
-pub fn stranded(cars: [Car], plans: [Plan], calls: [Call], now_ms: Int) -> List<Waiter> {
+// Returns those who have to be told a car afresh, longest wait first. Either theirs is one of
+// `full_cars`, which have just shut their doors, or it's held.
+pub fn to_tell_again(
+  cars: [Car],
+  plans: [Plan],
+  calls: [Call],
+  full_cars: [Size],
+  now_ms: Int,
+) -> List<Waiter> {
+  claim every waiter in result { has_reason(waiter, cars, calls, full_cars, now_ms) }
+
   var found = List<Waiter>()
   for call in calls {
-    index = call.told else continue
-    if not cars[index].is_held { continue }
-    if not cars.any(car => not car.is_held and car.serves(call.floor)) { continue }
+    invariant every waiter in found { has_reason(waiter, cars, calls, full_cars, now_ms) }
 
-    room = room_for(call, cars[index], plans[index])
-    for place, waiter in call.queue {
-      if place >= room and can_avoid_holds(cars, call.floor, waiter, now_ms) { found.push(waiter) }
+    index = call.told else continue
+    if full_cars.has(index) and call.is_met_by(index, cars[index]) {
+      for waiter in call.queue { found.push(waiter) }
+    } else if cars[index].is_held {
+      found.append(stranded(call, cars, room_for(call, cars[index], plans[index]), now_ms))
     }
+  }
+
+  found.sorted_by(waiter => waiter.turn())
+}
+
+pub spec fn has_reason(
+  waiter: Waiter,
+  cars: [Car],
+  calls: [Call],
+  full_cars: [Size],
+  now_ms: Int,
+) -> Bool {
+  any call in calls {
+    call.queue.items().has(waiter)
+      and call.told is some(index)
+      and index < cars.size
+      and ((full_cars.has(index) and call.is_met_by(index, cars[index]))
+        or (cars[index].is_held
+          and has_way_out(cars, call.floor, waiter.to, now_ms - waiter.since_ms)))
+  }
+}
+
+// Whether someone has waited too long to rely on a held car, and there's another.
+pub spec fn has_way_out(cars: [Car], from: Floor, to: Floor, wait_ms: Int) -> Bool {
+  wait_ms >= 60_000 and any car in cars { not car.is_held and landings.links(car, from, to) }
+}
+
+// Those in the queue for a held car who can't wait for it any longer. It's taking the first `room`.
+fn stranded(call: Call, cars: [Car], room: Int, now_ms: Int) -> List<Waiter> {
+  claim every waiter in result {
+    call.queue.items().has(waiter)
+      and has_way_out(cars, call.floor, waiter.to, now_ms - waiter.since_ms)
+  }
+
+  // This runs on every tick of a hold, so a long queue isn't gone through in vain.
+  if not cars.any(car => not car.is_held and car.serves(call.floor)) { return [] }
+
+  var found = List<Waiter>()
+  for place, waiter in call.queue {
+    if place >= room and can_avoid_holds(cars, call.floor, waiter, now_ms) { found.push(waiter) }
   }
 
   found
 }
 
-// Whether they have waited too long to rely on a held car, and there's another.
 fn can_avoid_holds(cars: [Car], from: Floor, waiter: Waiter, now_ms: Int) -> Bool {
+  claim result == has_way_out(cars, from, waiter.to, now_ms - waiter.since_ms)
+
   now_ms - waiter.since_ms >= overdue_ms
     and cars.any(car => not car.is_held and car.serves(from) and car.serves(waiter.to))
 }

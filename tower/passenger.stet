@@ -47,11 +47,24 @@ spec fn keeps_leg(was: Leg, now: Leg, start_ms: Int, end_ms: Int) -> Bool {
     now.boarding == was.boarding and now.was_left_behind == was.was_left_behind
   }
 
+  // A told car is never withdrawn, a change is always counted, and stepping in ends them.
+  keeps_told_car = if was.boarding is none {
+    was.car_changes <= now.car_changes
+      and (was.told_car is none
+        or now.told_car == was.told_car
+        or (now.told_car is not none and was.car_changes < now.car_changes))
+  } else {
+    now.told_car == was.told_car and now.car_changes == was.car_changes
+  }
+
   keeps_alighting = now.alighted_ms == was.alighted_ms
     or (was.alighted_ms is none
       and now.alighted_ms is some(time_ms)
       and start_ms <= time_ms <= end_ms)
-  now.waiting_since_ms == was.waiting_since_ms and keeps_boarding and keeps_alighting
+  now.waiting_since_ms == was.waiting_since_ms
+    and keeps_boarding
+    and keeps_told_car
+    and keeps_alighting
 }
 
 pub fn Passenger.new(take route: List<Floor>, arrival_ms: Int) -> Passenger {
@@ -95,6 +108,14 @@ pub fn Passenger.leave_behind(edit self) {
 
 pub fn Passenger.tell(edit self, car: Size) {
   proved require @current_leg().boarding is none
+
+  spec was = old @current_leg()
+  spec is_change = was.told_car is not none and was.told_car != car
+
+  claim @legs.size == old @legs.size
+  claim @current_leg() == Leg { ..was, told_car: car, car_changes: @current_leg().car_changes }
+  claim @current_leg().car_changes == was.car_changes + Int(is_change)
+  claim @route == old @route and @legs == (old @legs).with_item_at(@legs.size - 1, @current_leg())
 
   edit leg = @legs[@legs.size - 1]
   if leg.told_car is some(before) and before != car { leg.car_changes += 1 }
