@@ -106,6 +106,7 @@ pub type Tower {
   claim every pub method {
     if (old self).has_nobody_due() { @has_nobody_due() }
   }
+  // Only a tick changes a told car, and it claims why.
   claim every method except [advance_to, tick, tell_again, tell_one_again] {
     keeps_told_cars(old @passengers, @passengers)
   }
@@ -128,8 +129,8 @@ spec fn keeps_records(was: [Passenger], now: [Passenger], start_ms: Int, end_ms:
 }
 
 // Builds a tower whose cars wait at their lowest floors. The heights go from the bottom floor up,
-// and `transfer_ms` is how long it takes to walk from one car to the next. Every floor has
-// up and down buttons.
+// and `transfer_ms` is how long it takes to walk from one car to the next. Every floor has up and
+// down buttons.
 export fn Tower.new(floor_heights_mm: [Int], cars: [CarSpec], transfer_ms: Int) -> Tower
     fails BadTower {
   claim if succeeds {
@@ -653,9 +654,7 @@ fn join_queue(
     queues.lists_cars_of(cars)
   }
 
-  prove every call in queues.calls { not call.has(waiter.passenger) } by {
-    landings.places_are_in_queues(queues)
-  }
+  prove every call in queues.calls { not call.has(waiter.passenger) }
 
   from = passengers[waiter.passenger].current_leg().from
   car = told else return queues.join(cars, from, waiter)

@@ -46,7 +46,7 @@ pub fn Call.place_for(self, waiter: Waiter) -> Size {
 
   var low = 0, high = @queue.size
   while low < high {
-    invariant 0 <= low <= high <= @queue.size
+    // The prover finds the first of these by itself, but together they say why the search works.
     invariant low == 0 or @queue[low - 1].since_ms <= waiter.since_ms
     invariant high == @queue.size or @queue[high].since_ms >= waiter.since_ms
 
