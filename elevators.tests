@@ -262,7 +262,8 @@ test "settings at their limits don't overflow" {
     step_ms: delay,
   }
 
-  var tower = Tower([-units.max_height_mm, 0, units.max_height_mm], [car, car], delay)
+  heights_mm = [-units.max_height_mm, 0, units.max_height_mm]
+  var tower = Tower.with_panels(heights_mm, [car, car], delay, each<List<Int>>([], [0, 1, 2]))
   tower.add_all([(0, 0, 2), (0, 2, 0), (0, 1, 2), (max_time_ms, 1, 0)])
   tower.advance_to(300_000)
   expect tower.journey(0)?.wait_ms == if delay == 1 { tick_ms } else { 300_000 }

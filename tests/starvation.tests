@@ -23,12 +23,17 @@ fn office_tower(car_count: Size, capacity: Int, panels: [Int] = []) -> Tower {
   Tower.with_panels(all_floors.map(number => number * 4000), List.filled(car_count, car), 0, panels)
 }
 
+// Has a test run with panels on neither floor, on each, and on both.
+fn panels_on_either(first: Int, second: Int) -> List<Int> {
+  each<List<Int>>([], [first], [second], [first, second])
+}
+
 fn wait_of(tower: Tower, passenger: Int) -> Int {
   tower.journey(passenger)?.wait_ms else panic("no such passenger")
 }
 
 test "latecomers to a car that's loading don't take the place of an overdue call" {
-  var tower = office_tower(1, 2)
+  var tower = office_tower(1, 2, panels_on_either(4, 8))
   lone = tower.add_passenger(5000, 4, 0)
   _ = tower.add_passenger(0, 8, 0)
   for k in 0..100 {
@@ -42,7 +47,7 @@ test "latecomers to a car that's loading don't take the place of an overdue call
 }
 
 test "nor does a carful that comes each time the doors open" {
-  var tower = office_tower(1, 13)
+  var tower = office_tower(1, 13, panels_on_either(4, 8))
   lone = tower.add_passenger(5000, 4, 0)
   _ = tower.add_passenger(0, 8, 0)
   var was_shut = true
@@ -84,7 +89,7 @@ test "cars that are delayed in turn don't pass an overdue call between them for 
   )
   parties =
     [first, second].map(((offset_ms, from, to, people)) => Party { offset_ms, from, to, people })
-  var tower = office_tower(2, capacity)
+  var tower = office_tower(2, capacity, panels_on_either(9, first.1))
   lone = tower.add_passenger(60_000, 9, 0)
   while tower.now_ms() < 900_000 { run_period(edit tower, period_ms, parties) }
   expect tower.journey(lone)?.stage == :delivered
