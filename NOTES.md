@@ -1,7 +1,8 @@
 # Notes
 
 ## Open questions
-- **Is a held car "taking in" someone that it has no room for?** Here it isn't. If it stands open for a queue of five and has two places, the first two stay, and the other three are told another car once they've waited 60 s.
+- **Is a held car "taking in" someone that it has no room for?** Here it isn't. If it stands open for a queue of five and has two places, the first two stay, and the other three are told another car once they've waited 60 s. One that's still letting riders out counts as taking in those that it will then have room for.
+- **Should a short hold send people to another car?** The ticket says that any hold does, once they've waited 60 s, so here it does. In an overloaded tower where doors are often caught for a few seconds, that sends people back and forth, and panels can do worse than buttons. Counting only holds that have lasted, say, 10 s would avoid most of that.
 
 ## Rules that must always hold
 These hold with any mix of panels and buttons.
@@ -39,7 +40,8 @@ These hold with any mix of panels and buttons.
 
 ## Other rules at panels
 - Someone enters the floor where that ride ends, and is told a car as they join the queue, even if all are full. People who come together are told one at a time, and the controller knows nothing of those who are still to come.
-- They're told the car that is estimated to add least to everyone's waiting and riding, and in a tie the one with the lowest number.
+- They're told the car that is estimated to add least to everyone's waiting and riding, and in a tie the one with the lowest number. People at buttons count too, and are expected to ride to the end of the car's run.
+- Those who are told again are told one at a time, longest wait first.
 - A ride's count of changes only goes up when they're told a different car.
 - Someone who has waited 60 s isn't told a held car while another serves their floors.
 - Short holds could pass an overdue person from car to car for ever. So once their told cars have been held 8 times while they head a queue, those cars and their present one take no newer calls until they have boarded.

@@ -1,6 +1,6 @@
 # Elevators in a Tower
 
-A library that runs a group of elevators and their passengers, for a program in C. You supply floors, cars and arrivals. It accelerates and brakes each car, works its doors, assigns calls by estimated arrival time, and parks idle cars where demand has been highest. You read back the cars' positions and each passenger's wait, including transfers between cars that serve different floors.
+A library that runs a group of elevators and their passengers, for a program in C. You supply floors, cars and arrivals. It accelerates and brakes each car, works its doors, assigns calls by estimated arrival time, and parks idle cars where demand has been highest. You read back the cars' positions and each passenger's wait, including transfers between cars that serve different floors. Any floor may have a destination panel in place of its up and down buttons.
 
 ## Will four be enough?
 
@@ -19,6 +19,30 @@ cars  mean wait  90% within  longest  left behind   enough?
 ```
 
 `dist/office watch` animates that morning in the terminal, and `dist/office at 1350` draws its peak. For a library to ship, write `release` in place of `build`, which proves the claims first.
+
+## Would panels do instead?
+
+At a destination panel, people enter their floor and are told a car, so those for the same floors ride together. `dist/office panels` runs the same morning with them. A trip is the time from arrival to delivery.
+
+```text
+640 people come to a tower of 13 floors in 45 minutes. Each car holds 13.
+
+cars  landings     mean wait  90% within  longest  left behind   enough?  mean trip
+   3  buttons        159.8 s    346.8 s  403.2 s          385   no         212.5 s
+   3  lobby panel    107.2 s    223.1 s  323.8 s          267   no         148.6 s
+   3  all panels      89.1 s    181.8 s  328.5 s          215   no         128.9 s
+   4  buttons         35.2 s     80.6 s  135.5 s          195   no          84.4 s
+   4  lobby panel     28.8 s     64.2 s  134.9 s            0   no          63.0 s
+   4  all panels      24.0 s     52.5 s   97.2 s            0   no          57.0 s
+   5  buttons         10.4 s     29.0 s   51.7 s           38   yes         54.8 s
+   5  lobby panel     18.3 s     42.3 s   81.2 s            0   yes         46.9 s
+   5  all panels      18.4 s     39.4 s  103.2 s            0   yes         46.7 s
+   6  buttons          5.6 s     15.3 s   34.9 s           21   yes         47.2 s
+   6  lobby panel     13.8 s     33.4 s   74.5 s            0   yes         39.8 s
+   6  all panels      13.3 s     29.9 s   71.6 s            0   yes         38.8 s
+```
+
+Panels shorten the trip with any number of cars, and four cars with panels everywhere come close to five with buttons. But "enough" means that 90% wait at most 45 s, and people at a panel let other cars go, so four still aren't enough by that standard.
 
 ## Calling it
 
@@ -55,16 +79,18 @@ int main(void) {
 | `elevators_Tower_…` | What it does |
 |-|-|
 | `new` | Builds a tower from floor heights, cars, and the time to walk between two cars |
+| `with_panels` | The same, with a list of the floors that have panels |
 | `add_passenger` | Adds an arrival, now or in the future, and returns the passenger's number |
 | `advance_to` | Runs the tower up to a time, in ticks of 50 ms |
 | `hold_doors` | Has someone hold a car's doors |
 | `car` | A car's height, velocity, next stop, doors and load |
-| `journey`, `ride` | A passenger's total wait and riding time, or those of one ride |
+| `journey`, `ride` | A passenger's total wait and riding time, or those of one ride. A ride also has `told_car`, and `car_changes`, which is how often that changed |
 | `waiting_at`, `undelivered`, `now_ms` | The queue on a floor, the passengers still to be delivered, and the clock |
+| `waiting_for` | How many people on a floor have been told a given car, which is 0 at buttons |
 
 Floors, cars and passengers are numbered from 0. A bad number is refused in the result, and `elevators_Refusal_message` or `elevators_BadTower_message` says why. Use a tower from one thread at a time. NOTES.md has the rules that the cars and passengers follow.
 
-The office's rush takes about 50 ms to run. A day of 24,000 trips with 101 floors and 40 cars (hosts/c/skyscraper.c) takes about 10 s.
+The office's rush takes about 50 ms to run. A day of 24,000 trips with 101 floors and 40 cars (hosts/c/skyscraper.c) takes about 10 s, or 5 s with panels. Each full car has its whole queue told again, so a huge crowd at a panel is slow: 2,000 people who come at once take under a second, and 10,000 take about 25 s.
 
 ## What's proved
 
@@ -83,20 +109,24 @@ These hold for passengers, after any series of calls (elevators.stet, laws.stet 
 - The time at which a wait began never changes, whether or not a full car leaves the passenger. Until they step in, the wait that `ride` reports is all the time since then.
 - Once they step in, only that ride's riding time changes. Once they step out, nothing in it does, and once they're delivered, nothing in `journey` does.
 - `journey` adds up all their rides, and says that they were left behind if any ride does. Each walk takes `transfer_ms`, and the waits, rides and walks add up to the time from arrival to delivery.
-- Whoever steps into a car has waited longest of those that it could take. The order of people who came at the same moment is only tested.
+- Whoever steps into a car has waited longest of those that it could take, which at a panel are those who were told it. The order of people who came at the same moment is only tested.
 - When a car shuts its doors full, it marks as left behind everyone that it could have taken, and nobody else. One that shuts them with room marks nobody.
+- A ride has a told car just if it starts at a floor that you gave a panel, and the passenger has come. That car serves both their floors, and they step into no other.
+- A tick only changes someone's told car if that car shuts its doors full at their floor, going their way, or if they've waited 60 s, it's held and the new one isn't. No other call changes it, and `car_changes` goes up whenever it changes.
 
 The proofs cover calls that return. None says that a car ever comes.
 
 ## What's only tested
 
-- That everyone is delivered, and that neither a crowd nor a held car starves another floor (tests/starvation.tests).
-- That a car with riders and room takes everyone at its open doors who is going its way, unless someone further on is overdue.
-- `waiting_at`, and that nothing else marks a passenger as left behind. On every tick of random towers, an outside observer works out the passengers' figures for itself.
+- That everyone is delivered, and that neither a crowd nor a held car starves another floor, with any mix of panels and buttons (tests/starvation.tests).
+- That people at a panel are told again whenever they should be, that those whom a held car is taking in stay with it, and that `car_changes` counts nothing but changes.
+- That a tower without panels gives the same figures as before there were any.
+- That a car with riders and room takes everyone at its open doors who is going its way and wasn't told another, unless someone further on is overdue.
+- `waiting_at` and `waiting_for`, and that nothing else marks a passenger as left behind. On every tick of random towers, an outside observer works out the passengers' figures for itself.
 - Routes between their two ends, which are compared with trying every route.
-- Door timings, arrival estimates, the choice of car, and parking. Capacity in a morning rush is within 3% of the textbook round-trip formula.
+- Door timings, arrival estimates, the choice of car at buttons or a panel, and parking. Capacity in a morning rush is within 3% of the textbook round-trip formula.
 - That the results don't depend on how you slice up the time.
 - That every valid tower and passenger is accepted.
 - The C interface (test/hosts.sh).
 
-Arithmetic, indexes, that a car can do what the dispatcher asks, and that it can take the person at the head of its queue, are checked at run time. A failure there would be a bug in the library, and aborts the process unless the call is inside `elevators_TRY`.
+Arithmetic, indexes, that a car can do what the dispatcher asks, that it can take the person at the head of its queue, and that a panel finds a car for someone and can find them in their queue, are checked at run time. A failure there would be a bug in the library, and aborts the process unless the call is inside `elevators_TRY`.
