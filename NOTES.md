@@ -2,7 +2,7 @@
 
 ## Open questions
 - **Is a held car "taking in" someone that it has no room for?** Here it isn't. If it stands open for a queue of five and has two places, the first two stay, and the other three are told another car once they've waited 60 s. One that's still letting riders out counts as taking in those that it will then have room for.
-- **Should a short hold send people to another car?** The ticket says that any hold does, once they've waited 60 s, so here it does. In an overloaded tower where doors are often caught for a few seconds, that sends people back and forth, and panels can do worse than buttons. Counting only holds that have lasted, say, 10 s would avoid most of that.
+- **Should a short hold send people to another car?** The ticket says that any hold does, once they've waited 60 s, so here it does. In an overloaded tower where doors are often caught for a few seconds, that sends people back and forth, and panels can do worse than buttons. Counting only holds that have lasted, say, 10 s should avoid most of that.
 
 ## Rules that must always hold
 These hold with any mix of panels and buttons.
@@ -31,8 +31,8 @@ These hold with any mix of panels and buttons.
 - People go through a doorway one at a time. Riders get out first, and then people get in by how long they've waited, if the car is going their way and serves their next floor. At a panel it also has to be their told car. At buttons, a car that still has riders takes them even if another was sent for them. An empty one has no way of its own, and only takes a call that it's given.
 - Calls are shared out afresh every second, and whenever a call is made, a car arrives, or doors shut or are held. The oldest call chooses first. It takes the car with the earliest estimated arrival, counting any delay to that car's other calls, and takes more cars until its whole queue has a place. At a panel, those who were told the same car and go the same way make one call, which only that car can take.
 - Once a call has waited 60 s, no newer call is given the places that it needs. A car may then pass a crowd, even one that it has some room for, let a rider out there without taking anyone on, or stop loading before it's full.
-- The first car that's sent for such an overdue call keeps coming until the person at its head has boarded, even if a sooner car is sent too. One of them may then find nobody there.
-- At buttons, if that car's doors are held, a car that isn't held is sent as well, and keeps coming in the same way. A car counts as held from `hold_doors` until its doors shut.
+- At buttons, the first car that's sent for such an overdue call keeps coming until the person at its head has boarded, even if a sooner car is sent too. One of them may then find nobody there.
+- If that car's doors are held, a car that isn't held is sent as well, and keeps coming in the same way. A car counts as held from `hold_doors` until its doors shut.
 - A car with riders reopens its doors for latecomers at most once at each stop. `hold_doors` has no such limit, and doesn't stop people from getting in or out.
 - A passenger counts as left behind when a full car that could have taken them shuts its doors at their floor, and not when one passes without stopping, or leaves with places kept for an overdue call. At a panel, only their told car can leave them behind.
 - Cars that serve the same floors are parked together, as soon as they're idle and not held. They're shared among floors in proportion to where the last 100 passengers that they could carry began to wait. Before the first of those, they stay put.
