@@ -1,8 +1,9 @@
 # Notes
 
 ## Open questions
-- **Is a held car "taking in" someone that it has no room for?** Here it isn't. If it stands open for a queue of five and has two places, the first two stay, and the other three are told another car once they've waited 60 s. One that's still letting riders out counts as taking in those that it will then have room for.
-- **Should a short hold send people to another car?** The ticket says that any hold does, once they've waited 60 s, so here it does. In an overloaded tower where doors are often caught for a few seconds, that sends people back and forth, and panels can do worse than buttons. Counting only holds that have lasted, say, 10 s should avoid most of that.
+- **May a key's floor wait for the car's riders?** The ticket makes it the next stop, but rules 3 and 4 outrank that. So riders whose floors come first get out first, a car with riders doesn't turn back until it's empty, and one that's too fast to brake stops beyond the floor and comes back.
+- **Should people get in where a fetched car lets a rider out?** Here they do if it still has riders and is going their way, as at any stop. That can keep the porter waiting until the end of that run, but no longer.
+- **Should keys that never end give way to a waiting passenger?** The ticket puts every key ahead of calls, so here they don't. If every car that someone could take is fetched again and again for ever, that counts as doors held for ever in rule 6.
 
 ## Rules that must always hold
 These hold with any mix of panels and buttons.
@@ -20,6 +21,8 @@ These hold with any mix of panels and buttons.
    - They've waited at least 60 s, their car is held and isn't taking them in, and a car that isn't held serves both floors. Within a second, they're told such a car.
 10. Neither floors with panels nor floors with buttons starve the other kind.
 11. Panels change nothing in a tower that has none.
+12. A key that's accepted brings its car to that floor and holds it there once, unless its doors are held for ever on the way.
+13. Keys change nothing in a tower where none is used.
 
 ## Other rules
 - Cars start empty and shut, at their lowest floors. They accelerate and brake at one constant rate, with no limit on jerk.
@@ -29,13 +32,13 @@ These hold with any mix of panels and buttons.
 - A passenger's route has the fewest rides, and of those the least travel. It's chosen when they're added, and ignores how busy the cars are. One with no route, or who is already on their floor, is refused.
 - A passenger's wait is the sum of their waits at each landing. The walk between cars counts as neither waiting nor riding.
 - People go through a doorway one at a time. Riders get out first, and then people get in by how long they've waited, if the car is going their way and serves their next floor. At a panel it also has to be their told car. At buttons, a car that still has riders takes them even if another was sent for them. An empty one has no way of its own, and only takes a call that it's given.
-- Calls are shared out afresh every second, and whenever a call is made, a car arrives, or doors shut or are held. The oldest call chooses first. It takes the car with the earliest estimated arrival, counting any delay to that car's other calls, and takes more cars until its whole queue has a place. At a panel, those who were told the same car and go the same way make one call, which only that car can take.
+- Calls are shared out afresh every second, and whenever a call is made, a car arrives or is fetched, or doors shut or are held. The oldest call chooses first. It takes the car with the earliest estimated arrival, counting any delay to that car's other calls, and takes more cars until its whole queue has a place. At a panel, those who were told the same car and go the same way make one call, which only that car can take.
 - Once a call has waited 60 s, no newer call is given the places that it needs. A car may then pass a crowd, even one that it has some room for, let a rider out there without taking anyone on, or stop loading before it's full.
 - At buttons, the first car that's sent for such an overdue call keeps coming until the person at its head has boarded, even if a sooner car is sent too. One of them may then find nobody there.
-- If that car's doors are held, a car that isn't held is sent as well, and keeps coming in the same way. A car counts as held from `hold_doors` until its doors shut.
+- If that car's doors are held, a car that isn't held is sent as well, and keeps coming in the same way. A car counts as held from `hold_doors`, or the start of a key's hold, until its doors shut.
 - A car with riders reopens its doors for latecomers at most once at each stop. `hold_doors` has no such limit, and doesn't stop people from getting in or out.
 - A passenger counts as left behind when a full car that could have taken them shuts its doors at their floor, and not when one passes without stopping, or leaves with places kept for an overdue call. At a panel, only their told car can leave them behind.
-- Cars that serve the same floors are parked together, as soon as they're idle and not held. They're shared among floors in proportion to where the last 100 passengers that they could carry began to wait. Before the first of those, they stay put.
+- Cars that serve the same floors are parked together, as soon as they're idle, and neither held nor being fetched. They're shared among floors in proportion to where the last 100 passengers that they could carry began to wait. Before the first of those, they stay put.
 - Settings have generous upper limits, which are the header's `elevators_max_…` constants. They're only there to rule out overflow.
 
 ## Other rules at panels
@@ -43,6 +46,18 @@ These hold with any mix of panels and buttons.
 - They're told the car that is estimated to add least to everyone's waiting and riding, and in a tie the one with the lowest number. People at buttons count too, and are expected to ride to the end of the car's run.
 - Those who are told again are told one at a time, longest wait first.
 - A ride's count of changes only goes up when they're told a different car.
+- A held car isn't taking in someone that it has no room for. One that's still letting riders out is taking in those that it will then have room for.
+- Any hold counts for changing cars, however short.
 - Someone who has waited 60 s isn't told a held car while another serves their floors.
 - Short holds could pass an overdue person from car to car for ever. So once their told cars have been held 8 times while they head a queue, those cars and their present one take no newer calls until they have boarded.
-- A panel notices a hold on the next tick, so someone who comes at that very moment may be told the held car.
+- A panel notices a hold or a key on the next tick, so someone who comes at that very moment may be told that car.
+
+## Other rules for a porter's key
+- A key names a car, a floor and a length of time. It's refused, and changes nothing, if there's no such car or floor, the car doesn't serve the floor, a hold would refuse that time, or the car is already being fetched.
+- That floor is the car's next stop, ahead of parking and of any call, even an overdue one. Only rules 3 and 4 can put a stop before it.
+- If the car's doors are open on another floor, it finishes that stop, and delivers whoever gets in as it would any rider. If it's left empty at a later stop, it takes nobody there.
+- A car that's being fetched doesn't reopen for latecomers, though its doors can still be held.
+- When it gets there, or at once if it's standing there, it opens its doors. They're held for the key's time, counted from when they start to open, or from the request if they weren't shut. It's an ordinary hold, and doesn't shorten one that's under way.
+- From then the car counts as held and is no longer being fetched, so it can be given another key.
+- Until then, nobody's told car changes because of the key. Estimates at buttons and panels allow for the trip and the hold, so the car may still be given calls for afterward.
+- The porter isn't a passenger, takes no place, and doesn't count toward parking.
