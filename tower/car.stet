@@ -8,6 +8,9 @@ import ./units { Acceleration, Delay, Speed }
 
 pub data Rider { passenger: Size, floor: Floor }
 
+// A porter's request for a car: where it's wanted, and how long its doors are to be held there.
+pub data Key { floor: Floor, hold_ms: Delay }
+
 pub type Car {
   pub readonly capacity: Size,
   pub readonly floors: List<Floor>,  // The ones that it serves, from the bottom up.
@@ -18,6 +21,7 @@ pub type Car {
   pub readonly riders: List<Rider> = [],
   pub readonly kept_places: Size = 0,  // Room that nobody at this stop may have.
   pub readonly is_held: Bool = false,  // From when someone holds the doors until they shut.
+  pub readonly key: Key? = none,  // From when it's fetched until that hold begins.
   is_answering: Bool = false,  // Whether the doors are open for people to get in.
   openings: Size = 0,  // How often the doors have opened at this stop with riders aboard.
 }
@@ -117,9 +121,9 @@ pub fn Car.is_open_midway(self) -> Bool {
 }
 
 // Doors open a second time for latecomers, but not a third, or a trickle of them could keep the
-// riders from ever leaving.
+// riders from ever leaving. A car that's being fetched doesn't open for them at all.
 pub fn Car.may_open_again(self) -> Bool {
-  @doors.state is :opening | :open or @riders.is_empty() or @openings < 2
+  @doors.state is :opening | :open or (@key is none and (@riders.is_empty() or @openings < 2))
 }
 
 // Makes `floor` the car's next stop, or returns false and changes nothing.
@@ -189,6 +193,24 @@ pub fn Car.hold_doors(edit self, ms: Delay) -> Bool {
   true
 }
 
+// Has the car hold its doors when it next stands at the key's floor, which may be now. Getting it
+// there is up to the dispatcher.
+pub fn Car.fetch(edit self, key: Key) {
+  proved require @key is none and @serves(key.floor)
+
+  @key = key
+  @hold_if_fetched_here()
+}
+
+fn Car.hold_if_fetched_here(edit self) {
+  key = @key else return
+  if not @is_standing_at(key.floor) { return }
+
+  if @doors.are_closed() { @open_doors() }
+  if not @hold_doors(key.hold_ms) { panic("doors that are opening can be held") }
+  @key = none
+}
+
 // Lets out one rider whose floor this is, if there's one and the doorway is clear.
 pub fn Car.let_out(edit self) -> Rider? {
   claim if result is some(rider) {
@@ -242,6 +264,7 @@ pub fn Car.tick(edit self) {
 
   @drive.tick()
   if @drive.is_at_rest() and @has_rider_for_stop() { @open_doors() }
+  @hold_if_fetched_here()
 }
 
 pub fn Car.has_rider_for_stop(self) -> Bool { @riders.any(rider => rider.floor == @stop) }

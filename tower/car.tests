@@ -71,3 +71,55 @@ test "a car stops loading at the places that it keeps, and forgets them as its d
   while not car.doors.are_closed() { car.tick() }
   expect car.kept_places == 0
 }
+
+fn ms_until_shut(edit car: Car) -> Int {
+  var ms = 0
+  while not car.doors.are_closed() {
+    car.tick()
+    ms += units.tick_ms
+  }
+
+  ms
+}
+
+test "a fetched car is held once, from when it comes to rest at the key's floor" {
+  var car = car_at(0)
+  key = Key { floor: floor(3), hold_ms: 30_000 }
+  car.fetch(key)
+  for number in [5, 3] {
+    expect car.accept_stop(floor(number))
+    while not car.drive.is_at_rest() {
+      expect car.key == key and not car.is_held and car.doors.are_closed()
+      car.tick()
+    }
+  }
+
+  expect car.key is none and car.is_held and ms_until_shut(edit car) == 32_000
+  car.tick()
+  expect car.doors.are_closed() and not car.is_held
+}
+
+test "a car that's standing there is held at once, whatever its doors are doing" {
+  state = each(doors.DoorState.all)
+  var car = loaded_car(2, [5])
+  expect car.answer(:up)
+  while car.doors.state != state { car.tick() }
+
+  car.fetch(Key { floor: floor(2), hold_ms: 30_000 })
+  expect car.key is none and car.is_held and ms_until_shut(edit car) == 32_000
+}
+
+test "a key doesn't shorten a hold" {
+  var car = car_at(2)
+  for hold_ms in [30_000, 0] { car.fetch(Key { floor: floor(2), hold_ms }) }
+  expect ms_until_shut(edit car) == 32_000
+}
+
+test "a car that's being fetched doesn't reopen for latecomers" {
+  var car = car_at(0)
+  expect car.answer(:up)
+  car.fetch(Key { floor: floor(3), hold_ms: 0 })
+  state = each(doors.DoorState.closing, :closed)
+  while car.doors.state != state { car.tick() }
+  expect not car.answer(:up)
+}
