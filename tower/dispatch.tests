@@ -1,4 +1,4 @@
-import ./fixtures { car_at, car_serving, floor, landings_with, loaded_car }
+import ./fixtures { car_at, car_serving, fetched, floor, landings_with, loaded_car }
 
 // Returns the floors where each car would pick people up, in order.
 fn pickups(cars: [Car], trips: [(Int, Size, Size)], now_ms: Int = 0) -> List<List<Size>> {
@@ -82,4 +82,9 @@ test "a car opens for a call where it stands, and sets off for one elsewhere" {
     0,
   )
   expect cars[0].is_loading() and cars[1].stop == floor(7)
+}
+
+test "a fetched car is only given a call if it would be sooner even after its hold" {
+  expect pickups([fetched(car_at(0), 4, 0), car_at(20)], [(0, 5, 0)]) == [[5], []]
+  expect pickups([fetched(car_at(0), 4, 30_000), car_at(20)], [(0, 5, 0)]) == [[], [5]]
 }

@@ -1,11 +1,11 @@
 // Floors and cars that several modules' tests use.
 
 import ./building { CarSpec }
-import ./car { Car, Rider }
+import ./car { Car, Key, Rider }
 import ./doors { DoorTiming }
 import ./floor { Floor }
 import ./landings { Landings, Waiter }
-import ./units { acceleration_unit, nanometers_per_mm, speed_unit }
+import ./units { Delay, acceleration_unit, nanometers_per_mm, speed_unit }
 
 // Floors are 4 m apart.
 pub fn floor(number: Size) -> Floor { Floor { number, height: number * 4000 * nanometers_per_mm } }
@@ -34,6 +34,11 @@ pub fn loaded_car(number: Size, destinations: [Size], capacity: Size = 2) -> Car
   }
 
   while not car.doors.are_closed() { car.tick() }
+  car
+}
+
+pub fn fetched(take car: Car, number: Size, hold_ms: Delay = 30_000) -> Car {
+  car.fetch(Key { floor: floor(number), hold_ms })
   car
 }
 

@@ -17,16 +17,16 @@ pub data Forecast { total_ms: i128, end_ms: Int }
 pub fn forecast(car: Car, take lines: List<Line>) -> Forecast {
   plan = Plan(car)
   var tour = Tour { car, plan, aboard: car.riders.map(rider => rider.floor) }
-  var direction = car.heading, is_first_sweep = true
+  var direction = car.heading, sweep = 0
   lines.sort_by(line => direction.distance(0, line.floor.height))
 
   while not tour.aboard.is_empty() or not lines.is_empty() {
     for edit line in lines {
       if line.direction != direction { continue }
-      if is_first_sweep and not plan.can_open_on_the_way(car, line.floor) { continue }
+      if not plan.can_open_in(sweep, car, line.floor) { continue }
 
       tour.deliver_as_far_as(line.floor, direction)
-      is_under_way = is_first_sweep and line.floor == car.stop
+      is_under_way = sweep == 0 and line.floor == car.stop
       tour.load(edit line, if is_under_way { car.capacity - car.kept_places } else { car.capacity })
     }
 
@@ -34,7 +34,7 @@ pub fn forecast(car: Car, take lines: List<Line>) -> Forecast {
     lines.retain(line => not line.destinations.is_empty())
     lines.reverse()
     direction = direction.opposite()
-    is_first_sweep = false
+    sweep += 1
   }
 
   Forecast { total_ms: tour.total_ms, end_ms: tour.run?.clear_ms else 0 }

@@ -2,11 +2,13 @@
 //
 // A car works in sweeps. Sweep 0 is the rest of its run in the direction that it's heading, sweep 1
 // is the run back, and sweep 2 is its next run in the first direction. Any call fits in one of
-// them.
+// them. If the car is being fetched, calls come after the key, and the three sweeps that they may
+// go in start with the key's.
 
 import ./car { Car }
 import ./floor { Direction, Floor }
 import ./run { Run }
+import ./units { Delay }
 
 // Once a call has waited this long, no newer one may take the places that it has been promised.
 pub const overdue_ms = 60_000
@@ -20,7 +22,8 @@ pub data Pickup { floor: Floor, direction: Direction, people: Size, is_overdue: 
 pub data Visit {
   sweep: Int,
   floor: Floor,
-  pickup: Pickup? = none,  // Without one, the visit is to let a rider out.
+  pickup: Pickup? = none,
+  hold_ms: Delay? = none,  // For a porter's key. With neither, the visit is to let a rider out.
   promised: Int = 0,       // The places that the pickup was given when it was added.
   places: Int = 0,         // The places that it gets as the plan now stands.
   eta_ms: Int = 0,         // From now until the first of its people can step through the doors.
@@ -32,26 +35,48 @@ pub type Plan { pub readonly nearest_stop: Floor, pub readonly visits: List<Visi
 // to the car's other pickups.
 pub data Offer { plan: Plan, places: Size, cost_ms: Int }
 
-// A plan that only delivers the car's riders.
+// A plan that only delivers the car's riders, and goes where it's being fetched. The car can't turn
+// back with riders or pass their floors, so some of them may come before the key.
 pub fn Plan.new(car: Car) -> Plan {
-  var visits = car.riders.map(rider => Visit { sweep: 0, floor: rider.floor })
-  visits.sort_by(visit => visit.position(car))
-  Plan { nearest_stop: car.nearest_stop(), visits }
+  visits = car.riders.map(rider => Visit { sweep: 0, floor: rider.floor })
+  var plan = Plan { nearest_stop: car.nearest_stop(), visits }
+  if car.key is some(key) {
+    sweep = if plan.lies_ahead(car, key.floor) { 0 } else { 1 }
+    plan.visits.insert(0, Visit { sweep, floor: key.floor, hold_ms: key.hold_ms })
+  }
+
+  plan.visits.sort_by(visit => visit.position(car))
+  plan
 }
 
 // Fits the pickup into the first sweep that passes it with room to spare, if any does.
 pub fn Plan.offer(self, car: Car, pickup: Pickup) -> Offer? {
+  if @key_visit(car) is some(key) { return @offer_after(key, car, pickup) }
   if pickup.direction != car.heading { return @offer_in_sweep(car, pickup, 1) }
   @offer_on_the_way(car, pickup) else @offer_in_sweep(car, pickup, 2)
 }
 
 // The same, but only if the car needn't turn around first.
 pub fn Plan.offer_on_the_way(self, car: Car, pickup: Pickup) -> Offer? {
-  if pickup.direction != car.heading or not @can_open_on_the_way(car, pickup.floor) { return none }
+  if pickup.direction != car.heading or not @can_open_in(0, car, pickup.floor) { return none }
   @offer_in_sweep(car, pickup, 0)
 }
 
-pub fn Plan.can_open_on_the_way(self, car: Car, floor: Floor) -> Bool {
+// Whether the car could take people on at a floor in this sweep. Before its key, it only does so
+// where it's loading already.
+pub fn Plan.can_open_in(self, sweep: Int, car: Car, floor: Floor) -> Bool {
+  if sweep == 0 and not @can_open_on_the_way(car, floor) { return false }
+  key = @key_visit(car) else return true
+  Visit { sweep, floor }.position(car) >= key.position(car)
+    or (sweep == 0 and floor == car.stop and car.is_loading())
+}
+
+pub fn Plan.key_visit(self, car: Car) -> Visit? {
+  if car.key is none { return none }
+  @visits.first_where(visit => visit.hold_ms is not none)
+}
+
+fn Plan.can_open_on_the_way(self, car: Car, floor: Floor) -> Bool {
   @lies_ahead(car, floor) and (not car.is_standing_at(floor) or car.may_open_again())
 }
 
@@ -59,8 +84,9 @@ pub fn Plan.picks_up(self, floor: Floor, direction: Direction) -> Bool {
   @visits.any(visit => visit.picks_up(floor, direction))
 }
 
+// Whether that's the first thing that the car does, apart from letting riders out.
 pub fn Plan.first_picks_up(self, floor: Floor, direction: Direction) -> Bool {
-  @visits.first_where(visit => visit.pickup is not none) is some(first)
+  @visits.first_where(visit => not visit.lets_out()) is some(first)
     and first.picks_up(floor, direction)
 }
 
@@ -80,7 +106,7 @@ pub fn Plan.places_to_keep(self, car: Car) -> Size {
   var needed = 0, most = 0
   for visit in @visits {
     if visit.sweep != sweep or visit.floor == car.stop { continue }
-    if visit.pickup is none { needed -= 1 }
+    if visit.lets_out() { needed -= 1 }
     if visit.is_overdue() { needed += visit.promised }
     most = max(most, needed)
   }
@@ -90,6 +116,16 @@ pub fn Plan.places_to_keep(self, car: Car) -> Size {
 
 fn Plan.lies_ahead(self, car: Car, floor: Floor) -> Bool {
   car.heading.distance(@nearest_stop.height, floor.height) >= 0
+}
+
+fn Plan.offer_after(self, key: Visit, car: Car, pickup: Pickup) -> Offer? {
+  for sweep in 0..=key.sweep + 2 {
+    if direction_of(sweep, car) == pickup.direction and @can_open_in(sweep, car, pickup.floor) {
+      if @offer_in_sweep(car, pickup, sweep) is some(offer) { return offer }
+    }
+  }
+
+  none
 }
 
 fn Plan.offer_in_sweep(self, car: Car, pickup: Pickup, sweep: Int) -> Offer? {
@@ -131,6 +167,8 @@ fn Plan.forecast(edit self, car: Car) {
       visit.places = min(pickup.people, visit.max_load(car) - riders - picked_up)
       picked_up += visit.places
       run.let_through(car, visit.places)
+    } else if visit.hold_ms is some(ms) {
+      run.hold(car, ms)
     } else {
       riders -= 1
       run.let_through(car, 1)
@@ -139,7 +177,7 @@ fn Plan.forecast(edit self, car: Car) {
 }
 
 fn direction_of(sweep: Int, car: Car) -> Direction {
-  if sweep == 1 { car.heading.opposite() } else { car.heading }
+  if sweep % 2 == 1 { car.heading.opposite() } else { car.heading }
 }
 
 // Visits are made in the order of this key.
@@ -156,6 +194,8 @@ fn Visit.max_load(self, car: Car) -> Int {
 fn Visit.picks_up(self, floor: Floor, direction: Direction) -> Bool {
   @floor == floor and @pickup?.direction == direction
 }
+
+fn Visit.lets_out(self) -> Bool { @pickup is none and @hold_ms is none }
 
 fn Visit.is_short(self) -> Bool { @places < @promised }
 

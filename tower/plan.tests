@@ -1,4 +1,4 @@
-import ./fixtures { car_at, floor, loaded_car }
+import ./fixtures { car_at, fetched, floor, loaded_car }
 
 // In these tests a trip of n floors takes 2n + 2 s. Doors take 2 s each way and pause for 3 s, and
 // a person takes 1 s, so a stop for one person takes 8 s.
@@ -88,4 +88,38 @@ test "a loading car doesn't offer the places that it's keeping" {
   car.keep_places(3)
   expect first_offer(car, pickup(8, :down, 9)).places == 1
   expect first_offer(car, pickup(5, :down, 9)).places == 4
+}
+
+fn floors_of(plan: Plan) -> List<Size> { plan.visits.map(visit => visit.floor.number) }
+
+test "a key comes as soon as the car's riders allow" {
+  (number, floors) = each((6, [6, 7, 9]), (8, [7, 8, 9]), (12, [7, 9, 12]), (4, [7, 9, 4]))
+  expect floors_of(Plan(fetched(loaded_car(5, [9, 7]), number))) == floors[..]
+}
+
+test "calls come after a key, and their estimates allow for its hold" {
+  // The car is at floor 10 after 12 s, and has shut again at 44 s.
+  (wanted, cost_ms) = each(
+    (pickup(10, :up), 14_000),
+    (pickup(10, :down), 14_000),
+    (pickup(12, :up), 44_000 + 8000),
+    (pickup(7, :up), 44_000 + 10_000),
+    (pickup(5, :down), 44_000 + 14_000),
+  )
+  offer = first_offer(fetched(car_at(5), 10), wanted)
+  expect floors_of(offer.plan) == [10, wanted.floor.number] and offer.cost_ms == cost_ms
+}
+
+test "so they do on the run back" {
+  plan = first_offer(fetched(car_at(9), 2), pickup(5, each(Direction.all))).plan
+  expect floors_of(plan) == [2, 5]
+}
+
+test "a short hold takes as long as a stop for nobody" {
+  expect first_offer(fetched(car_at(5), 10, 0), pickup(12, :up)).cost_ms == 12_000 + 7000 + 8000
+}
+
+test "a fetched car still keeps places for an overdue call, and the porter doesn't free one" {
+  car = fetched(loaded_car(8, [0], 4), 6)
+  expect first_offer(car, pickup(5, :down, 2, true)).plan.places_to_keep(car) == 2
 }

@@ -31,6 +31,12 @@ pub fn Run.go_to(edit self, car: Car, floor: Floor) {
   self = Run.arriving(car, floor, @leave_ms + car.drive.ms_to_travel(@floor.distance_to(floor)))
 }
 
+// Holds the doors of a car that has just arrived, from when they start to open.
+pub fn Run.hold(edit self, car: Car, ms: Int) {
+  @leave_ms += ms + car.doors.timing.travel_ms
+  @let_through(car, 0)
+}
+
 pub fn Run.let_through(edit self, car: Car, people: Int) {
   timing = car.doors.timing
   @clear_ms += people * timing.step_ms
