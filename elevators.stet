@@ -8,7 +8,7 @@ part laws, whereabouts
 import ./tower/building {
   BadTower, CarSpec, are_at_heights, build_cars, build_floors, build_panels, is_built_as,
 }
-import ./tower/car { Car, Rider }
+import ./tower/car { Car, Key, Rider }
 import ./tower/dispatch { Promises, dispatch }
 import ./tower/floor { Floor }
 import ./tower/landings { Call, Landings, Waiter }
@@ -36,6 +36,8 @@ pub type Refusal =
   | no_such_car
   | bad_delay
   | doors_closed
+  | floor_not_served
+  | already_fetched
 
 // Explains the refusal in a sentence.
 export fn Refusal.message(self) -> Str {
@@ -48,6 +50,8 @@ export fn Refusal.message(self) -> Str {
     :no_such_car => "the tower has no such car"
     :bad_delay => "a delay must be from 0 to max_delay_ms"
     :doors_closed => "the car's doors have already shut"
+    :floor_not_served => "the car doesn't serve that floor"
+    :already_fetched => "the car is already being fetched"
   }
 }
 
@@ -239,6 +243,21 @@ export fn Tower.hold_doors(edit self, car: Int, ms: Int) fails Refusal {
 
   if @cars_before_holds is none and not @panel_floors.is_empty() { @cars_before_holds = @cars }
   if not @cars[car].hold_doors(delay) { panic("doors can be held until they have shut") }
+  @needs_dispatch = true
+}
+
+// A porter's key. It makes `floor` the car's next stop, ahead of parking and calls, and holds its
+// doors there for `ms` from when they start to open, or from now if they aren't shut. The car first
+// finishes any stop that it's making, and doesn't carry a rider past their floor or away from it.
+// `fetched_to` in its CarView gives the floor until the hold begins.
+export fn Tower.fetch_car(edit self, car: Int, floor: Int, ms: Int) fails Refusal {
+  if not 0 <= car < @cars.size { fail :no_such_car }
+  wanted = @floors.get(floor) else fail :no_such_floor
+  if not @cars[car].serves(wanted) { fail :floor_not_served }
+  hold_ms = Delay.of(ms) else fail :bad_delay
+  if @cars[car].key is not none { fail :already_fetched }
+
+  @cars[car].fetch(Key { floor: wanted, hold_ms })
   @needs_dispatch = true
 }
 

@@ -3,28 +3,7 @@
 import /elevators { Tower }
 import /tower/building { BadTower, CarSpec }
 import /tower/reports { Ride }
-
-const all_floors: List<Int> = List.filled_by(13, number => number)
-
-fn office_car(capacity: Int = 13, floors: [Int] = all_floors) -> CarSpec {
-  CarSpec {
-    floors,
-    capacity,
-    speed_mm_s: 2500,
-    acceleration_mm_s2: 1000,
-    door_ms: 2000,
-    dwell_ms: 1500,
-    step_ms: 1000,
-  }
-}
-
-fn office(cars: [CarSpec], panels: [Int]) -> Tower {
-  Tower.with_panels(all_floors.map(number => number * 3800), cars, 10_000, panels)
-}
-
-fn ride(tower: Tower, passenger: Int, index: Int = 0) -> Ride {
-  tower.ride(passenger, index) else panic("no such ride")
-}
+import ./offices { all_floors, office, office_car, ride }
 
 test "a panel on a floor that doesn't exist is refused" {
   floor = each(13, -1, Int.min_value())

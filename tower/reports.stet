@@ -15,6 +15,8 @@ pub data CarView {
   doors: DoorState,
   doors_percent_open: Int,
   riders: Int,
+  // The floor that a porter's key is fetching it to, until it's held there.
+  fetched_to: Int? = none,
 }
 
 // A passenger is `expected` until their arrival time, and `walking` between two cars.
@@ -93,6 +95,7 @@ pub fn view_of(car: Car) -> CarView {
     doors: car.doors.state,
     doors_percent_open: car.doors.percent_open(),
     riders: car.riders.size,
+    fetched_to: car.key?.floor.number,
   }
 }
 

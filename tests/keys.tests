@@ -1,0 +1,199 @@
+// The porter's key, as a caller sees it. The towers have the office's floors and cars.
+
+import /elevators { Refusal, Tower }
+import /tower/building { CarSpec }
+import /tower/doors { DoorState }
+import /tower/reports { CarView }
+import /tower/units { max_delay_ms, tick_ms }
+import ./offices { all_floors, office, office_car, ride }
+
+// Has a test run with buttons, and with panels.
+fn one_car_office() -> Tower { office([office_car()], each<List<Int>>([], all_floors)) }
+
+fn view(tower: Tower, car: Int = 0) -> CarView { tower.car(car) else panic("no such car") }
+
+fn fetch_at(edit tower: Tower, time_ms: Int, floor: Int, hold_ms: Int) {
+  tower.advance_to(time_ms)
+  tower.fetch_car(0, floor, hold_ms)
+}
+
+// Runs until car 0's doors are in that state, and returns the floor and the time.
+fn run_until(edit tower: Tower, state: DoorState) -> (Int, Int) {
+  while view(tower).doors != state {
+    expect tower.now_ms() < 1_000_000
+    tower.advance_to(tower.now_ms() + tick_ms)
+  }
+
+  (view(tower).stop, tower.now_ms())
+}
+
+// The next `count` floors where car 0 opens.
+fn next_stops(edit tower: Tower, count: Size) -> List<Int> {
+  var floors = List<Int>()
+  for _ in 0..count {
+    _ = run_until(edit tower, :closed)
+    floors.push(run_until(edit tower, :opening).0)
+  }
+
+  floors
+}
+
+test "a car is fetched and held though nobody comes, and the porter doesn't count toward parking" {
+  (hold_ms, shut_ms) = each((30_000, 38_550), (0, 12_050))
+  var tower = one_car_office()
+  expect view(tower).fetched_to is none
+  fetch_at(edit tower, 1000, 2, hold_ms)
+  tower.advance_to(6000)
+  expect view(tower).fetched_to == 2
+  expect run_until(edit tower, :opening) == (2, 6550)
+  expect view(tower).fetched_to is none
+  expect run_until(edit tower, :open) == (2, 8550)
+  expect run_until(edit tower, :closing) == (2, shut_ms - 2000 + tick_ms)
+  expect run_until(edit tower, :closed) == (2, shut_ms)
+
+  tower.advance_to(100_000)
+  expect view(tower).height_mm == 7600 and view(tower).riders == 0 and tower.undelivered() == 0
+}
+
+test "a car that's standing there is held at once, and people still get in" {
+  var tower = one_car_office()
+  fetch_at(edit tower, 0, 0, 20_000)
+  expect view(tower).doors is :opening and view(tower).fetched_to is none
+  _ = tower.add_passenger(5000, 0, 2)
+  tower.advance_to(100_000)
+  expect ride(tower, 0).wait_ms == 0 and ride(tower, 0).ride_ms == 24_550
+}
+
+test "a key comes before the call that the car was sent for" {
+  var tower = one_car_office()
+  _ = tower.add_passenger(0, 3, 0)
+  fetch_at(edit tower, 1000, 10, 10_000)
+  expect run_until(edit tower, :opening) == (10, 17_700)
+  expect run_until(edit tower, :closed) == (10, 29_700)
+  tower.advance_to(100_000)
+  expect ride(tower, 0).wait_ms == 44_850 and not ride(tower, 0).was_left_behind
+}
+
+test "it comes before parking, which the car then goes back to" {
+  var tower = one_car_office()
+  _ = tower.add_passenger(0, 0, 12)
+  fetch_at(edit tower, 40_000, 6, 0)
+  expect view(tower).stop == 0 and view(tower).velocity_mm_s < 0
+  expect next_stops(edit tower, 1) == [6]
+  tower.advance_to(100_000)
+  expect view(tower).height_mm == 0 and view(tower).doors is :closed
+}
+
+test "a car that's being fetched leaves the lobby's parking place to another" {
+  var tower = office([CarSpec { ..office_car(), speed_mm_s: 100 }, office_car()], [])
+  fetch_at(edit tower, 0, 12, 0)
+  _ = tower.add_passenger(1000, 0, 9)
+  tower.advance_to(100_000)
+  expect view(tower, 0).fetched_to == 12 and view(tower, 1).height_mm == 0
+}
+
+test "a rider stays aboard through a key on their way" {
+  var tower = one_car_office()
+  _ = tower.add_passenger(0, 0, 12)
+  fetch_at(edit tower, 7000, 6, 20_000)
+  expect run_until(edit tower, :opening) == (6, 18_150)
+  tower.advance_to(100_000)
+  expect ride(tower, 0).ride_ms == 51_800
+}
+
+test "a key doesn't carry a rider past their floor, or away from it" {
+  (floor, stops) = each((7, [4, 7, 9]), (12, [4, 9, 12]), (0, [4, 9, 0]))
+  var tower = one_car_office()
+  for to in [4, 9] { _ = tower.add_passenger(0, 0, to) }
+  fetch_at(edit tower, 9000, floor, 0)
+  expect next_stops(edit tower, 3) == stops[..]
+}
+
+test "a key to a rider's floor makes one stop, where they get out" {
+  var tower = one_car_office()
+  _ = tower.add_passenger(0, 0, 6)
+  fetch_at(edit tower, 7000, 6, 20_000)
+  expect run_until(edit tower, :opening) == (6, 18_150)
+  expect run_until(edit tower, :closed) == (6, 40_150)
+  expect ride(tower, 0).ride_ms == 18_150
+}
+
+test "a car that's too fast to brake stops beyond the floor, with its doors shut, and comes back" {
+  var tower = one_car_office()
+  _ = tower.add_passenger(0, 12, 0)
+  fetch_at(edit tower, 4000, 2, 0)
+  tower.advance_to(4050)
+  expect view(tower).height_mm < 7600 and view(tower).stop == 3
+  expect next_stops(edit tower, 2) == [2, 12]
+}
+
+test "a car with riders still takes those going its way where it lets one out" {
+  var tower = one_car_office()
+  for (from, to) in [(0, 4), (0, 6), (4, 8), (5, 9), (8, 12)] {
+    _ = tower.add_passenger(0, from, to)
+  }
+
+  // It doesn't stop for floor 5, and takes nobody on floor 8, where it's left empty.
+  fetch_at(edit tower, 9000, 0, 0)
+  expect next_stops(edit tower, 4) == [4, 6, 8, 0]
+  expect ride(tower, 2).car == 0 and ride(tower, 3).car is none and ride(tower, 4).car is none
+}
+
+test "a bad key is refused, and changes nothing" {
+  (car, floor, hold_ms, refusal) = each<(Int, Int, Int, Refusal)>(
+    (1, 6, 0, :no_such_car),
+    (-1, 6, 0, :no_such_car),
+    (0, -1, 0, :no_such_floor),
+    (0, 13, 0, :no_such_floor),
+    (0, 5, 0, :floor_not_served),
+    (0, 6, -1, :bad_delay),
+    (0, 0, max_delay_ms + 1, :bad_delay),
+  )
+  var tower = office([office_car(13, [0, 6, 12])], [])
+  before = view(tower)
+  expect tower.fetch_car(car, floor, hold_ms) fails reason and reason == refusal
+  tower.advance_to(1000)
+  expect view(tower) == before and before.doors is :closed
+}
+
+expect Refusal.floor_not_served.message() == "the car doesn't serve that floor"
+expect Refusal.already_fetched.message() == "the car is already being fetched"
+
+test "a second key is refused until the first one's hold has begun, and then waits for its end" {
+  var tower = office([office_car(13, [0, 6, 12])], [])
+  fetch_at(edit tower, 0, 6, 30_000)
+  expect fetch_at(edit tower, 1000, each(12, 6), 0) fails :already_fetched
+  expect view(tower).fetched_to == 6
+
+  expect run_until(edit tower, :open) == (6, 13_650)
+  tower.fetch_car(0, 12, 0)
+  expect view(tower).fetched_to == 12
+  expect run_until(edit tower, :closed) == (6, 43_650)
+  expect run_until(edit tower, :opening) == (12, 55_300)
+}
+
+test "someone whose car is held by a key is told another once they've waited a minute" {
+  var tower = office([office_car(), CarSpec { ..office_car(), speed_mm_s: 500 }], all_floors)
+  _ = tower.add_passenger(0, 10, 12)
+  expect ride(tower, 0).told_car == 0
+  fetch_at(edit tower, 1000, 2, 600_000)
+  tower.advance_to(59_000)
+  expect ride(tower, 0).told_car == 0
+  tower.advance_to(62_000)
+  expect ride(tower, 0).told_car == 1
+
+  tower.advance_to(300_000)
+  expect tower.journey(0)?.stage == :delivered and ride(tower, 0).car == 1
+  expect ride(tower, 0).car_changes == 1 and not ride(tower, 0).was_left_behind
+}
+
+test "but not while it's still on its way there" {
+  cars = [200, 50].map(speed_mm_s => CarSpec { ..office_car(), speed_mm_s })
+  var tower = office(cars, all_floors)
+  _ = tower.add_passenger(0, 3, 0)
+  fetch_at(edit tower, 1000, 12, 600_000)
+  tower.advance_to(228_000)
+  expect view(tower).fetched_to == 12 and ride(tower, 0).told_car == 0
+  expect run_until(edit tower, :opening) == (12, 228_200)
+  expect ride(tower, 0).told_car == 1
+}
