@@ -139,6 +139,47 @@ test "a car with riders still takes those going its way where it lets one out" {
   expect ride(tower, 2).car == 0 and ride(tower, 3).car is none and ride(tower, 4).car is none
 }
 
+test "a car that's open on another floor finishes that stop, whichever way its people are going" {
+  // The car lets a rider out on floor 6, where someone is waiting for it.
+  (to, floor, stops) = each((9, 12, [9, 12]), (9, 0, [9, 0]), (3, 12, [3, 12]), (3, 0, [3, 0]))
+  var tower = one_car_office()
+  _ = tower.add_passenger(0, 0, 6)
+  waiting = tower.add_passenger(0, 6, to)
+  fetch_at(edit tower, each(18_150, 20_200, 21_500), floor, 0)
+  expect next_stops(edit tower, 2) == stops[..]
+  expect ride(tower, waiting).wait_ms == 21_150
+}
+
+test "people still get in during a key's hold when the next key has been given" {
+  var tower = one_car_office()
+  fetch_at(edit tower, 0, 6, 60_000)
+  fetch_at(edit tower, 20_000, each(0, 12), 0)
+  _ = tower.add_passenger(30_000, 6, each(3, 9))
+  tower.advance_to(30_050)
+  expect ride(tower, 0).car == 0
+}
+
+test "closing doors finish closing, though someone comes" {
+  var tower = one_car_office()
+  _ = tower.add_passenger(0, 0, 3)
+  fetch_at(edit tower, 5000, 6, 0)
+  late = tower.add_passenger(5000, 0, 3)
+  expect run_until(edit tower, :closed) == (0, 6500)
+  expect next_stops(edit tower, 3) == [3, 6, 0]
+  expect not ride(tower, late).was_left_behind
+}
+
+test "a fetched car that's held empty on its way isn't taking in those who wait there" {
+  var tower = office([office_car(), CarSpec { ..office_car(), speed_mm_s: 500 }], all_floors)
+  _ = tower.add_passenger(0, 0, 6)
+  waiting = tower.add_passenger(0, 6, each(3, 9))
+  fetch_at(edit tower, 9000, each(0, 12), 0)
+  expect run_until(edit tower, :open).0 == 6 and ride(tower, waiting).told_car == 0
+  tower.hold_doors(0, 600_000)
+  tower.advance_to(200_000)
+  expect ride(tower, waiting).car == 1
+}
+
 test "a bad key is refused, and changes nothing" {
   (car, floor, hold_ms, refusal) = each<(Int, Int, Int, Refusal)>(
     (1, 6, 0, :no_such_car),

@@ -22,6 +22,7 @@ pub type Car {
   pub readonly kept_places: Size = 0,  // Room that nobody at this stop may have.
   pub readonly is_held: Bool = false,  // From when someone holds the doors until they shut.
   pub readonly key: Key? = none,  // From when it's fetched until that hold begins.
+  was_fetched_while_open: Bool = false,  // It lasts until the doors shut.
   is_answering: Bool = false,  // Whether the doors are open for people to get in.
   openings: Size = 0,  // How often the doors have opened at this stop with riders aboard.
 }
@@ -120,6 +121,11 @@ pub fn Car.is_open_midway(self) -> Bool {
   @doors.state is :open and not @riders.is_empty() and not @has_rider_for_stop()
 }
 
+// Whether the car is being fetched from a stop that it's still making, and may take calls there.
+pub fn Car.is_finishing_stop(self) -> Bool {
+  @key is not none and @was_fetched_while_open and @may_open_again()
+}
+
 // Doors open a second time for latecomers, but not a third, or a trickle of them could keep the
 // riders from ever leaving. A car that's being fetched doesn't open for them at all.
 pub fn Car.may_open_again(self) -> Bool {
@@ -199,6 +205,7 @@ pub fn Car.fetch(edit self, key: Key) {
   proved require @key is none and @serves(key.floor)
 
   @key = key
+  @was_fetched_while_open = not @doors.are_closed()
   @hold_if_fetched_here()
 }
 
@@ -256,6 +263,7 @@ pub fn Car.tick(edit self) {
     if @doors.are_closed() {
       @is_answering = false
       @is_held = false
+      @was_fetched_while_open = false
       @kept_places = 0
     }
 

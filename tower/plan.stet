@@ -51,7 +51,7 @@ pub fn Plan.new(car: Car) -> Plan {
 
 // Fits the pickup into the first sweep that passes it with room to spare, if any does.
 pub fn Plan.offer(self, car: Car, pickup: Pickup) -> Offer? {
-  if @key_visit(car) is some(key) { return @offer_after(key, car, pickup) }
+  if @key_visit(car) is some(key) { return @offer_with_key(key, car, pickup) }
   if pickup.direction != car.heading { return @offer_in_sweep(car, pickup, 1) }
   @offer_on_the_way(car, pickup) else @offer_in_sweep(car, pickup, 2)
 }
@@ -63,12 +63,14 @@ pub fn Plan.offer_on_the_way(self, car: Car, pickup: Pickup) -> Offer? {
 }
 
 // Whether the car could take people on at a floor in this sweep. Before its key, it only does so
-// where it's loading already.
+// where it's loading already, or at the stop that it's finishing.
 pub fn Plan.can_open_in(self, sweep: Int, car: Car, floor: Floor) -> Bool {
   if sweep == 0 and not @can_open_on_the_way(car, floor) { return false }
   key = @key_visit(car) else return true
-  Visit { sweep, floor }.position(car) >= key.position(car)
-    or (sweep == 0 and floor == car.stop and car.is_loading())
+  if Visit { sweep, floor }.position(car) >= key.position(car) { return true }
+  if floor != car.stop { return false }
+  if sweep == 0 { return car.is_loading() or car.is_finishing_stop() }
+  sweep == 1 and @turns_at_its_stop(car)
 }
 
 pub fn Plan.key_visit(self, car: Car) -> Visit? {
@@ -118,7 +120,28 @@ fn Plan.lies_ahead(self, car: Car, floor: Floor) -> Bool {
   car.heading.distance(@nearest_stop.height, floor.height) >= 0
 }
 
-fn Plan.offer_after(self, key: Visit, car: Car, pickup: Pickup) -> Offer? {
+// Whether the car is finishing a stop where, but for its key, it would be free to turn around.
+fn Plan.turns_at_its_stop(self, car: Car) -> Bool {
+  turn = Visit { sweep: 1, floor: car.stop }.position(car)
+  car.is_finishing_stop() and @visits.all(visit => {
+    visit.hold_ms is not none
+      or (visit.lets_out() and visit.floor == car.stop)
+      or visit.position(car) >= turn
+  })
+}
+
+fn Plan.offer_with_key(self, key: Visit, car: Car, pickup: Pickup) -> Offer? {
+  // Taking people the other way from here puts the key, and all that follows it, off by two sweeps.
+  is_turning = pickup.floor == car.stop and pickup.direction != car.heading
+  if key.sweep == 0 and is_turning and @turns_at_its_stop(car) {
+    var plan = copy self
+    for edit visit in plan.visits {
+      if not visit.lets_out() { visit.sweep += 2 }
+    }
+
+    return plan.offer_in_sweep(car, pickup, 1)
+  }
+
   for sweep in 0..=key.sweep + 2 {
     if direction_of(sweep, car) == pickup.direction and @can_open_in(sweep, car, pickup.floor) {
       if @offer_in_sweep(car, pickup, sweep) is some(offer) { return offer }
