@@ -77,8 +77,8 @@ pub type Tower {
   clock_ms: Int = 0,
   delivered: Size = 0,
   needs_dispatch: Bool = false,
-  // Panels only notice a hold on the next tick, as the dispatcher does. Otherwise it would matter
-  // whether someone who comes at that moment was added after it or ahead of time.
+  // Panels only notice a hold or a key on the next tick, as the dispatcher does. Otherwise it would
+  // matter whether someone who comes at that moment was added after it or ahead of time.
   cars_before_holds: List<Car>? = none,
 }
   // The clock never passes someone who hasn't joined their queue.
@@ -241,9 +241,8 @@ export fn Tower.hold_doors(edit self, car: Int, ms: Int) fails Refusal {
   delay = Delay.of(ms) else fail :bad_delay
   if @cars[car].doors.are_closed() { fail :doors_closed }
 
-  if @cars_before_holds is none and not @panel_floors.is_empty() { @cars_before_holds = @cars }
+  @notice_on_next_tick()
   if not @cars[car].hold_doors(delay) { panic("doors can be held until they have shut") }
-  @needs_dispatch = true
 }
 
 // A porter's key. It makes `floor` the car's next stop, ahead of parking and calls, and holds its
@@ -257,7 +256,13 @@ export fn Tower.fetch_car(edit self, car: Int, floor: Int, ms: Int) fails Refusa
   hold_ms = Delay.of(ms) else fail :bad_delay
   if @cars[car].key is not none { fail :already_fetched }
 
+  @notice_on_next_tick()
   @cars[car].fetch(Key { floor: wanted, hold_ms })
+}
+
+// This is called just before a hold or a key changes a car.
+fn Tower.notice_on_next_tick(edit self) {
+  if @cars_before_holds is none and not @panel_floors.is_empty() { @cars_before_holds = @cars }
   @needs_dispatch = true
 }
 

@@ -238,3 +238,27 @@ test "but not while it's still on its way there" {
   expect run_until(edit tower, :opening) == (12, 228_200)
   expect ride(tower, 0).told_car == 1
 }
+
+test "a call goes to a fetched car only if its key is short enough, at buttons or a panel" {
+  (hold_ms, car) = each((0, 0), (600_000, 1))
+  cars = [office_car(), CarSpec { ..office_car(), speed_mm_s: 500 }]
+  var tower = office(cars, each<List<Int>>([], all_floors))
+  fetch_at(edit tower, 0, 6, hold_ms)
+  _ = tower.add_passenger(1000, 10, 12)
+  tower.advance_to(200_000)
+  expect ride(tower, 0).car == car and ride(tower, 0).car_changes == 0
+}
+
+test "someone who comes just as a car is fetched is told the same car, whichever call is first" {
+  var tower = office([office_car(), CarSpec { ..office_car(), speed_mm_s: 500 }], all_floors)
+  is_added_early = each(true, false)
+  if is_added_early { _ = tower.add_passenger(3000, 10, 12) }
+  fetch_at(edit tower, 3000, each(0, 6), 600_000)
+  if not is_added_early { _ = tower.add_passenger(3000, 10, 12) }
+  expect ride(tower, 0).told_car == 0
+
+  // A tick later, the key is known.
+  _ = tower.add_passenger(3050, 10, 12)
+  tower.advance_to(3050)
+  expect ride(tower, 1).told_car == 1
+}

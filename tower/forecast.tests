@@ -1,4 +1,4 @@
-import ./fixtures { car_at, floor, loaded_car }
+import ./fixtures { car_at, fetched, floor, loaded_car }
 
 // In these tests a trip of n floors takes 2n + 2 s. Doors take 2 s each way and pause for 3 s, and
 // a person takes 1 s.
@@ -43,4 +43,26 @@ test "the places that a car is keeping aren't filled at its stop" {
   expect car.answer(:up)
   car.keep_places(1)
   expect forecast(car, [line(0, [4, 4])]).total_ms == 20_000 + 56_000
+}
+
+test "a key delays the riders who go beyond its floor, and no others" {
+  (number, total_ms) = each((6, 4000 + 32_000 + 8000), (8, 10_000), (12, 10_000), (2, 10_000))
+  expect forecast(fetched(loaded_car(5, [8]), number), []).total_ms == total_ms
+}
+
+test "people wait for the key and its hold, even if the car passes them" {
+  // The car is 5 floors away, and has shut again at 44 s.
+  (number, wanted, total_ms) = each(
+    (10, line(10, [11]), 44_000 + 6000),
+    (10, line(7, [8]), 44_000 + 8000 + 8000 + 6000),
+    (0, line(3, [2]), 44_000 + 8000 + 8000 + 6000),
+    (0, line(5, [6]), 44_000 + 12_000 + 8000 + 6000),
+  )
+  expect forecast(fetched(car_at(5), number), [wanted]).total_ms == total_ms
+}
+
+test "but not at the stop that it's finishing" {
+  var car = car_at(5)
+  expect car.answer(:up)
+  expect forecast(fetched(car, 0), [line(5, [6])]).total_ms == 8000 + 6000
 }
