@@ -70,7 +70,7 @@ data Scene {
   cars: List<CarView>,
   journeys: List<Journey>,
   rides: List<Ride>,
-  held: List<Int> = [],  // The cars whose doors the caller has held since they were last shut.
+  held: List<Int> = [],  // The cars that the caller or a key has held since they were last shut.
 }
 
 fn look_at(tower: Tower, car_count: Int, passenger_count: Int) -> Scene {
@@ -312,7 +312,62 @@ fn check_head_counts(tower: Tower, design: Design, observers: [Observer]) {
   expect tower.undelivered() == observers.count(observer => observer.stage is not :delivered)
 }
 
-fn watch_random_tower(seed: Int, has_panels: Bool) {
+// Follows the keys for one car. `floor` is that of the one whose hold has yet to begin.
+type Porter { car: Int, floor: Int? = none, hold_ms: Int = 0, held_until_ms: Int = 0 }
+
+// Tries a key to any floor, and returns whether the car was held there at once.
+fn Porter.try_key(edit self, edit tower: Tower, design: Design, edit rng: Rng) -> Bool {
+  before = tower.car(@car) else panic("no car")
+  floor = if rng.chance(0.2) { before.stop } else { rng.below(design.heights_mm.size) }
+  hold_ms = rng.below(2) * rng.below(if rng.chance(0.2) { 90_000 } else { 9000 })
+  is_valid = design.cars[@car].floors.has(floor) and @floor is none
+  tower.fetch_car(@car, floor, hold_ms) catch _ {
+    expect not is_valid and tower.car(@car) == before
+    return false
+  }
+
+  expect is_valid
+  @floor = floor
+  @hold_ms = hold_ms
+  @notes_hold(design, tower.car(@car) else panic("no car"), tower.now_ms())
+}
+
+// Returns whether the hold has just begun, which it has to if the doors are open on that floor.
+fn Porter.notes_hold(edit self, design: Design, view: CarView, now_ms: Int) -> Bool {
+  is_there = @floor is some(floor) and view.height_mm == design.heights_mm[floor]
+  has_begun = is_there and view.doors is :opening | :open
+  if has_begun {
+    @held_until_ms = max(@held_until_ms, now_ms + @hold_ms)
+    @floor = none
+  }
+
+  expect view.fetched_to == @floor
+  has_begun
+}
+
+// Until it gets there, a fetched car only opens for its riders, and an empty one doesn't linger.
+fn Porter.check_tick(self, design: Design, was: Scene, now: Scene) {
+  (before, after) = (was.cars[@car], now.cars[@car])
+  if was.time_ms < @held_until_ms { expect after.doors is :opening | :open }
+  floor = @floor else return
+  if before.doors is not :closed { return }
+
+  if after.doors is not :closed and after.stop != floor {
+    expect List.filled_by(was.rides.size, id => id).any(id => {
+      was.journeys[id].stage is :riding
+        and was.rides[id].car == @car
+        and was.rides[id].to == after.stop
+    })
+  }
+
+  is_standing = before.velocity_mm_s == 0 and before.height_mm == after.height_mm
+  if is_standing and before.riders == 0 and after.stop != floor {
+    // A car that's braking for a floor beyond can seem to stand still in its last millimeter.
+    expect (after.height_mm - design.heights_mm[after.stop]).abs() <= 1
+  }
+}
+
+fn watch_random_tower(seed: Int, has_panels: Bool, keys: Size = 0) {
   var rng = random.new(seed)
   design = random_design(edit rng, has_panels)
   var tower = design.build()
@@ -321,7 +376,8 @@ fn watch_random_tower(seed: Int, has_panels: Bool) {
 
   var was = look_at(tower, design.cars.size, count)
   var observers = List.filled_by(count, id => Observer(design, trips[id], was.rides[id]))
-  while tower.undelivered() > 0 {
+  var porters = List.filled_by(design.cars.size, car => Porter { car }), keys_left = keys
+  while tower.undelivered() > 0 or porters.any(porter => porter.floor is not none) {
     expect tower.now_ms() < 3 * 3_600_000
     var held = copy was.held
     if rng.chance(0.005) {
@@ -330,8 +386,19 @@ fn watch_random_tower(seed: Int, has_panels: Bool) {
       if was.cars[car].doors is not :closed { held.push_unique(car) }
     }
 
+    while keys_left > 0 and rng.chance(0.01) {
+      keys_left -= 1
+      car = rng.below(design.cars.size)
+      if porters[car].try_key(edit tower, design, edit rng) { held.push_unique(car) }
+    }
+
     tower.advance_to(tower.now_ms() + tick_ms)
     var now = look_at(tower, design.cars.size, count)
+    for car, edit porter in porters {
+      porter.check_tick(design, was, now)
+      if porter.notes_hold(design, now.cars[car], now.time_ms) { held.push_unique(car) }
+    }
+
     now.held = held.filter(car => now.cars[car].doors is not :closed)
     for index in 0..design.cars.size { check_car(design, index, was, now) }
     for id in 0..count {
@@ -366,10 +433,16 @@ test "so they are with any mix of panels and buttons" (seed: u32) {
   watch_random_tower(seed, has_panels: true)
 }
 
+test "and with keys, each of which brings its car to that floor and holds it there" (seed: u32) {
+  set_time_limit(120s)
+  watch_random_tower(seed, has_panels: each(false, true), keys: 30)
+}
+
 test "a busy tower ends up the same, whether it's run by ticks or in long strides" (seed: u32) {
   set_time_limit(120s)
   var rng = random.new(seed)
   design = random_design(edit rng, each(false, true))
+  has_keys = each(false, true)
   empty = design.build()
   var draft = copy empty, by_ticks = copy empty, by_strides = copy empty
   trips = add_random_passengers(edit draft, design.heights_mm.size, edit rng)
@@ -397,6 +470,12 @@ test "a busy tower ends up the same, whether it's run by ticks or in long stride
     (car, hold_ms) = (rng.below(design.cars.size), rng.below(20_000))
     by_ticks.hold_doors(car, hold_ms) catch :doors_closed {}
     by_strides.hold_doors(car, hold_ms) catch :doors_closed {}
+    if has_keys {
+      keyed = rng.below(design.cars.size)
+      floor = rng.sample(design.cars[keyed].floors, 1)[0]
+      by_ticks.fetch_car(keyed, floor, hold_ms) catch :already_fetched {}
+      by_strides.fetch_car(keyed, floor, hold_ms) catch :already_fetched {}
+    }
   }
 
   expect look_at(by_ticks, design.cars.size, trips.size)
