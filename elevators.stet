@@ -9,7 +9,7 @@ import ./tower/building {
   BadTower, CarSpec, are_at_heights, build_cars, build_floors, build_panels, is_built_as,
 }
 import ./tower/car { Car, Key, Rider }
-import ./tower/dispatch { Promises, dispatch }
+import ./tower/dispatch { Promises, cars_that_failed, dispatch }
 import ./tower/floor { Floor }
 import ./tower/landings { Call, Landings, Waiter }
 import ./tower/panels { choose_car, has_way_out, to_tell_again }
@@ -567,13 +567,15 @@ fn Tower.tell_one_again(edit self, waiter: Waiter) {
   }
 
   leg = @passengers[waiter.passenger].current_leg()
-  @landings.leave_told(leg.told_car else panic("only a panel tells a car"), leg.from, waiter)
+  told = leg.told_car else panic("only a panel tells a car")
+  @landings.leave_told(told, leg.from, waiter)
   prove @panel_floors.has(leg.from.number)
   prove every call in @landings.calls {
     (call.told is not none) == @panel_floors.has(call.floor.number)
   }
 
-  car = choose_car(@cars, @plans, @landings.calls, leg.from, waiter, @clock_ms)
+  avoided = cars_that_failed(@promises, waiter.passenger, @cars[told])
+  car = choose_car(@cars, @plans, @landings.calls, leg.from, waiter, @clock_ms, avoided)
   _ = join_queue(edit @landings, edit @passengers, @cars, waiter, car)
   @needs_dispatch = true
 }

@@ -10,7 +10,15 @@ const all_floors: List<Int> = List.filled_by(10, number => number)
 
 // Ten floors 4 m apart, with cars that serve them all.
 fn office_tower(car_count: Size, capacity: Int, panels: [Int] = []) -> Tower {
-  car = CarSpec {
+  tower_of(List.filled(car_count, office_car(capacity)), panels)
+}
+
+fn tower_of(cars: [CarSpec], panels: [Int]) -> Tower {
+  Tower.with_panels(all_floors.map(number => number * 4000), cars, 0, panels)
+}
+
+fn office_car(capacity: Int) -> CarSpec {
+  CarSpec {
     floors: all_floors,
     capacity,
     speed_mm_s: 2500,
@@ -19,8 +27,6 @@ fn office_tower(car_count: Size, capacity: Int, panels: [Int] = []) -> Tower {
     dwell_ms: 1500,
     step_ms: 1000,
   }
-
-  Tower.with_panels(all_floors.map(number => number * 4000), List.filled(car_count, car), 0, panels)
 }
 
 // Has a test run with panels on neither floor, on each, and on both.
@@ -142,6 +148,28 @@ test "short holds don't pass someone at a panel from car to car for ever" {
   expect wait_of(tower, lone) < 300_000
 }
 
+test "cars that are fetched in turn don't keep a call from one that never is" {
+  slow = CarSpec { ..office_car(4), speed_mm_s: 500 }
+  var tower = tower_of([office_car(4), office_car(4), slow], each<List<Int>>([], [9]))
+
+  // Earlier passengers have the idle cars park in the lobby.
+  for _ in 0..10 { _ = tower.add_passenger(0, 0, 1) }
+  lone = tower.add_passenger(100_000, 9, 0)
+
+  // Each quick car is fetched to floor 1 as it nears them, so the two are never held together.
+  for time_ms in 0..1_800_000 by 1000 {
+    tower.advance_to(time_ms)
+    for index in 0..2 {
+      car = tower.car(index) else panic("no such car")
+      if car.stop == 9 and car.height_mm > 20_000 and car.fetched_to is none {
+        tower.fetch_car(index, 1, 0)
+      }
+    }
+  }
+
+  expect wait_of(tower, lone) < 400_000
+}
+
 fn add_stray(edit tower: Tower, arrival_ms: Int, edit rng: random.Rng) {
   trip = rng.sample(all_floors, 2)
   _ = tower.add_passenger(arrival_ms, trip[0], trip[1])
@@ -236,6 +264,29 @@ test "nor when every car is held for a moment whenever it opens on certain floor
     for index in 0..car_count {
       car = tower.car(index) else panic("no such car")
       if car.doors is :opening and chatty.has(car.stop) { tower.hold_doors(index, 0) }
+    }
+  }
+
+  check_waits(tower, capacity, 0)
+}
+
+test "nor when some cars are fetched again and again" (seed: u32) {
+  set_time_limit(120s)
+  var rng = random.new(seed)
+  capacity = 1 + rng.below(4)
+  car_count = 2 + rng.below(3)
+  panels = if rng.chance(0.5) { random_panels(edit rng) } else { [] }
+  var tower = office_tower(car_count, capacity, panels)
+  add_steady_traffic(edit tower, capacity, edit rng)
+
+  fetched_count = 1 + rng.below(car_count - 1)
+  hold_ms = rng.below(if rng.chance(0.7) { 3000 } else { 600_000 })
+  rate = rng.float().powi(3)
+  for time_ms in 0..1_900_000 by 1000 {
+    tower.advance_to(time_ms)
+    for index in 0..fetched_count {
+      if not rng.chance(rate) { continue }
+      tower.fetch_car(index, rng.below(all_floors.size), hold_ms) catch :already_fetched {}
     }
   }
 

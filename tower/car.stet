@@ -21,6 +21,7 @@ pub type Car {
   pub readonly riders: List<Rider> = [],
   pub readonly kept_places: Size = 0,  // Room that nobody at this stop may have.
   pub readonly is_held: Bool = false,  // From when someone holds the doors until they shut.
+  pub readonly is_held_by_key: Bool = false,  // The same, if one of those holds is a key's.
   pub readonly key: Key? = none,  // From when it's fetched until that hold begins.
   was_fetched_while_open: Bool = false,  // It lasts until the doors shut.
   is_answering: Bool = false,  // Whether the doors are open for people to get in.
@@ -215,6 +216,7 @@ fn Car.hold_if_fetched_here(edit self) {
 
   if @doors.are_closed() { @open_doors() }
   if not @hold_doors(key.hold_ms) { panic("doors that are opening can be held") }
+  @is_held_by_key = true
   @key = none
 }
 
@@ -263,6 +265,7 @@ pub fn Car.tick(edit self) {
     if @doors.are_closed() {
       @is_answering = false
       @is_held = false
+      @is_held_by_key = false
       @was_fetched_while_open = false
       @kept_places = 0
     }

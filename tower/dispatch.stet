@@ -11,13 +11,21 @@ import ./plan { Offer, Pickup, Plan, Visit, overdue_ms }
 // backups. These keep coming even if a sooner one is sent too. Otherwise two cars could pass a call
 // back and forth for ever, as newer calls delayed each in turn.
 //
-// At a panel only the told car can come, so this lists their told car each time that it was held.
+// At a panel only the told car can come, so this lists their told car each time that it was held
+// or fetched.
 pub type Promises = Map<Size, List<Size>>
 
 // Holds can pass an overdue person at a panel from car to car for ever. After this many, the cars
 // involved take no newer calls. They soon have no stops to be held at, so the next one gets there.
 // That idles cars, and a lower number slowed busy towers that only had a hold now and then.
 const holds_before_reserving = 8
+
+// Reserving a car doesn't keep keys from taking it. So when one takes the car of someone who has
+// been passed around, they're told the one that's listed least often in this record of their cars.
+pub fn cars_that_failed(promises: Promises, passenger: Size, told: Car) -> List<Size> {
+  held = promises.get(passenger) else return []
+  if told.is_held_by_key and held.size >= holds_before_reserving { held } else { [] }
+}
 
 // Tells each car what to do next, and returns the plans that they are following.
 pub fn dispatch(
@@ -105,7 +113,10 @@ fn assign_calls(cars: [Car], calls: [Call], edit promises: Promises, now_ms: Int
 
     if calls[at].told is some(index) and pickups[at].is_overdue {
       edit held = promises.get_or_insert(passenger, [])
-      if cars[index].is_held and held.last() != index { held.push(index) }
+
+      // A key's hold begins within a tick, and they're told another car before the next dispatch.
+      is_taken = cars[index].is_held or cars[index].key is not none
+      if is_taken and held.last() != index { held.push(index) }
       if held.size >= holds_before_reserving {
         reserved.extend(held)
         reserved.push(index)
@@ -116,8 +127,9 @@ fn assign_calls(cars: [Car], calls: [Call], edit promises: Promises, now_ms: Int
 
     edit promised = promises.get(passenger) else continue
     one_place = Pickup { ..pickups[at], people: 1 }
-    if promised.all(index => cars[index].is_held) {
-      if find_backup(cars, plans, among, one_place) is some(index) { promised.push(index) }
+    if needs_backup(cars, promised) {
+      others = among.filter(index => not promised.has(index))
+      if find_backup(cars, plans, others, one_place) is some(index) { promised.push(index) }
     }
 
     for index in promised {
@@ -128,8 +140,14 @@ fn assign_calls(cars: [Car], calls: [Call], edit promises: Promises, now_ms: Int
   plans
 }
 
-// A hold can be renewed for ever, so an overdue call never relies on held cars alone. The backup is
-// a car that's coming anyway, if there's one.
+// A hold can be renewed for ever, so an overdue call never relies on held cars alone. Keys can take
+// its cars away in turn without ever holding them all, so it also gets another when they take the
+// latest.
+fn needs_backup(cars: [Car], promised: [Size]) -> Bool {
+  promised.all(index => cars[index].is_held) or cars[promised[promised.size - 1]].is_held_by_key
+}
+
+// The backup is a car that's coming anyway, if there's one.
 fn find_backup(cars: [Car], plans: [Plan], among: [Size], pickup: Pickup) -> Size? {
   free = among.filter(index => not cars[index].is_held)
   free.first_where(index => plans[index].picks_up(pickup.floor, pickup.direction))

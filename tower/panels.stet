@@ -12,7 +12,7 @@ const carloads_followed = 3
 
 // Returns the car that this person would add least to everyone's waiting and riding by taking. A
 // tie goes to the lowest number. `plans` are the dispatcher's latest, and say which cars have been
-// sent to buttons.
+// sent to buttons. Only the cars that are listed least often in `avoided` are compared.
 pub fn choose_car(
   cars: [Car],
   plans: [Plan],
@@ -20,6 +20,7 @@ pub fn choose_car(
   from: Floor,
   waiter: Waiter,
   now_ms: Int,
+  avoided: [Size] = [],
 ) -> Size {
   claim result < cars.size and landings.links(cars[result], from, waiter.to)
   claim if has_way_out(cars, from, waiter.to, now_ms - waiter.since_ms) { not cars[result].is_held }
@@ -29,8 +30,12 @@ pub fn choose_car(
     suitable.retain(index => not cars[index].is_held)
   }
 
-  suitable.min_by(index => added_ms(index, cars[index], plans[index], calls, from, waiter))
-    else panic("a route only has rides that some car can give")
+  best = suitable.min_by(index => {
+    cost_ms = added_ms(index, cars[index], plans[index], calls, from, waiter)
+    (avoided.count(other => other == index), cost_ms)
+  })
+
+  best else panic("a route only has rides that some car can give")
 }
 
 // Returns those who have to be told a car afresh, longest wait first. Either theirs is one of
