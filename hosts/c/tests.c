@@ -133,11 +133,31 @@ static void test_a_panel_on_no_floor_is_refused(void) {
   elevators_drop_Text(&message);
 }
 
+static void test_a_porters_key(void) {
+  elevators_Tower tower = small_tower();
+  CHECK(!elevators_Tower_car(&tower, 1).value.fetched_to.is_some);
+  elevators_NothingOrRefusal key = elevators_Tower_fetch_car(&tower, 1, 0, 30000);
+  CHECK(key.kind == elevators_NothingOrRefusal_failed && key.failed == elevators_Refusal_floor_not_served);
+  CHECK(elevators_Tower_fetch_car(&tower, 1, 4, 30000).kind == elevators_NothingOrRefusal_ok);
+  key = elevators_Tower_fetch_car(&tower, 1, 3, 0);
+  CHECK(key.kind == elevators_NothingOrRefusal_failed && key.failed == elevators_Refusal_already_fetched);
+
+  advance(&tower, 5000);
+  elevators_CarView car = elevators_Tower_car(&tower, 1).value;
+  CHECK(car.fetched_to.is_some && car.fetched_to.value == 4 && car.stop == 4);
+
+  advance(&tower, 36000);
+  car = elevators_Tower_car(&tower, 1).value;
+  CHECK(!car.fetched_to.is_some && car.height_mm == 16000 && car.doors == elevators_DoorState_open);
+  elevators_drop_Tower(&tower);
+}
+
 int main(void) {
   test_a_journey_with_a_transfer();
   test_a_passenger_left_by_a_full_car();
   test_bad_input_is_refused_without_stopping_the_program();
   test_a_panel_where_passengers_change_cars();
   test_a_panel_on_no_floor_is_refused();
+  test_a_porters_key();
   puts("The C tests passed.");
 }
