@@ -114,6 +114,10 @@ pub type Tower {
   claim every method except [advance_to, tick, tell_again, tell_one_again] {
     keeps_told_cars(old @passengers, @passengers)
   }
+  // Only `fetch_car` gives a car a key, and only a tick uses one up.
+  claim every method except [fetch_car, advance_to, tick, move_car] {
+    every i, was in old @cars { @cars[i].key == was.key }
+  }
   claim if @cars_before_holds is some(cars) {
     cars.size == @cars.size and every i, car in cars { car.floors == @cars[i].floors }
   }
@@ -250,6 +254,28 @@ export fn Tower.hold_doors(edit self, car: Int, ms: Int) fails Refusal {
 // finishes any stop that it's making, and doesn't carry a rider past their floor or away from it.
 // `fetched_to` in its CarView gives the floor until the hold begins.
 export fn Tower.fetch_car(edit self, car: Int, floor: Int, ms: Int) fails Refusal {
+  claim succeeds
+    == (0 <= car < @cars.size
+      and 0 <= floor < @floors.size
+      and (old @cars)[car].floors.has(@floors[floor])
+      and 0 <= ms <= units.max_delay_ms
+      and (old @cars)[car].key is none)
+  claim if fails { identical(self, old self) }
+  claim if succeeds {
+    (was, key) = ((old @cars)[car], Key { floor: @floors[floor], hold_ms: ms })
+    if was.is_standing_at(key.floor) {
+      @cars[car].has_begun_hold(key, was.doors.held_ms)
+    } else {
+      @cars[car].key == key and @cars[car].is_held == was.is_held and @cars[car].doors == was.doors
+    }
+  }
+
+  // The porter isn't a passenger.
+  claim @passengers == old @passengers and identical(@parking, old @parking)
+  claim every i, was in old @cars {
+    if i == car { @cars[i].riders == was.riders } else { @cars[i] == was }
+  }
+
   if not 0 <= car < @cars.size { fail :no_such_car }
   wanted = @floors.get(floor) else fail :no_such_floor
   if not @cars[car].serves(wanted) { fail :floor_not_served }
@@ -289,6 +315,7 @@ export fn Tower.car(self, car: Int) -> CarView? {
       and view.velocity_mm_s == @cars[car].drive.velocity / units.speed_unit
   }
 
+  claim if result is some(view) { view.fetched_to == @cars[car].key?.floor.number }
   claim if result is some(view) and view.velocity_mm_s != 0 {
     view.doors is :closed and view.doors_percent_open == 0
   }
@@ -370,6 +397,9 @@ fn Tower.tick(edit self) {
   claim @has_nobody_due()
   claim every i, car in @cars { car.drive.is_step_after((old @cars)[i].drive) }
 
+  // **Keys.** Each lasts until its car stands at that floor, and then becomes one hold.
+  claim every i, car in @cars { car.follows_key_and_hold((old @cars)[i]) }
+
   // **Changing cars.** Someone's told car only changes if it has shut its doors full on them, or to
   // get them away from a hold.
   claim every id, was in old @passengers {
@@ -393,6 +423,11 @@ fn Tower.tick(edit self) {
       if i < index { car.drive.is_step_after(was) } else { car.drive.moves_like(was) }
     }
 
+    invariant every i, car in @cars {
+      was = (old @cars)[i]
+      if i < index { car.follows_key_and_hold(was) } else { car.has_same_key_and_hold(was) }
+    }
+
     invariant keeps_told_cars(old @passengers, @passengers)
     invariant every i in full_cars { i < index and shuts_full((old @cars)[i], @cars[i]) }
     invariant every i in index..@cars.size {
@@ -412,6 +447,7 @@ fn Tower.tick(edit self) {
 
 fn Tower.let_one_out(edit self, index: Size) {
   claim every i, car in @cars { car.drive == (old @cars)[i].drive }
+  claim every i, car in @cars { car.has_same_key_and_hold((old @cars)[i]) }
 
   rider = @cars[index].let_out() else return
   if not @cars[index].has_rider_for_stop() { @needs_dispatch = true }
@@ -440,6 +476,7 @@ fn Tower.let_one_in(edit self, index: Size) {
 
   claim @passengers == old @passengers or @cars[index].doors.state is :open
   claim every i, car in @cars { car.drive == (old @cars)[i].drive }
+  claim every i, car in @cars { car.has_same_key_and_hold((old @cars)[i]) }
 
   if not @cars[index].is_ready_to_board() { return }
 
@@ -463,6 +500,7 @@ fn Tower.let_one_in(edit self, index: Size) {
 // Returns whether the car has just shut its doors full.
 fn Tower.move_car(edit self, index: Size) -> Bool {
   claim result == shuts_full((old @cars)[index], @cars[index])
+  claim @cars[index].follows_key_and_hold((old @cars)[index])
   claim if result { (old @cars)[index].doors.state is not :opening }
   claim every id: Size {
     is_marked(@passengers, id)

@@ -43,6 +43,11 @@ pub type Car {
       and every rider in @riders { @stop.height >= rider.floor.height }
   }
   claim every rider in @riders { @floors.has(rider.floor) }
+  claim not (@is_held and @doors.are_closed())
+  // **Keys.** The doors never open on a key's floor without its hold beginning.
+  claim if @key is some(key) {
+    @floors.has(key.floor) and (@doors.are_closed() or @stop != key.floor)
+  }
   claim every method { @is_built_like(old self) }
   // The same rules as a rider would feel them, across any one change to the car.
   claim every method {
@@ -64,6 +69,29 @@ pub spec fn Car.is_built_like(self, other: Car) -> Bool {
     and @floors == other.floors
     and @drive.top_speed == other.drive.top_speed
     and @drive.acceleration == other.drive.acceleration
+}
+
+// Whether the key has just been used up, to hold the doors on its floor. `left_ms` is what remained
+// of any earlier hold.
+pub spec fn Car.has_begun_hold(self, key: Key, left_ms: Int) -> Bool {
+  @key is none
+    and @is_held
+    and @drive.height == key.floor.height
+    and @doors.state is :opening | :open
+    and @doors.held_ms == max(key.hold_ms, left_ms)
+}
+
+pub spec fn Car.has_same_key_and_hold(self, was: Car) -> Bool {
+  @key == was.key and @is_held == was.is_held and @doors.held_ms == was.doors.held_ms
+}
+
+// In a tick, a key begins its hold if the car is standing at its floor, and otherwise stays as it
+// is. Nothing else begins a hold, and one that's under way runs down with the clock.
+pub spec fn Car.follows_key_and_hold(self, was: Car) -> Bool {
+  if was.key is some(key) and @is_standing_at(key.floor) { return @has_begun_hold(key, 0) }
+  @key == was.key
+    and @is_held == (was.is_held and not @doors.are_closed())
+    and @doors.held_ms == max(was.doors.held_ms - units.tick_ms, 0)
 }
 
 // The car starts at its lowest floor.
@@ -182,6 +210,7 @@ pub fn Car.keep_places(edit self, count: Size) { @kept_places = count }
 
 fn Car.open_doors(edit self) {
   require @drive.is_at_rest()
+  proved require @key?.floor != @stop
 
   if @riders.is_empty() {
     @openings = 1
@@ -205,19 +234,21 @@ pub fn Car.hold_doors(edit self, ms: Delay) -> Bool {
 pub fn Car.fetch(edit self, key: Key) {
   proved require @key is none and @serves(key.floor)
 
-  @key = key
-  @was_fetched_while_open = not @doors.are_closed()
-  @hold_if_fetched_here()
+  if @is_standing_at(key.floor) {
+    @hold_for(key)
+  } else {
+    @key = key
+    @was_fetched_while_open = not @doors.are_closed()
+  }
 }
 
-fn Car.hold_if_fetched_here(edit self) {
-  key = @key else return
-  if not @is_standing_at(key.floor) { return }
+fn Car.hold_for(edit self, key: Key) {
+  proved require @is_standing_at(key.floor)
 
+  @key = none
   if @doors.are_closed() { @open_doors() }
   if not @hold_doors(key.hold_ms) { panic("doors that are opening can be held") }
   @is_held_by_key = true
-  @key = none
 }
 
 // Lets out one rider whose floor this is, if there's one and the doorway is clear.
@@ -259,6 +290,7 @@ pub fn Car.let_in(edit self, rider: Rider) -> Bool {
 
 pub fn Car.tick(edit self) {
   claim @riders == old @riders
+  claim @follows_key_and_hold(old self)
 
   if not @doors.are_closed() {
     @doors.tick()
@@ -274,8 +306,11 @@ pub fn Car.tick(edit self) {
   }
 
   @drive.tick()
-  if @drive.is_at_rest() and @has_rider_for_stop() { @open_doors() }
-  @hold_if_fetched_here()
+  if @key is some(key) and @is_standing_at(key.floor) {
+    @hold_for(key)
+  } else if @drive.is_at_rest() and @has_rider_for_stop() {
+    @open_doors()
+  }
 }
 
 pub fn Car.has_rider_for_stop(self) -> Bool { @riders.any(rider => rider.floor == @stop) }

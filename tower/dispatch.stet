@@ -36,6 +36,7 @@ pub fn dispatch(
   now_ms: Int,
 ) -> List<Plan> {
   claim every i, car in cars { car.drive.moves_like((old cars)[i].drive) }
+  claim every i, car in cars { car.has_same_key_and_hold((old cars)[i]) }
   claim every i, car in cars {
     if (old cars)[i].doors.state is :closed { car.doors.state is :closed | :opening }
   }

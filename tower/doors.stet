@@ -16,9 +16,11 @@ pub type Doors {
   gap_ms: Delay = 0,  // How far open they are, as the time that they'd take to close.
   blocked_ms: Delay = 0,
   dwell_left_ms: Delay = 0,
-  held_ms: Delay = 0,
+  pub readonly held_ms: Delay = 0,  // How much longer they're being held.
 }
   claim if @state is :closed { @gap_ms == 0 }
+  // Held doors don't begin to close.
+  claim if @held_ms > 0 { @state is :opening | :open }
 
 pub fn Doors.new(timing: DoorTiming) -> Doors { Doors { timing } }
 
