@@ -1,6 +1,6 @@
 # Elevators in a Tower
 
-A library that runs a group of elevators and their passengers, for a program in C. You supply floors, cars and arrivals. It accelerates and brakes each car, works its doors, assigns calls by estimated arrival time, and parks idle cars where demand has been highest. You read back the cars' positions and each passenger's wait, including transfers between cars that serve different floors. Any floor may have a destination panel in place of its up and down buttons.
+A library that runs a group of elevators and their passengers, for a program in C. You supply floors, cars and arrivals. It accelerates and brakes each car, works its doors, assigns calls by estimated arrival time, and parks idle cars where demand has been highest. You read back the cars' positions and each passenger's wait, including transfers between cars that serve different floors. Any floor may have a destination panel in place of its up and down buttons, and a porter's key can fetch any car for a delivery.
 
 ## Will four be enough?
 
@@ -83,7 +83,8 @@ int main(void) {
 | `add_passenger` | Adds an arrival, now or in the future, and returns the passenger's number |
 | `advance_to` | Runs the tower up to a time, in ticks of 50 ms |
 | `hold_doors` | Has someone hold a car's doors |
-| `car` | A car's height, velocity, next stop, doors and load |
+| `fetch_car` | A porter's key. Sends a car to a floor, ahead of parking and calls, and holds its doors there for a time. Riders are never carried past their floors or away from them, so their stops may come first |
+| `car` | A car's height, velocity, next stop, doors and load. `fetched_to` is the floor that it's being fetched to, until that hold begins |
 | `journey`, `ride` | A passenger's total wait and riding time, or those of one ride. A ride also has `told_car`, and `car_changes`, which is how often that changed |
 | `waiting_at`, `undelivered`, `now_ms` | The queue on a floor, the passengers still to be delivered, and the clock |
 | `waiting_for` | How many people on a floor have been told a given car, which is 0 at buttons |
@@ -114,13 +115,20 @@ These hold for passengers, after any series of calls (elevators.stet, laws.stet 
 - A ride has a told car just if it starts at a floor that you gave a panel, and the passenger has come. That car serves both their floors, and they step into no other.
 - A tick only changes someone's told car if that car shuts its doors full at their floor, going their way, or if they've waited 60 s, it's held and the new one isn't. No other call changes it, and `car_changes` goes up whenever it changes.
 
+These hold for a porter's key:
+
+- It's accepted just if the car exists, serves that floor and isn't being fetched, and the time is from 0 to `max_delay_ms`. A refused key changes nothing, and giving one changes no passenger, other car or parking demand.
+- `fetched_to` gives its floor until the car stands there, and the doors can't open there any sooner. At that request or tick, the key is used up and the doors are held for its time, or for what's left of a longer hold.
+- Being fetched doesn't make a car count as held before then. A hold runs down by 50 ms in each tick, and the doors don't begin to close until it has.
+
 The proofs cover calls that return. None says that a car ever comes.
 
 ## What's only tested
 
 - That everyone is delivered, and that neither a crowd nor a held car starves another floor, with any mix of panels and buttons (tests/starvation.tests).
 - That people at a panel are told again whenever they should be, that those whom a held car is taking in stay with it, and that `car_changes` counts nothing but changes.
-- That a tower without panels gives the same figures as before there were any.
+- That a fetched car gets to its floor, which stops it makes first, who gets in at them, and that keys for some cars don't keep anyone from a car that's never fetched.
+- That a tower without panels, or without keys, gives the same figures as before there were any.
 - That a car with riders and room takes everyone at its open doors who is going its way and wasn't told another, unless someone further on is overdue.
 - `waiting_at` and `waiting_for`, and that nothing else marks a passenger as left behind. On every tick of random towers, an outside observer works out the passengers' figures for itself.
 - Routes between their two ends, which are compared with trying every route.
