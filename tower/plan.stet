@@ -155,7 +155,10 @@ fn Plan.offer_in_sweep(self, car: Car, pickup: Pickup, sweep: Int) -> Offer? {
   added = Visit { sweep, floor: pickup.floor, pickup }
   at = @visits.partition_point(visit => visit.position(car) <= added.position(car))
 
-  var plan = copy self
+  // This is the dispatcher's hottest code, so the copy is made with room for one more.
+  var plan = Plan { nearest_stop: @nearest_stop, visits: [] }
+  plan.visits.reserve(@visits.size + 1)
+  plan.visits.extend(@visits)
   plan.visits.insert(at, added)
   plan.forecast(car)
 
