@@ -102,7 +102,7 @@ The dispatcher only makes requests, and each car refuses any that's unsafe (towe
 - A car never accepts a stop that it can't brake for. It keeps within its top speed and acceleration, and doesn't overshoot.
 - A car never moves away from a rider's floor or past it, and only lets a rider out there.
 
-The rules of motion are proved for each step of a car. So is that a tick of 50 ms moves each car by one step, that time is only skipped while all cars stand still, and that `car` reports their true heights and velocities, cut to whole units. That `advance_to` does nothing but tick and skip is only tested.
+`car` is proved to report each car's true height and velocity, cut to whole units.
 
 These hold for passengers, after any series of calls (elevators.stet, laws.stet and whereabouts.stet):
 
@@ -118,8 +118,11 @@ These hold for passengers, after any series of calls (elevators.stet, laws.stet 
 These hold for a porter's key:
 
 - It's accepted just if the car exists, serves that floor and isn't being fetched, and the time is from 0 to `max_delay_ms`. A refused key changes nothing, and giving one changes no passenger, other car or parking demand.
-- `fetched_to` gives its floor until the car stands there, and the doors can't open there any sooner. At that request or tick, the key is used up and the doors are held for its time, or for what's left of a longer hold.
-- Being fetched doesn't make a car count as held before then. A hold runs down by 50 ms in each tick, and the doors don't begin to close until it has.
+- `fetched_to` gives the key's floor until the car stands there. Then the doors open, the hold begins and the key is used up. The car never opens on that floor without the hold beginning.
+- The doors don't begin to close until the key's time is up, and the key doesn't shorten a longer hold. That they do close then is only tested, and so is what `hold_doors` does to a hold.
+- A key doesn't make its car count as held until its hold begins.
+
+The rules on motion, boarding, changing cars and holds are proved for each tick of 50 ms, and time is only skipped while all cars stand still. That `advance_to` does nothing but tick and skip is only tested.
 
 The proofs cover calls that return. None says that a car ever comes.
 
@@ -127,7 +130,7 @@ The proofs cover calls that return. None says that a car ever comes.
 
 - That everyone is delivered, and that neither a crowd nor a held car starves another floor, with any mix of panels and buttons (tests/starvation.tests).
 - That people at a panel are told again whenever they should be, that those whom a held car is taking in stay with it, and that `car_changes` counts nothing but changes.
-- That a fetched car gets to its floor, which stops it makes first, who gets in at them, and that keys for some cars don't keep anyone from a car that's never fetched.
+- That a fetched car gets to its floor, which stops it makes first, who gets in at them, and that keys for some cars don't keep anyone from a car that's never fetched. REVIEWS.md has a case at a panel where they do.
 - That a tower without panels, or without keys, gives the same figures as before there were any.
 - That a car with riders and room takes everyone at its open doors who is going its way and wasn't told another, unless someone further on is overdue.
 - `waiting_at` and `waiting_for`, and that nothing else marks a passenger as left behind. On every tick of random towers, an outside observer works out the passengers' figures for itself.
