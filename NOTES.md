@@ -1,10 +1,5 @@
 # Notes
 
-## Open questions
-- **May a key's floor wait for the car's riders?** The ticket makes it the next stop, but rules 3 and 4 outrank that. So riders whose floors come first get out first, a car with riders doesn't turn back until it's empty, and one that's too fast to brake stops beyond the floor and comes back.
-- **Should people get in where a fetched car lets a rider out?** Here they do if it still has riders and is going their way, as at any stop. That can keep the porter waiting until the end of that run, but no longer.
-- **Should keys that never end give way to a waiting passenger?** The ticket puts every key ahead of calls, so here they don't. If every car that someone could take is fetched again and again for ever, that counts as doors held for ever in rule 6.
-
 ## Rules that must always hold
 These hold with any mix of panels and buttons.
 
@@ -13,7 +8,7 @@ These hold with any mix of panels and buttons.
 3. A car never accepts a stop that it can't brake for, and never goes faster or brakes harder than it was built to.
 4. A car never reverses while a rider's floor lies ahead, and never carries a rider past their floor.
 5. A passenger who is left by a full car keeps their original waiting time, and their place in the queue.
-6. Everyone who is accepted gets to their floor, unless doors that they depend on are held for ever. A crowd on one floor can't keep another floor waiting for ever, and nor can a held car while another could come.
+6. Everyone who is accepted gets to their floor, unless doors that they depend on are held for ever. Endless keys for all of someone's cars count as that. A crowd on one floor can't keep another floor waiting for ever, and nor can a held car while another could come.
 7. The same tower and the same passengers give the same results, however the caller slices up the time.
 8. At a panel, everyone who is waiting has exactly one told car, which serves both their floors, and steps into no other.
 9. A told car changes for two reasons only, and either way they keep their waiting time, and board ahead of anyone who came later:
@@ -54,7 +49,8 @@ These hold with any mix of panels and buttons.
 
 ## Other rules for a porter's key
 - A key names a car, a floor and a length of time. It's refused, and changes nothing, if there's no such car or floor, the car doesn't serve the floor, a hold would refuse that time, or the car is already being fetched.
-- That floor is the car's next stop, ahead of parking and of any call, even an overdue one. Only rules 3 and 4 can put a stop before it.
+- That floor is the car's next stop, ahead of parking and of any call, even an overdue one. Only rules 3 and 4 can put a stop before it. So riders whose floors come first get out first, a car with riders doesn't turn back until it's empty, and one that's too fast to brake stops beyond the floor and comes back.
+- Where a fetched car lets a rider out, people get in if it still has riders and is going their way. That can keep the porter waiting until the end of that run, but no longer.
 - If the car's doors are open on another floor, it finishes that stop, and delivers whoever gets in as it would any rider. If it's left empty at a later stop, it takes nobody there.
 - A car that's being fetched doesn't reopen for latecomers, though its doors can still be held.
 - When it gets there, or at once if it's standing there, it opens its doors. They're held for the key's time, counted from when they start to open, or from the request if they weren't shut. It's an ordinary hold, and doesn't shorten one that's under way.
