@@ -313,3 +313,12 @@ test "they do even if its doors are often held" {
   Routine { rounds: [round], lobby: Lobby { start_ms: 0, to: 4, hold_ms: 1000 } }.run(edit tower)
   expect ride(tower, bob).car == 1
 }
+
+test "someone takes a car that's never fetched, though it's held whenever theirs is" {
+  var tower = office([office_car(), office_car()], all_floors)
+  bob = tower.add_passenger(1000, 12, 0)
+  round = Round { car: 0, floor: 2, start_ms: 11_000, period_ms: 20_000 }
+  Routine { rounds: [round], lobby: Lobby { start_ms: 9000, to: 1, hold_ms: 7000 } }.run(edit tower)
+  taken = ride(tower, bob)
+  expect taken.car == 1 and taken.waiting_since_ms == 1000 and not taken.was_left_behind
+}
