@@ -293,6 +293,70 @@ test "nor when some cars are fetched again and again" (seed: u32) {
   check_waits(tower, capacity, 0)
 }
 
+// Cars of any speed. All but the first may skip one of floors 3 and 4.
+fn random_cars(edit rng: random.Rng) -> List<CarSpec> {
+  var cars: List<CarSpec> = [office_car(4)]
+  for _ in 0..1 + rng.below(3) {
+    skipped = rng.sample([3, 4], rng.below(2))
+    cars.push(CarSpec {
+      ..office_car(4),
+      floors: all_floors.filter(floor => not skipped.has(floor)),
+      speed_mm_s: if rng.chance(0.6) { 2500 } else { 300 + rng.below(1000) },
+    })
+  }
+
+  cars
+}
+
+// A porter who wants the same car once in every period.
+data Porter { car: Int, offset_ms: Int, floor: Int, hold_ms: Int }
+
+test "keys keep nobody from a car that's never fetched, whoever is ahead and whenever it's held" (
+  seed: u32,
+) {
+  set_time_limit(120s)
+  var rng = random.new(seed)
+  cars = random_cars(edit rng)
+  var tower = tower_of(cars, if each(true, false) { all_floors[rng.below(9)..] } else { [] })
+
+  // The first cars are wanted so often, and so low down, that they may never reach the top.
+  period_ms = (16 + rng.below(20)) * 1000
+  var porters = List<Porter>()
+  for car in 0..1 + rng.below(cars.size - 1) {
+    offset_ms = rng.below(if rng.chance(0.7) { 4 } else { period_ms / 1000 }) * 1000
+    porters.push(Porter { car, offset_ms, floor: rng.below(3), hold_ms: rng.below(4000) })
+  }
+
+  // These wait up there. Some of them can only use fetched cars, and the rest have to get in.
+  var owed = List<Int>()
+  for second in 0..1 + rng.below(4) {
+    to = 2 + rng.below(3)
+    id = tower.add_passenger(60_000 + second * 1000, 9, to)
+    if cars[porters.size..].any(car => car.floors.has(to)) { owed.push(id) }
+  }
+
+  // Others use the lobby, and hold the remaining cars there for the first part of each period.
+  parties: List<Party> = [Party { offset_ms: 0, from: 0, to: 1, people: 1 + rng.below(8) }]
+  holding_ms = rng.below(period_ms - 4000)
+  while owed.any(id => tower.ride(id, 0)?.car is none) {
+    now_ms = tower.now_ms()
+    expect now_ms < 900_000
+    if now_ms % period_ms == 0 { add_parties(edit tower, now_ms, parties) }
+    for porter in porters {
+      if now_ms % period_ms != porter.offset_ms { continue }
+      tower.fetch_car(porter.car, porter.floor, porter.hold_ms) catch :already_fetched {}
+    }
+
+    for car in porters.size..cars.size {
+      if now_ms % period_ms <= holding_ms {
+        tower.hold_doors(car, 1000) catch :doors_closed {}
+      }
+    }
+
+    tower.advance_to(now_ms + 1000)
+  }
+}
+
 fn random_panels(edit rng: random.Rng) -> List<Int> {
   if rng.chance(0.3) { all_floors } else { rng.sample(all_floors, 1 + rng.below(all_floors.size)) }
 }
