@@ -56,5 +56,8 @@ These hold with any mix of panels and buttons.
 - When it gets there, or at once if it's standing there, it opens its doors. They're held for the key's time, counted from when they start to open, or from the request if they weren't shut. It's an ordinary hold, and doesn't shorten one that's under way.
 - From then the car counts as held and is no longer being fetched, so it can be given another key.
 - Until then, nobody's told car changes because of the key. Estimates at buttons and panels allow for the trip and the hold, so the car may still be given calls for afterward.
-- Keys could take an overdue call's cars away in turn for ever. So at buttons, one more car is sent whenever a key holds the latest that was promised. At a panel, keys count toward the 8 holds, and after those, someone whose car is held by a key is told the one that has been held or fetched least often while they waited for it.
+- Keys could take an overdue call's cars away in turn for ever. So at buttons, one more car is sent whenever a key holds the latest that was promised.
+- At a panel, it's a setback each time that someone is told again because their car is held. Setbacks only matter if a car that serves both their floors has been fetched since they came, and they count wherever that person stands in a queue:
+  - From the 3rd, they're told a car that hasn't been fetched since they came, or else the one that has gone longest without a key. A car that isn't held still comes first, and estimates only settle a tie.
+  - From the 8th, no car that serves both their floors takes a newer call until they have boarded.
 - The porter isn't a passenger, takes no place, and doesn't count toward parking.

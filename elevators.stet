@@ -9,7 +9,7 @@ import ./tower/building {
   BadTower, CarSpec, are_at_heights, build_cars, build_floors, build_panels, is_built_as,
 }
 import ./tower/car { Car, Key, Rider }
-import ./tower/dispatch { Promises, cars_that_failed, dispatch }
+import ./tower/dispatch { Promises, dispatch }
 import ./tower/floor { Floor }
 import ./tower/landings { Call, Landings, Waiter }
 import ./tower/panels { choose_car, has_way_out, to_tell_again }
@@ -283,7 +283,7 @@ export fn Tower.fetch_car(edit self, car: Int, floor: Int, ms: Int) fails Refusa
   if @cars[car].key is not none { fail :already_fetched }
 
   @notice_on_next_tick()
-  @cars[car].fetch(Key { floor: wanted, hold_ms })
+  @cars[car].fetch(Key { floor: wanted, hold_ms }, @clock_ms)
 }
 
 // This is called just before a hold or a key changes a car.
@@ -612,9 +612,9 @@ fn Tower.tell_one_again(edit self, waiter: Waiter) {
     (call.told is not none) == @panel_floors.has(call.floor.number)
   }
 
-  avoided = cars_that_failed(@promises, waiter.passenger, @cars[told])
-  car = choose_car(@cars, @plans, @landings.calls, leg.from, waiter, @clock_ms, avoided)
-  _ = join_queue(edit @landings, edit @passengers, @cars, waiter, car)
+  again = Waiter { ..waiter, setbacks: waiter.setbacks + Int(@cars[told].is_held) }
+  car = choose_car(@cars, @plans, @landings.calls, leg.from, again, @clock_ms)
+  _ = join_queue(edit @landings, edit @passengers, @cars, again, car)
   @needs_dispatch = true
 }
 

@@ -23,6 +23,7 @@ pub type Car {
   pub readonly is_held: Bool = false,  // From when someone holds the doors until they shut.
   pub readonly is_held_by_key: Bool = false,  // The same, if one of those holds is a key's.
   pub readonly key: Key? = none,  // From when it's fetched until that hold begins.
+  pub readonly fetched_ms: Int? = none,  // When it was last given a key.
   was_fetched_while_open: Bool = false,  // It lasts until the doors shut.
   is_answering: Bool = false,  // Whether the doors are open for people to get in.
   openings: Size = 0,  // How often the doors have opened at this stop with riders aboard.
@@ -122,6 +123,10 @@ pub fn Car.is_parked(self) -> Bool {
 }
 
 pub fn Car.is_standing_at(self, floor: Floor) -> Bool { @stop == floor and @drive.is_at_rest() }
+
+pub fn Car.was_fetched_since(self, time_ms: Int) -> Bool {
+  @fetched_ms is some(latest_ms) and latest_ms >= time_ms
+}
 
 // The first floor that the car could stop at, which is where it stands if it isn't moving.
 pub fn Car.nearest_stop(self) -> Floor {
@@ -231,9 +236,10 @@ pub fn Car.hold_doors(edit self, ms: Delay) -> Bool {
 
 // Has the car hold its doors when it next stands at the key's floor, which may be now. Getting it
 // there is up to the dispatcher.
-pub fn Car.fetch(edit self, key: Key) {
+pub fn Car.fetch(edit self, key: Key, now_ms: Int) {
   proved require @key is none and @serves(key.floor)
 
+  @fetched_ms = now_ms
   if @is_standing_at(key.floor) {
     @hold_for(key)
   } else {

@@ -85,7 +85,7 @@ fn ms_until_shut(edit car: Car) -> Int {
 test "a fetched car is held once, from when it comes to rest at the key's floor" {
   var car = car_at(0)
   key = Key { floor: floor(3), hold_ms: 30_000 }
-  car.fetch(key)
+  car.fetch(key, 0)
   for number in [5, 3] {
     expect car.accept_stop(floor(number))
     while not car.drive.is_at_rest() {
@@ -105,20 +105,20 @@ test "a car that's standing there is held at once, whatever its doors are doing"
   expect car.answer(:up)
   while car.doors.state != state { car.tick() }
 
-  car.fetch(Key { floor: floor(2), hold_ms: 30_000 })
+  car.fetch(Key { floor: floor(2), hold_ms: 30_000 }, 0)
   expect car.key is none and car.is_held and ms_until_shut(edit car) == 32_000
 }
 
 test "a key doesn't shorten a hold" {
   var car = car_at(2)
-  for hold_ms in [30_000, 0] { car.fetch(Key { floor: floor(2), hold_ms }) }
+  for hold_ms in [30_000, 0] { car.fetch(Key { floor: floor(2), hold_ms }, 0) }
   expect ms_until_shut(edit car) == 32_000
 }
 
 test "a car that's being fetched doesn't reopen for latecomers" {
   var car = car_at(0)
   expect car.answer(:up)
-  car.fetch(Key { floor: floor(3), hold_ms: 0 })
+  car.fetch(Key { floor: floor(3), hold_ms: 0 }, 0)
   state = each(doors.DoorState.closing, :closed)
   while car.doors.state != state { car.tick() }
   expect not car.answer(:up)

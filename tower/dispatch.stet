@@ -3,7 +3,7 @@
 
 import ./car { Car }
 import ./floor { Floor }
-import ./landings { Call }
+import ./landings { Call, cars_linking }
 import ./parking { Parking, Spot }
 import ./plan { Offer, Pickup, Plan, Visit, overdue_ms }
 
@@ -11,21 +11,13 @@ import ./plan { Offer, Pickup, Plan, Visit, overdue_ms }
 // backups. These keep coming even if a sooner one is sent too. Otherwise two cars could pass a call
 // back and forth for ever, as newer calls delayed each in turn.
 //
-// At a panel only the told car can come, so this lists their told car each time that it was held
-// or fetched.
+// At a panel only the told car can come, so this lists their told car each time that it was held.
 pub type Promises = Map<Size, List<Size>>
 
 // Holds can pass an overdue person at a panel from car to car for ever. After this many, the cars
 // involved take no newer calls. They soon have no stops to be held at, so the next one gets there.
 // That idles cars, and a lower number slowed busy towers that only had a hold now and then.
 const holds_before_reserving = 8
-
-// Reserving a car doesn't keep keys from taking it. So when one takes the car of someone who has
-// been passed around, they're told the one that's listed least often in this record of their cars.
-pub fn cars_that_failed(promises: Promises, passenger: Size, told: Car) -> List<Size> {
-  held = promises.get(passenger) else return []
-  if told.is_held_by_key and held.size >= holds_before_reserving { held } else { [] }
-}
 
 // Tells each car what to do next, and returns the plans that they are following.
 pub fn dispatch(
@@ -96,8 +88,13 @@ fn assign_calls(cars: [Car], calls: [Call], edit promises: Promises, now_ms: Int
   }
 
   promises.retain((passenger, _) => calls.any(call => call.first_passenger() == passenger))
+  reservations = reservations_against_keys(cars, calls)
   var reserved = List<Size>()
   for at in oldest_first {
+    for index, since_ms in reservations {
+      if since_ms < calls[at].since_ms() { reserved.push_unique(index) }
+    }
+
     passenger = calls[at].first_passenger()
     among = if reserved.is_empty() {
       calls[at].cars
@@ -114,10 +111,7 @@ fn assign_calls(cars: [Car], calls: [Call], edit promises: Promises, now_ms: Int
 
     if calls[at].told is some(index) and pickups[at].is_overdue {
       edit held = promises.get_or_insert(passenger, [])
-
-      // A key's hold begins within a tick, and they're told another car before the next dispatch.
-      is_taken = cars[index].is_held or cars[index].key is not none
-      if is_taken and held.last() != index { held.push(index) }
+      if cars[index].is_held and held.last() != index { held.push(index) }
       if held.size >= holds_before_reserving {
         reserved.extend(held)
         reserved.push(index)
@@ -139,6 +133,28 @@ fn assign_calls(cars: [Car], calls: [Call], edit promises: Promises, now_ms: Int
   }
 
   plans
+}
+
+// Keys need more than that reserving. Someone may stand behind a person who never leaves, and a car
+// that's never fetched may be held whenever they could be told it. So after as many setbacks, all
+// the cars that could take them are reserved, wherever they stand. Returns each such car, with the
+// start of the longest wait that it's reserved for.
+fn reservations_against_keys(cars: [Car], calls: [Call]) -> Map<Size, Int> {
+  var reservations = Map<Size, Int>()
+  for call in calls {
+    if call.told is none or not cars.any(car => car.was_fetched_since(call.since_ms())) { continue }
+    for waiter in call.queue {
+      if waiter.setbacks < holds_before_reserving { continue }
+      suitable = cars_linking(cars, call.floor, waiter.to)
+      if not suitable.any(index => cars[index].was_fetched_since(waiter.since_ms)) { continue }
+      for index in suitable {
+        edit since_ms = reservations.get_or_insert(index, waiter.since_ms)
+        since_ms = min(since_ms, waiter.since_ms)
+      }
+    }
+  }
+
+  reservations
 }
 
 // A hold can be renewed for ever, so an overdue call never relies on held cars alone. Keys can take

@@ -38,7 +38,7 @@ pub fn loaded_car(number: Size, destinations: [Size], capacity: Size = 2) -> Car
 }
 
 pub fn fetched(take car: Car, number: Size, hold_ms: Delay = 30_000) -> Car {
-  car.fetch(Key { floor: floor(number), hold_ms })
+  car.fetch(Key { floor: floor(number), hold_ms }, 0)
   car
 }
 

@@ -3,7 +3,12 @@
 import ./car { Car }
 import ./floor { Direction, Floor }
 
-pub data Waiter { passenger: Size, since_ms: Int, to: Floor }
+pub data Waiter {
+  passenger: Size,
+  since_ms: Int,
+  to: Floor,
+  setbacks: Size = 0,  // How often a panel has told them again because their car was held.
+}
 
 // A lit button, and the people behind it. Those who need different cars queue separately, so any
 // of a call's cars can take anyone in its queue. At a panel, it's the people who were told the

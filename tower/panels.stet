@@ -10,9 +10,13 @@ import ./plan { Plan, overdue_ms }
 // A forecast follows this many carloads of each queue, so a crowd doesn't make a choice slower.
 const carloads_followed = 3
 
+// Estimates can go on choosing cars that are fetched away before they get there. So after this many
+// setbacks, someone is told the car that has gone longest without a key.
+const setbacks_before_avoiding_keys = 3
+
 // Returns the car that this person would add least to everyone's waiting and riding by taking. A
 // tie goes to the lowest number. `plans` are the dispatcher's latest, and say which cars have been
-// sent to buttons. Only the cars that are listed least often in `avoided` are compared.
+// sent to buttons.
 pub fn choose_car(
   cars: [Car],
   plans: [Plan],
@@ -20,7 +24,6 @@ pub fn choose_car(
   from: Floor,
   waiter: Waiter,
   now_ms: Int,
-  avoided: [Size] = [],
 ) -> Size {
   claim result < cars.size and landings.links(cars[result], from, waiter.to)
   claim if has_way_out(cars, from, waiter.to, now_ms - waiter.since_ms) { not cars[result].is_held }
@@ -32,10 +35,16 @@ pub fn choose_car(
 
   best = suitable.min_by(index => {
     cost_ms = added_ms(index, cars[index], plans[index], calls, from, waiter)
-    (avoided.count(other => other == index), cost_ms)
+    (key_to_avoid(cars[index], waiter) else -1, cost_ms)
   })
 
   best else panic("a route only has rides that some car can give")
+}
+
+// The time of the car's latest key, if this person holds that against it.
+fn key_to_avoid(car: Car, waiter: Waiter) -> Int? {
+  is_wary = waiter.setbacks >= setbacks_before_avoiding_keys
+  if is_wary and car.was_fetched_since(waiter.since_ms) { car.fetched_ms } else { none }
 }
 
 // Returns those who have to be told a car afresh, longest wait first. Either theirs is one of
