@@ -301,7 +301,7 @@ fn random_cars(edit rng: random.Rng) -> List<CarSpec> {
     cars.push(CarSpec {
       ..office_car(4),
       floors: all_floors.filter(floor => not skipped.has(floor)),
-      speed_mm_s: if rng.chance(0.6) { 2500 } else { 300 + rng.below(1000) },
+      speed_mm_s: if rng.chance(0.4) { 2500 } else { 300 + rng.below(1000) },
     })
   }
 
@@ -337,7 +337,7 @@ test "keys keep nobody from a car that's never fetched, whoever is ahead and whe
 
   // Others use the lobby, and hold the remaining cars there for the first part of each period.
   parties: List<Party> = [Party { offset_ms: 0, from: 0, to: 1, people: 1 + rng.below(8) }]
-  holding_ms = rng.below(period_ms - 4000)
+  holding_ms = period_ms - 4000 - rng.below(if rng.chance(0.7) { 6000 } else { period_ms - 4000 })
   while owed.any(id => tower.ride(id, 0)?.car is none) {
     now_ms = tower.now_ms()
     expect now_ms < 900_000
