@@ -11,13 +11,15 @@ These hold with any mix of panels and buttons.
 6. Everyone who is accepted gets to their floor, unless doors that they depend on are held for ever. Endless keys for all of someone's cars count as that. A crowd on one floor can't keep another floor waiting for ever, and nor can a held car while another could come.
 7. The same tower and the same passengers give the same results, however the caller slices up the time.
 8. At a panel, everyone who is waiting has exactly one told car, which serves both their floors, and steps into no other.
-9. A told car changes for two reasons only, and either way they keep their waiting time, and board ahead of anyone who came later:
+9. A told car changes for three reasons only, and in each case they keep their waiting time, and board ahead of anyone who came later:
    - Their car shuts its doors full at their floor, going their way. They count as left behind, and are told a car afresh, which may be the same.
    - They've waited at least 60 s, their car is held and isn't taking them in, and a car that isn't held serves both floors. Within a second, they're told such a car.
+   - Their car is given a key when they've already waited at least 60 s, it isn't taking them in, and another car serves both floors. On the next tick they're told a car afresh, which may be the same. They don't count as left behind.
 10. Neither floors with panels nor floors with buttons starve the other kind.
 11. Panels change nothing in a tower that has none.
 12. A key that's accepted brings its car to that floor and holds it there once, unless its doors are held for ever on the way.
 13. Keys change nothing in a tower where none is used.
+14. Keys never keep anyone waiting for ever while a car that's never fetched, and isn't held for ever, could take them.
 
 ## Other rules
 - Cars start empty and shut, at their lowest floors. They accelerate and brake at one constant rate, with no limit on jerk.
@@ -55,9 +57,9 @@ These hold with any mix of panels and buttons.
 - A car that's being fetched doesn't reopen for latecomers, though its doors can still be held.
 - When it gets there, or at once if it's standing there, it opens its doors. They're held for the key's time, counted from when they start to open, or from the request if they weren't shut. It's an ordinary hold, and doesn't shorten one that's under way.
 - From then the car counts as held and is no longer being fetched, so it can be given another key.
-- Until then, nobody's told car changes because of the key. Estimates at buttons and panels allow for the trip and the hold, so the car may still be given calls for afterward.
+- A key that's given before someone has waited 60 s doesn't change their told car until its hold begins. Estimates at buttons and panels allow for the trip and the hold, so the car may still be given calls for afterward.
 - Keys could take an overdue call's cars away in turn for ever. So at buttons, one more car is sent whenever a key holds the latest that was promised.
-- At a panel, it's a setback each time that someone is told again because their car is held. Setbacks only matter if a car that serves both their floors has been fetched since they came, and they count wherever that person stands in a queue:
+- At a panel, it's a setback each time that someone is told again because their car is held or has been given a key, even if it's the same car. Setbacks only matter if a car that serves both their floors has been fetched since they came, and they count wherever that person stands in a queue:
   - From the 3rd, they're told a car that hasn't been fetched since they came, or else the one that has gone longest without a key. A car that isn't held still comes first, and estimates only settle a tie.
   - From the 8th, no car that serves both their floors takes a newer call until they have boarded.
 - The porter isn't a passenger, takes no place, and doesn't count toward parking.

@@ -118,6 +118,9 @@ pub type Tower {
   claim every method except [fetch_car, advance_to, tick, move_car] {
     every i, was in old @cars { @cars[i].key == was.key }
   }
+  claim every method except [fetch_car] {
+    every i, was in old @cars { @cars[i].fetched_ms == was.fetched_ms }
+  }
   claim if @cars_before_holds is some(cars) {
     cars.size == @cars.size and every i, car in cars { car.floors == @cars[i].floors }
   }
@@ -252,7 +255,8 @@ export fn Tower.hold_doors(edit self, car: Int, ms: Int) fails Refusal {
 // A porter's key. It makes `floor` the car's next stop, ahead of parking and calls, and holds its
 // doors there for `ms` from when they start to open, or from now if they aren't shut. The car first
 // finishes any stop that it's making, and doesn't carry a rider past their floor or away from it.
-// `fetched_to` in its CarView gives the floor until the hold begins.
+// `fetched_to` in its CarView gives the floor until the hold begins. Those who have waited a minute
+// for it at a panel are told a car afresh.
 export fn Tower.fetch_car(edit self, car: Int, floor: Int, ms: Int) fails Refusal {
   claim succeeds
     == (0 <= car < @cars.size
@@ -261,6 +265,7 @@ export fn Tower.fetch_car(edit self, car: Int, floor: Int, ms: Int) fails Refusa
       and 0 <= ms <= units.max_delay_ms
       and (old @cars)[car].key is none)
   claim if fails { identical(self, old self) }
+  claim if succeeds { @cars[car].fetched_ms == @clock_ms }
   claim if succeeds {
     (was, key) = ((old @cars)[car], Key { floor: @floors[floor], hold_ms: ms })
     if was.is_standing_at(key.floor) {
@@ -401,12 +406,13 @@ fn Tower.tick(edit self) {
   claim every i, car in @cars { car.follows_key_and_hold((old @cars)[i]) }
 
   // **Changing cars.** Someone's told car only changes if it has shut its doors full on them, or to
-  // get them away from a hold.
+  // get them away from a hold or a new key.
   claim every id, was in old @passengers {
     leg = @passengers[id].legs[was.legs.size - 1]
     if was.current_leg().told_car is some(before) and leg.told_car != before {
       (shuts_full((old @cars)[before], @cars[before]) and is_going_their_way(@cars[before], leg))
         or escapes_hold(@cars, before, leg, old @clock_ms)
+        or escapes_key(@cars, before, leg, old @clock_ms)
     }
   }
 
@@ -570,7 +576,8 @@ fn Tower.mark_queue(edit self, at: Size) {
   }
 }
 
-// Tells a car afresh to those whom `full_cars` have just left behind, or whose car is held.
+// Tells a car afresh to those whom `full_cars` have just left behind, or whose car is held or has
+// just been fetched.
 fn Tower.tell_again(edit self, full_cars: [Size]) {
   claim @cars == old @cars and @clock_ms == old @clock_ms
   claim are_told_with_reason(old @passengers, @passengers, @cars, full_cars, @clock_ms)
@@ -612,7 +619,8 @@ fn Tower.tell_one_again(edit self, waiter: Waiter) {
     (call.told is not none) == @panel_floors.has(call.floor.number)
   }
 
-  again = Waiter { ..waiter, setbacks: waiter.setbacks + Int(@cars[told].is_held) }
+  is_setback = @cars[told].is_held or @cars[told].fetched_ms == @clock_ms
+  again = Waiter { ..waiter, setbacks: waiter.setbacks + Int(is_setback) }
   car = choose_car(@cars, @plans, @landings.calls, leg.from, again, @clock_ms)
   _ = join_queue(edit @landings, edit @passengers, @cars, again, car)
   @needs_dispatch = true

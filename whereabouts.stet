@@ -134,6 +134,12 @@ spec fn escapes_hold(cars: [Car], before: Size, leg: Leg, now_ms: Int) -> Bool {
     and cars.get(after)?.is_held == false
 }
 
+// Whether they have waited 60 s, and car `before` was given a key just before this tick, and so
+// after they were last told it.
+spec fn escapes_key(cars: [Car], before: Size, leg: Leg, now_ms: Int) -> Bool {
+  now_ms - leg.waiting_since_ms >= 60_000 and cars.get(before)?.fetched_ms == now_ms
+}
+
 spec fn are_told_with_reason(
   was: [Passenger],
   now: [Passenger],
@@ -147,7 +153,8 @@ spec fn are_told_with_reason(
       and if passenger.current_leg().told_car is some(before) and leg.told_car != before {
         before < cars.size
           and ((full_cars.has(before) and is_going_their_way(cars[before], leg))
-            or escapes_hold(cars, before, leg, now_ms))
+            or escapes_hold(cars, before, leg, now_ms)
+            or escapes_key(cars, before, leg, now_ms))
       }
   }
 }

@@ -228,7 +228,7 @@ test "someone whose car is held by a key is told another once they've waited a m
   expect ride(tower, 0).car_changes == 1 and not ride(tower, 0).was_left_behind
 }
 
-test "but not while it's still on its way there" {
+test "but not while it's still on its way there, if the key came within that minute" {
   cars = [200, 50].map(speed_mm_s => CarSpec { ..office_car(), speed_mm_s })
   var tower = office(cars, all_floors)
   _ = tower.add_passenger(0, 3, 0)
@@ -237,6 +237,30 @@ test "but not while it's still on its way there" {
   expect view(tower).fetched_to == 12 and ride(tower, 0).told_car == 0
   expect run_until(edit tower, :opening) == (12, 228_200)
   expect ride(tower, 0).told_car == 1
+}
+
+test "a key that's given once they've waited a minute has them told a car afresh at once" {
+  (key_ms, floor, told) = each((60_000, 12, 1), (60_000, 4, 0), (59_950, 12, 0))
+  cars = [200, 100].map(speed_mm_s => CarSpec { ..office_car(), speed_mm_s })
+  var tower = office(cars, all_floors)
+  _ = tower.add_passenger(0, 4, 0)
+  fetch_at(edit tower, key_ms, floor, 20_000)
+  expect ride(tower, 0).told_car == 0
+  tower.advance_to(60_050)
+  expect ride(tower, 0).told_car == told
+
+  tower.advance_to(400_000)
+  taken = ride(tower, 0)
+  expect taken.car is not none and taken.waiting_since_ms == 0 and not taken.was_left_behind
+}
+
+test "unless the car is taking them in" {
+  crawling = CarSpec { ..office_car(), speed_mm_s: 10 }
+  var tower = office([CarSpec { ..office_car(), step_ms: 40_000 }, crawling], [0])
+  for _ in 0..3 { _ = tower.add_passenger(0, 0, 12) }
+  fetch_at(edit tower, 70_000, 6, max_delay_ms)
+  tower.advance_to(100_000)
+  expect ride(tower, 2).car == 0 and ride(tower, 2).car_changes == 0
 }
 
 test "a call goes to a fetched car only if its key is short enough, at buttons or a panel" {
@@ -276,7 +300,7 @@ fn Routine.run(self, edit tower: Tower) {
     tower.advance_to(time_ms)
     for round in @rounds {
       if time_ms % round.period_ms == round.start_ms {
-        tower.fetch_car(round.car, round.floor, 5000)
+        tower.fetch_car(round.car, round.floor, 5000) catch :already_fetched {}
       }
     }
 

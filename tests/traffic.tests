@@ -70,7 +70,8 @@ data Scene {
   cars: List<CarView>,
   journeys: List<Journey>,
   rides: List<Ride>,
-  held: List<Int> = [],  // The cars that the caller or a key has held since they were last shut.
+  held: List<Int> = [],     // The cars that the caller or a key has held since they were last shut.
+  fetched: List<Int> = [],  // Those that were given a key just before this tick.
 }
 
 fn look_at(tower: Tower, car_count: Int, passenger_count: Int) -> Scene {
@@ -205,8 +206,8 @@ fn Observer.follow(edit self, design: Design, id: Int, was: Scene, now: Scene) {
   if @stage is :riding { ride.ride_ms += tick_ms }
 }
 
-// Unless it has left them behind, someone's car only changes to get them away from a hold, and then
-// it has to.
+// Unless it has left them behind, someone's car only changes to get them away from a hold, when it
+// has to, or from a new key.
 fn check_told_car(design: Design, id: Int, was: Scene, now: Scene) {
   ride = was.rides[id]
   before = ride.told_car else return
@@ -217,9 +218,14 @@ fn check_told_car(design: Design, id: Int, was: Scene, now: Scene) {
     if not now.held.has(index) and links(car, ride) { has_other = true }
   }
 
-  may_change = ride.wait_ms >= 60_000 and now.held.has(before) and has_other
-  if after != before { expect may_change and not now.held.has(after) }
-  if not may_change { return }
+  may_leave_hold = ride.wait_ms >= 60_000 and now.held.has(before) and has_other
+  may_leave_key = ride.wait_ms >= 60_000 and now.fetched.has(before)
+  if after != before {
+    expect may_leave_hold or may_leave_key
+    expect not (has_other and now.held.has(after))
+  }
+
+  if not may_leave_hold { return }
 
   view = now.cars[before]
   var staying = 0, ahead = 0
@@ -315,7 +321,7 @@ fn check_head_counts(tower: Tower, design: Design, observers: [Observer]) {
 // Follows the keys for one car. `floor` is that of the one whose hold has yet to begin.
 type Porter { car: Int, floor: Int? = none, hold_ms: Int = 0, held_until_ms: Int = 0 }
 
-// Tries a key to any floor, and returns whether the car was held there at once.
+// Tries a key to any floor, and returns whether it was accepted.
 fn Porter.try_key(edit self, edit tower: Tower, design: Design, edit rng: Rng) -> Bool {
   before = tower.car(@car) else panic("no car")
   floor = if rng.chance(0.2) { before.stop } else { rng.below(design.heights_mm.size) }
@@ -329,7 +335,8 @@ fn Porter.try_key(edit self, edit tower: Tower, design: Design, edit rng: Rng) -
   expect is_valid
   @floor = floor
   @hold_ms = hold_ms
-  @notes_hold(design, tower.car(@car) else panic("no car"), tower.now_ms())
+  _ = @notes_hold(design, tower.car(@car) else panic("no car"), tower.now_ms())
+  true
 }
 
 // Returns whether the hold has just begun, which it has to if the doors are open on that floor.
@@ -386,10 +393,13 @@ fn watch_random_tower(seed: Int, has_panels: Bool, keys: Size = 0) {
       if was.cars[car].doors is not :closed { held.push_unique(car) }
     }
 
+    var fetched = List<Int>()
     while keys_left > 0 and rng.chance(0.01) {
       keys_left -= 1
       car = rng.below(design.cars.size)
-      if porters[car].try_key(edit tower, design, edit rng) { held.push_unique(car) }
+      if not porters[car].try_key(edit tower, design, edit rng) { continue }
+      fetched.push(car)
+      if porters[car].floor is none { held.push_unique(car) }
     }
 
     tower.advance_to(tower.now_ms() + tick_ms)
@@ -399,6 +409,7 @@ fn watch_random_tower(seed: Int, has_panels: Bool, keys: Size = 0) {
       if porter.notes_hold(design, now.cars[car], now.time_ms) { held.push_unique(car) }
     }
 
+    now.fetched = fetched
     now.held = held.filter(car => now.cars[car].doors is not :closed)
     for index in 0..design.cars.size { check_car(design, index, was, now) }
     for id in 0..count {

@@ -7,7 +7,7 @@ pub data Waiter {
   passenger: Size,
   since_ms: Int,
   to: Floor,
-  setbacks: Size = 0,  // How often a panel has told them again because their car was held.
+  setbacks: Size = 0,  // How often a panel has told them again for a hold or a key.
 }
 
 // A lit button, and the people behind it. Those who need different cars queue separately, so any

@@ -1,5 +1,5 @@
 // Chooses the car that someone at a destination panel is told to take, and finds those who can't
-// be left to wait for a held one.
+// be left to wait for one that's held or fetched.
 
 import ./car { Car }
 import ./floor { Floor }
@@ -48,7 +48,7 @@ fn key_to_avoid(car: Car, waiter: Waiter) -> Int? {
 }
 
 // Returns those who have to be told a car afresh, longest wait first. Either theirs is one of
-// `full_cars`, which have just shut their doors, or it's held.
+// `full_cars`, which have just shut their doors, or it's held, or it has just been fetched.
 pub fn to_tell_again(
   cars: [Car],
   plans: [Plan],
@@ -65,6 +65,8 @@ pub fn to_tell_again(
     index = call.told else continue
     if full_cars.has(index) and call.is_met_by(index, cars[index]) {
       for waiter in call.queue { found.push(waiter) }
+    } else if cars[index].fetched_ms == now_ms {
+      found.append(let_down(call, cars, room_for(call, cars[index], plans[index]), now_ms))
     } else if cars[index].is_held {
       found.append(stranded(call, cars, room_for(call, cars[index], plans[index]), now_ms))
     }
@@ -85,6 +87,7 @@ pub spec fn has_reason(
       and call.told is some(index)
       and index < cars.size
       and ((full_cars.has(index) and call.is_met_by(index, cars[index]))
+        or (cars[index].fetched_ms == now_ms and now_ms - waiter.since_ms >= 60_000)
         or (cars[index].is_held
           and has_way_out(cars, call.floor, waiter.to, now_ms - waiter.since_ms)))
   }
@@ -93,6 +96,23 @@ pub spec fn has_reason(
 // Whether someone has waited too long to rely on a held car, and there's another.
 pub spec fn has_way_out(cars: [Car], from: Floor, to: Floor, wait_ms: Int) -> Bool {
   wait_ms >= 60_000 and any car in cars { not car.is_held and landings.links(car, from, to) }
+}
+
+// Those in the queue for a car that has just been fetched who are overdue, and have a choice of
+// cars. The others may all be held, and this still counts as a setback. It's taking the first
+// `room`.
+fn let_down(call: Call, cars: [Car], room: Int, now_ms: Int) -> List<Waiter> {
+  claim every waiter in result {
+    call.queue.items().has(waiter) and now_ms - waiter.since_ms >= 60_000
+  }
+
+  var found = List<Waiter>()
+  for place, waiter in call.queue {
+    if place < room or now_ms - waiter.since_ms < overdue_ms { continue }
+    if landings.cars_linking(cars, call.floor, waiter.to).size > 1 { found.push(waiter) }
+  }
+
+  found
 }
 
 // Those in the queue for a held car who can't wait for it any longer. It's taking the first `room`.
@@ -120,8 +140,8 @@ fn can_avoid_holds(cars: [Car], from: Floor, waiter: Waiter, now_ms: Int) -> Boo
     and cars.any(car => not car.is_held and car.serves(from) and car.serves(waiter.to))
 }
 
-// How many of the call's people a car with open doors is taking in, once its riders for that floor
-// are out. If that leaves it empty, it has no way of its own, and goes by its plan.
+// How many of the call's people a car is taking in, once its riders for that floor are out.
+// If that leaves it empty, it has no way of its own, and goes by its plan.
 fn room_for(call: Call, car: Car, plan: Plan) -> Int {
   staying = car.riders.count(rider => rider.floor != car.stop)
   is_going_their_way = if staying > 0 {
@@ -130,7 +150,7 @@ fn room_for(call: Call, car: Car, plan: Plan) -> Int {
     plan.first_picks_up(call.floor, call.direction)
   }
 
-  if car.stop != call.floor or not is_going_their_way { return 0 }
+  if car.doors.are_closed() or car.stop != call.floor or not is_going_their_way { return 0 }
   car.capacity - staying - car.kept_places
 }
 
