@@ -170,6 +170,25 @@ test "cars that are fetched in turn don't keep a call from one that never is" {
   expect wait_of(tower, lone) < 400_000
 }
 
+test "nor does one fetched car, if the other is held whenever a key holds it" {
+  var tower = tower_of([office_car(4), CarSpec { ..office_car(4), speed_mm_s: 550 }], [])
+  lone = tower.add_passenger(60_000, 9, 0)
+  for time_ms in 0..900_000 by 1000 {
+    tower.advance_to(time_ms)
+    phase_ms = time_ms % 33_000
+    if phase_ms == 0 { _ = tower.add_passenger(time_ms, 0, 1) }
+    if phase_ms == 4000 {
+      tower.fetch_car(0, 1, 1400) catch :already_fetched {}
+    }
+
+    if phase_ms <= 27_000 {
+      tower.hold_doors(1, 1000) catch :doors_closed {}
+    }
+  }
+
+  expect wait_of(tower, lone) < 400_000
+}
+
 fn add_stray(edit tower: Tower, arrival_ms: Int, edit rng: random.Rng) {
   trip = rng.sample(all_floors, 2)
   _ = tower.add_passenger(arrival_ms, trip[0], trip[1])
