@@ -122,7 +122,7 @@ fn assign_calls(cars: [Car], calls: [Call], edit promises: Promises, now_ms: Int
 
     edit promised = promises.get(passenger) else continue
     one_place = Pickup { ..pickups[at], people: 1 }
-    if needs_backup(cars, promised) {
+    if needs_backup(cars, promised, calls[at].since_ms()) {
       others = among.filter(index => not promised.has(index))
       if find_backup(cars, plans, others, one_place) is some(index) { promised.push(index) }
     }
@@ -159,9 +159,12 @@ fn reservations_against_keys(cars: [Car], calls: [Call]) -> Map<Size, Int> {
 
 // A hold can be renewed for ever, so an overdue call never relies on held cars alone. Keys can take
 // its cars away in turn without ever holding them all, so it also gets another when they take the
-// latest.
-fn needs_backup(cars: [Car], promised: [Size]) -> Bool {
-  promised.all(index => cars[index].is_held) or cars[promised[promised.size - 1]].is_held_by_key
+// latest. The others may be held at just those times, so after another minute, a car that's fetched
+// is never relied on again.
+fn needs_backup(cars: [Car], promised: [Size], since_ms: Int) -> Bool {
+  wary_ms = since_ms + 2 * overdue_ms
+  promised.all(index => cars[index].is_held or cars[index].was_fetched_since(wary_ms))
+    or cars[promised[promised.size - 1]].is_held_by_key
 }
 
 // The backup is a car that's coming anyway, if there's one.
