@@ -64,6 +64,66 @@ test "a car that's standing there is held at once, and people still get in" {
   expect ride(tower, 0).wait_ms == 0 and ride(tower, 0).ride_ms == 24_550
 }
 
+test "people take an idle car, and don't sit out a delivery in the one beside it" {
+  (floor, arrival_ms, to, wait_ms, ride_ms) =
+    each((0, 5000, 2, 2000, 12_050), (5, 500, 0, 12_100, 16_600))
+  var tower = office([office_car(), office_car()], [])
+  fetch_at(edit tower, 0, floor, 600_000)
+  _ = tower.add_passenger(arrival_ms, floor, to)
+  tower.advance_to(100_000)
+  taken = ride(tower, 0)
+  expect taken.car == 1 and taken.wait_ms == wait_ms and taken.ride_ms == ride_ms
+}
+
+test "someone who was told that car changes after a minute" {
+  var tower = office([office_car(), office_car()], all_floors)
+  _ = tower.add_passenger(0, 0, 2)
+  fetch_at(edit tower, 0, 0, 600_000)
+  tower.advance_to(59_000)
+  expect ride(tower, 0).told_car == 0 and ride(tower, 0).car is none
+
+  tower.advance_to(100_000)
+  taken = ride(tower, 0)
+  expect taken.car == 1 and taken.wait_ms == 62_050 and taken.ride_ms == 12_050
+  expect taken.car_changes == 1 and not taken.was_left_behind
+}
+
+test "even the only car takes nobody until the last 30 s of a key's own time" {
+  (key_ms, by_hand_ms, wait_ms, ride_ms) = each(
+    (600_000, 0, 565_000, 39_550),
+    (30_000, 0, 0, 34_550),
+    (5000, 600_000, 0, 605_550),
+    (60_000, 600_000, 25_000, 580_550),
+  )
+  var tower = one_car_office()
+  fetch_at(edit tower, 0, 0, key_ms)
+  _ = tower.add_passenger(5000, 0, 2)
+  tower.advance_to(1000)
+  tower.hold_doors(0, by_hand_ms)
+  tower.advance_to(700_000)
+  taken = ride(tower, 0)
+  expect taken.wait_ms == wait_ms and taken.ride_ms == ride_ms and not taken.was_left_behind
+}
+
+test "a long key stops a car that's loading, and another is sent for the rest" {
+  var tower = office([office_car(), office_car()], [])
+  for _ in 0..5 { _ = tower.add_passenger(0, 0, 2) }
+  fetch_at(edit tower, 3500, 0, 600_000)
+  tower.advance_to(10_000)
+  expect view(tower, 0).riders == 2 and view(tower, 1).riders == 3
+}
+
+test "riders still get out for a long key, and those going further stay aboard" {
+  var tower = one_car_office()
+  for (from, to) in [(0, 6), (0, 9), (6, 9)] { _ = tower.add_passenger(0, from, to) }
+  fetch_at(edit tower, 8000, 6, 100_000)
+  expect run_until(edit tower, :opening) == (6, 19_150)
+  tower.advance_to(89_150)
+  expect tower.journey(0)?.stage == :delivered and view(tower).riders == 1
+  tower.advance_to(89_200)
+  expect view(tower).riders == 2
+}
+
 test "a key comes before the call that the car was sent for" {
   var tower = one_car_office()
   _ = tower.add_passenger(0, 3, 0)
