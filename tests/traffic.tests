@@ -72,6 +72,7 @@ data Scene {
   rides: List<Ride>,
   held: List<Int> = [],     // The cars that the caller or a key has held since they were last shut.
   fetched: List<Int> = [],  // Those that were given a key just before this tick.
+  barred: List<Int> = [],   // Those with more than 30 s of a key's hold to go.
 }
 
 fn look_at(tower: Tower, car_count: Int, passenger_count: Int) -> Scene {
@@ -136,7 +137,7 @@ fn check_passenger(design: Design, id: Int, was: Scene, now: Scene) {
 fn check_boarding(design: Design, id: Int, car: Int, was: Scene, now: Scene) {
   ride = now.rides[id]
   expect now.cars[car].height_mm == design.heights_mm[ride.from] and now.cars[car].doors is :open
-  expect may_board(was.rides[id], car)
+  expect may_board(was.rides[id], car) and not was.barred.has(car)
   for other_id, other in now.rides {
     if not may_board(was.rides[other_id], car) { continue }
     is_same_way = other.from == ride.from and (other.to > other.from) == (ride.to > ride.from)
@@ -241,7 +242,8 @@ fn check_told_car(design: Design, id: Int, was: Scene, now: Scene) {
 
   // An empty car's way and the places that a car keeps can't be seen from outside.
   is_wrong_way = staying > 0 and (view.heading is :up) != is_up(ride)
-  if view.stop != ride.from or is_wrong_way or staying + ahead >= design.cars[before].capacity {
+  has_no_room = staying + ahead >= design.cars[before].capacity
+  if view.stop != ride.from or is_wrong_way or has_no_room or now.barred.has(before) {
     expect after != before
   } else if staying > 0 and not may_keep_places(design.cars[before], view, now.rides, was.time_ms) {
     expect after == before
@@ -352,6 +354,10 @@ fn Porter.notes_hold(edit self, design: Design, view: CarView, now_ms: Int) -> B
   has_begun
 }
 
+fn barred_cars(porters: [Porter], now_ms: Int) -> List<Int> {
+  porters.filter(porter => porter.held_until_ms - now_ms > 30_000).map(porter => porter.car)
+}
+
 // Until it gets there, a fetched car only opens for its riders, and an empty one doesn't linger.
 fn Porter.check_tick(self, design: Design, was: Scene, now: Scene) {
   (before, after) = (was.cars[@car], now.cars[@car])
@@ -402,6 +408,7 @@ fn watch_random_tower(seed: Int, has_panels: Bool, keys: Size = 0) {
       if porters[car].floor is none { held.push_unique(car) }
     }
 
+    was.barred = barred_cars(porters, was.time_ms)
     tower.advance_to(tower.now_ms() + tick_ms)
     var now = look_at(tower, design.cars.size, count)
     for car, edit porter in porters {
@@ -410,6 +417,7 @@ fn watch_random_tower(seed: Int, has_panels: Bool, keys: Size = 0) {
     }
 
     now.fetched = fetched
+    now.barred = barred_cars(porters, now.time_ms)
     now.held = held.filter(car => now.cars[car].doors is not :closed)
     for index in 0..design.cars.size { check_car(design, index, was, now) }
     for id in 0..count {
