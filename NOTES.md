@@ -20,6 +20,7 @@ These hold with any mix of panels and buttons.
 12. A key that's accepted brings its car to that floor and holds it there once, unless its doors are held for ever on the way.
 13. Keys change nothing in a tower where none is used.
 14. Keys never keep anyone waiting for ever while a car that's never fetched, and isn't held for ever, could take them.
+15. Nobody steps into a car while more than 30 s of a key's hold remain, at buttons or a panel, even if it's the only car.
 
 ## Other rules
 - Cars start empty and shut, at their lowest floors. They accelerate and brake at one constant rate, with no limit on jerk.
@@ -55,7 +56,9 @@ These hold with any mix of panels and buttons.
 - Where a fetched car lets a rider out, people get in if it still has riders and is going their way. That can keep the porter waiting until the end of that run, but no longer.
 - If the car's doors are open on another floor, it finishes that stop, and delivers whoever gets in as it would any rider. If it's left empty at a later stop, it takes nobody there.
 - A car that's being fetched doesn't reopen for latecomers, though its doors can still be held.
-- When it gets there, or at once if it's standing there, it opens its doors. They're held for the key's time, counted from when they start to open, or from the request if they weren't shut. It's an ordinary hold, and doesn't shorten one that's under way.
+- When it gets there, or at once if it's standing there, it opens its doors. They're held for the key's time, counted from when they start to open, or from the request if they weren't shut. It doesn't shorten a hold that's under way.
+- Time that a key keeps someone out of a car counts as waiting, and doesn't make them left behind. Riders still get out, and those going further stay aboard. Only the key's own time counts, so `hold_doors` keeps nobody out.
+- Estimates allow for that, so another car is sent to buttons if it would take people sooner. At a panel, a car that they can't step into isn't taking them in.
 - From then the car counts as held and is no longer being fetched, so it can be given another key.
 - A key that's given before someone has waited 60 s doesn't change their told car until its hold begins. Estimates at buttons and panels allow for the trip and the hold, so the car may still be given calls for afterward.
 - Keys could take an overdue call's cars away in turn for ever. So at buttons, one more car is sent whenever a key holds the latest that was promised, and whenever each that was promised is held or has been fetched since the call had waited 120 s.

@@ -114,9 +114,11 @@ pub type Tower {
   claim every method except [advance_to, tick, tell_again, tell_one_again] {
     keeps_told_cars(old @passengers, @passengers)
   }
-  // Only `fetch_car` gives a car a key, and only a tick uses one up.
+  // Only `fetch_car` gives a car a key, and only a tick uses one up or runs down its time.
   claim every method except [fetch_car, advance_to, tick, move_car] {
-    every i, was in old @cars { @cars[i].key == was.key }
+    every i, was in old @cars {
+      @cars[i].key == was.key and @cars[i].key_left_ms == was.key_left_ms
+    }
   }
   claim every method except [fetch_car] {
     every i, was in old @cars { @cars[i].fetched_ms == was.fetched_ms }
@@ -256,7 +258,7 @@ export fn Tower.hold_doors(edit self, car: Int, ms: Int) fails Refusal {
 // doors there for `ms` from when they start to open, or from now if they aren't shut. The car first
 // finishes any stop that it's making, and doesn't carry a rider past their floor or away from it.
 // `fetched_to` in its CarView gives the floor until the hold begins. Those who have waited a minute
-// for it at a panel are told a car afresh.
+// for it at a panel are told a car afresh. Nobody steps in while more than 30 s of `ms` remain.
 export fn Tower.fetch_car(edit self, car: Int, floor: Int, ms: Int) fails Refusal {
   claim succeeds
     == (0 <= car < @cars.size
@@ -269,7 +271,7 @@ export fn Tower.fetch_car(edit self, car: Int, floor: Int, ms: Int) fails Refusa
   claim if succeeds {
     (was, key) = ((old @cars)[car], Key { floor: @floors[floor], hold_ms: ms })
     if was.is_standing_at(key.floor) {
-      @cars[car].has_begun_hold(key, was.doors.held_ms)
+      @cars[car].has_begun_hold(key, was)
     } else {
       @cars[car].key == key and @cars[car].is_held == was.is_held and @cars[car].doors == was.doors
     }
@@ -481,6 +483,7 @@ fn Tower.let_one_in(edit self, index: Size) {
   }
 
   claim @passengers == old @passengers or @cars[index].doors.state is :open
+  claim @passengers == old @passengers or (old @cars)[index].key_left_ms <= 30_000
   claim every i, car in @cars { car.drive == (old @cars)[i].drive }
   claim every i, car in @cars { car.has_same_key_and_hold((old @cars)[i]) }
 

@@ -211,12 +211,14 @@ test "a car that's open on another floor finishes that stop, whichever way its p
 }
 
 test "people still get in during a key's hold when the next key has been given" {
+  // The hold begins at 11.65 s.
+  (hold_ms, wait_ms) = each((40_000, 0), (60_000, 11_650))
   var tower = one_car_office()
-  fetch_at(edit tower, 0, 6, 60_000)
+  fetch_at(edit tower, 0, 6, hold_ms)
   fetch_at(edit tower, 20_000, each(0, 12), 0)
   _ = tower.add_passenger(30_000, 6, each(3, 9))
-  tower.advance_to(30_050)
-  expect ride(tower, 0).car == 0
+  tower.advance_to(30_050 + wait_ms)
+  expect ride(tower, 0).car == 0 and ride(tower, 0).wait_ms == wait_ms
 }
 
 test "closing doors finish closing, though someone comes" {

@@ -11,6 +11,9 @@ pub data Rider { passenger: Size, floor: Floor }
 // A porter's request for a car: where it's wanted, and how long its doors are to be held there.
 pub data Key { floor: Floor, hold_ms: Delay }
 
+// Nobody steps into a car until no more than this is left of a key's hold.
+pub const boarding_window_ms = 30_000
+
 pub type Car {
   pub readonly capacity: Size,
   pub readonly floors: List<Floor>,  // The ones that it serves, from the bottom up.
@@ -22,6 +25,7 @@ pub type Car {
   pub readonly kept_places: Size = 0,  // Room that nobody at this stop may have.
   pub readonly is_held: Bool = false,  // From when someone holds the doors until they shut.
   pub readonly is_held_by_key: Bool = false,  // The same, if one of those holds is a key's.
+  pub readonly key_left_ms: Delay = 0,  // How much longer a key is holding them.
   pub readonly key: Key? = none,  // From when it's fetched until that hold begins.
   pub readonly fetched_ms: Int? = none,  // When it was last given a key.
   was_fetched_while_open: Bool = false,  // It lasts until the doors shut.
@@ -49,6 +53,11 @@ pub type Car {
   claim if @key is some(key) {
     @floors.has(key.floor) and (@doors.are_closed() or @stop != key.floor)
   }
+  // **Deliveries.** Nobody steps in while more than 30 s of a key's hold remain.
+  claim @key_left_ms <= @doors.held_ms
+  claim every method {
+    old @key_left_ms <= 30_000 or every rider in @riders { (old @riders).has(rider) }
+  }
   claim every method { @is_built_like(old self) }
   // The same rules as a rider would feel them, across any one change to the car.
   claim every method {
@@ -72,27 +81,32 @@ pub spec fn Car.is_built_like(self, other: Car) -> Bool {
     and @drive.acceleration == other.drive.acceleration
 }
 
-// Whether the key has just been used up, to hold the doors on its floor. `left_ms` is what remained
-// of any earlier hold.
-pub spec fn Car.has_begun_hold(self, key: Key, left_ms: Int) -> Bool {
+// Whether the key has just been used up, to hold the doors on its floor. It doesn't shorten any
+// hold that `was` under.
+pub spec fn Car.has_begun_hold(self, key: Key, was: Car) -> Bool {
   @key is none
     and @is_held
     and @drive.height == key.floor.height
     and @doors.state is :opening | :open
-    and @doors.held_ms == max(key.hold_ms, left_ms)
+    and @doors.held_ms == max(key.hold_ms, was.doors.held_ms)
+    and @key_left_ms == max(key.hold_ms, was.key_left_ms)
 }
 
 pub spec fn Car.has_same_key_and_hold(self, was: Car) -> Bool {
-  @key == was.key and @is_held == was.is_held and @doors.held_ms == was.doors.held_ms
+  @key == was.key
+    and @is_held == was.is_held
+    and @doors.held_ms == was.doors.held_ms
+    and @key_left_ms == was.key_left_ms
 }
 
 // In a tick, a key begins its hold if the car is standing at its floor, and otherwise stays as it
 // is. Nothing else begins a hold, and one that's under way runs down with the clock.
 pub spec fn Car.follows_key_and_hold(self, was: Car) -> Bool {
-  if was.key is some(key) and @is_standing_at(key.floor) { return @has_begun_hold(key, 0) }
+  if was.key is some(key) and @is_standing_at(key.floor) { return @has_begun_hold(key, was) }
   @key == was.key
     and @is_held == (was.is_held and not @doors.are_closed())
     and @doors.held_ms == max(was.doors.held_ms - units.tick_ms, 0)
+    and @key_left_ms == max(was.key_left_ms - units.tick_ms, 0)
 }
 
 // The car starts at its lowest floor.
@@ -149,6 +163,11 @@ pub fn Car.last_floor(self, direction: Direction) -> Floor {
 // Whether the car's doors are open, or opening, for people who are going its way. That's only so
 // once the dispatcher has had it answer, since its room may be promised to people further on.
 pub fn Car.is_loading(self) -> Bool { @is_answering and @doors.state is :opening | :open }
+
+// How much longer a key's hold keeps people from stepping in.
+pub fn Car.barred_ms(self) -> Int { max(@key_left_ms - boarding_window_ms, 0) }
+
+pub fn Car.is_barred(self) -> Bool { @barred_ms() > 0 }
 
 // Whether the car stands open with riders who are all going further, so that its way is settled.
 pub fn Car.is_open_midway(self) -> Bool {
@@ -255,6 +274,7 @@ fn Car.hold_for(edit self, key: Key) {
   if @doors.are_closed() { @open_doors() }
   if not @hold_doors(key.hold_ms) { panic("doors that are opening can be held") }
   @is_held_by_key = true
+  @key_left_ms = max(@key_left_ms, key.hold_ms)
 }
 
 // Lets out one rider whose floor this is, if there's one and the doorway is clear.
@@ -278,6 +298,7 @@ pub fn Car.let_out(edit self) -> Rider? {
 pub fn Car.is_ready_to_board(self) -> Bool {
   @doors.are_clear()
     and @is_loading()
+    and not @is_barred()
     and @riders.size + @kept_places < @capacity
     and not @has_rider_for_stop()
 }
@@ -300,6 +321,7 @@ pub fn Car.tick(edit self) {
 
   if not @doors.are_closed() {
     @doors.tick()
+    @key_left_ms = doors.count_down(@key_left_ms)
     if @doors.are_closed() {
       @is_answering = false
       @is_held = false

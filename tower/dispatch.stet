@@ -77,10 +77,12 @@ fn assign_calls(cars: [Car], calls: [Call], edit promises: Promises, now_ms: Int
   oldest_first = List.filled_by(calls.size, at => at).sorted_by(at => calls[at].since_ms())
 
   // People get into a car that's open in front of them, whatever the dispatcher would prefer,
-  // until only the places that it's keeping are left.
+  // until only the places that it's keeping are left. One that a key keeps them out of has to
+  // compete.
   for at in oldest_first {
     for index in calls[at].cars {
       if not cars[index].is_loading() or not calls[at].is_met_by(index, cars[index]) { continue }
+      if cars[index].is_barred() { continue }
       if plans[index].offer_on_the_way(cars[index], pickups[at]) is some(offer) {
         accept(offer, edit plans[index], edit pickups[at])
       }

@@ -1,4 +1,5 @@
 import ./fixtures { car_at, car_serving, fetched, floor, landings_with, loaded_car }
+import ./units { Delay }
 
 // Returns the floors where each car would pick people up, in order.
 fn pickups(cars: [Car], trips: [(Int, Size, Size)], now_ms: Int = 0) -> List<List<Size>> {
@@ -87,4 +88,12 @@ test "a car opens for a call where it stands, and sets off for one elsewhere" {
 test "a fetched car is only given a call if it would be sooner even after its hold" {
   expect pickups([fetched(car_at(0), 4, 0), car_at(20)], [(0, 5, 0)]) == [[5], []]
   expect pickups([fetched(car_at(0), 4, 30_000), car_at(20)], [(0, 5, 0)]) == [[], [5]]
+}
+
+test "another car is sent if it would take people sooner than a key lets them in" {
+  // The other car would be open in 12 s.
+  (hold_ms, floors) = each<(Delay, List<List<Size>>)>((42_000, [[4], []]), (42_050, [[], [4]]))
+  var held = fetched(car_at(4), 4, hold_ms)
+  if each(false, true) { expect held.answer(:up) }
+  expect pickups([held, car_at(0)], [(0, 4, 9)]) == floors
 }

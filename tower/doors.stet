@@ -93,4 +93,4 @@ pub fn Doors.tick(edit self) {
 }
 
 // A delay that ends partway through a tick takes all of that tick.
-fn count_down(ms: Delay) -> Delay { max(ms - tick_ms, 0) }
+pub fn count_down(ms: Delay) -> Delay { max(ms - tick_ms, 0) }

@@ -59,7 +59,7 @@ fn Tour.load(edit self, edit line: Line, max_load: Int) {
     people += 1
   }
 
-  if people > 0 { _ = @stop_at(line.floor, people) }
+  if people > 0 { _ = @stop_at(line.floor, people, are_boarding: true) }
 }
 
 fn Tour.go_as_far_as(edit self, last: Floor, direction: Direction) {
@@ -84,7 +84,7 @@ fn Tour.deliver_as_far_as(edit self, last: Floor, direction: Direction) {
 }
 
 // Lets some people in or out, and returns when the first of them steps through.
-fn Tour.stop_at(edit self, floor: Floor, people: Int) -> Int {
+fn Tour.stop_at(edit self, floor: Floor, people: Int, are_boarding: Bool = false) -> Int {
   var run = @run else Run.to_first_stop(@car, @plan.next_stop_toward(@car, floor))
   run.go_to(@car, floor)
   if @key is some(key) and key.floor == floor {
@@ -92,6 +92,7 @@ fn Tour.stop_at(edit self, floor: Floor, people: Int) -> Int {
     @key = none
   }
 
+  if are_boarding { run.wait_to_board() }
   first_ms = run.clear_ms
   run.let_through(@car, people)
   @run = run

@@ -66,3 +66,9 @@ test "but not at the stop that it's finishing" {
   expect car.answer(:up)
   expect forecast(fetched(car, 0), [line(5, [6])]).total_ms == 8000 + 6000
 }
+
+test "a crowd that can't get in until the last 30 s of a key's hold makes the car late" {
+  // They step in from 70 s to 110 s, and the car has shut again at 115 s.
+  crowd = line(5, List<Size>.filled(40, 6))
+  expect forecast(fetched(car_at(5, 40), 5, 100_000), [crowd]).end_ms == 115_000 + 6000 + 40_000
+}

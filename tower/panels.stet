@@ -143,6 +143,8 @@ fn can_avoid_holds(cars: [Car], from: Floor, waiter: Waiter, now_ms: Int) -> Boo
 // How many of the call's people a car is taking in, once its riders for that floor are out.
 // If that leaves it empty, it has no way of its own, and goes by its plan.
 fn room_for(call: Call, car: Car, plan: Plan) -> Int {
+  if car.doors.are_closed() or car.is_barred() { return 0 }
+
   staying = car.riders.count(rider => rider.floor != car.stop)
   is_going_their_way = if staying > 0 {
     car.heading == call.direction
@@ -150,7 +152,7 @@ fn room_for(call: Call, car: Car, plan: Plan) -> Int {
     plan.first_picks_up(call.floor, call.direction)
   }
 
-  if car.doors.are_closed() or car.stop != call.floor or not is_going_their_way { return 0 }
+  if car.stop != call.floor or not is_going_their_way { return 0 }
   car.capacity - staying - car.kept_places
 }
 

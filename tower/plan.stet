@@ -188,6 +188,7 @@ fn Plan.forecast(edit self, car: Car) {
 
     sweep = visit.sweep
     run.go_to(car, visit.floor)
+    if visit.pickup is not none { run.wait_to_board() }
     visit.eta_ms = run.clear_ms
     if visit.pickup is some(pickup) {
       visit.places = min(pickup.people, visit.max_load(car) - riders - picked_up)

@@ -123,3 +123,9 @@ test "a fetched car still keeps places for an overdue call, and the porter doesn
   car = fetched(loaded_car(8, [0], 4), 6)
   expect first_offer(car, pickup(5, :down, 2, true)).plan.places_to_keep(car) == 2
 }
+
+test "people can't step in until 30 s before a key's time is up" {
+  (car, cost_ms) =
+    each((fetched(car_at(10), 10, 100_000), 70_000), (fetched(car_at(5), 10, 100_000), 82_000))
+  expect first_offer(car, pickup(10, each(Direction.all))).cost_ms == cost_ms
+}
