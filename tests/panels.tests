@@ -223,3 +223,18 @@ test "someone who comes just as doors are held is told the same car, whichever c
   tower.advance_to(3050)
   expect ride(tower, 2).told_car == 1
 }
+
+// Car 1 serves every floor, or all but the top.
+fn two_cars(is_zoned: Bool) -> List<CarSpec> {
+  [office_car(), office_car(13, all_floors[..if is_zoned { 12 } else { 13 }])]
+}
+
+test "a panel counts those who came to buttons earlier in the same tick" {
+  (crowd_ms, ann_ms) = each((1010, 1040), (0, 0))
+  (people, is_zoned) = each((13, false), (100, true))
+  var tower = office(two_cars(is_zoned), [1])
+  for _ in 0..people { _ = tower.add_passenger(crowd_ms, 0, 12) }
+  ann = tower.add_passenger(ann_ms, 1, 8)
+  tower.advance_to(60_000)
+  expect ride(tower, ann).told_car == 1 and ride(tower, ann).wait_ms / 100 == 59
+}
