@@ -1,5 +1,6 @@
 // Towers with destination panels, as a caller sees them. They have the office's floors and cars.
 
+import random
 import /elevators { Tower }
 import /tower/building { BadTower, CarSpec }
 import /tower/reports { Ride }
@@ -237,4 +238,28 @@ test "a panel counts those who came to buttons earlier in the same tick" {
   ann = tower.add_passenger(ann_ms, 1, 8)
   tower.advance_to(60_000)
   expect ride(tower, ann).told_car == 1 and ride(tower, ann).wait_ms / 100 == 59
+}
+
+test "whenever a crowd came to buttons, someone who comes after it gets a car that it leaves idle" (
+  seed: u32,
+) {
+  var rng = random.new(seed)
+  trip = rng.sample(all_floors[1..], 2)
+  capacity = 1 + rng.below(13)
+  cars = List.filled(2 + rng.below(3), office_car(capacity))
+  var crowded = office(cars, [trip[0]]), quiet = office(cars, [trip[0]])
+
+  // The crowd fills some of the cars. It comes in two parts, and she may come with the second.
+  people = capacity * (1 + rng.below(cars.size - 1))
+  (early, second_ms) = (rng.below(people), rng.below(1500))
+  for n in 0..people {
+    _ = crowded.add_passenger(if n < early { 0 } else { second_ms }, 0, 1 + rng.below(12))
+  }
+
+  arrival_ms = second_ms + rng.below(2) * rng.below(1000)
+  ann = crowded.add_passenger(arrival_ms, trip[0], trip[1])
+  alone = quiet.add_passenger(arrival_ms, trip[0], trip[1])
+  crowded.advance_to(60_000)
+  quiet.advance_to(60_000)
+  expect ride(crowded, ann).wait_ms == ride(quiet, alone).wait_ms
 }
