@@ -9,7 +9,7 @@ import ./tower/building {
   BadTower, CarSpec, are_at_heights, build_cars, build_floors, build_panels, is_built_as,
 }
 import ./tower/car { Car, Key, Rider }
-import ./tower/dispatch { Promises, dispatch }
+import ./tower/dispatch { Promises, dispatch, draft_plans }
 import ./tower/floor { Floor }
 import ./tower/landings { Call, Landings, Waiter }
 import ./tower/panels { choose_car, has_way_out, to_tell_again }
@@ -69,7 +69,8 @@ pub type Tower {
   transfer_ms: Delay,
   panel_floors: Set<Int>,
   parking: Parking,
-  plans: List<Plan>,  // From the latest dispatch.
+  plans: List<Plan>,  // From the latest dispatch, or drafted for a panel just before the next.
+  plans_miss_people: Bool = false,  // Whether anyone has come to buttons since they were made.
   passengers: List<Passenger> = [],
   arrivals: Heap<Arrival> = Heap(),
   landings: Landings = Landings.new(),
@@ -421,6 +422,7 @@ fn Tower.tick(edit self) {
   @cars_before_holds = none
   if @needs_dispatch or @clock_ms % dispatch_period_ms == 0 {
     @plans = dispatch(edit @cars, @landings.calls, edit @promises, @parking, @clock_ms)
+    @plans_miss_people = false
     @needs_dispatch = false
   }
 
@@ -586,6 +588,11 @@ fn Tower.tell_again(edit self, full_cars: [Size]) {
   claim are_told_with_reason(old @passengers, @passengers, @cars, full_cars, @clock_ms)
 
   waiters = to_tell_again(@cars, @plans, @landings.calls, full_cars, @clock_ms)
+  if @plans_miss_people and not waiters.is_empty() {
+    @plans = draft_plans(@cars, @landings.calls, @promises, @clock_ms)
+    @plans_miss_people = false
+  }
+
   for waiter in waiters {
     invariant are_told_with_reason(old @passengers, @passengers, @cars, full_cars, @clock_ms)
 
@@ -666,8 +673,15 @@ fn Tower.set_clock(edit self, time_ms: Int) {
     waiter = Waiter { passenger, since_ms: leg.waiting_since_ms, to: leg.to }
     told: Size? = if @panel_floors.has(leg.from.number) {
       cars = @cars_before_holds else @cars
+      if @plans_miss_people {
+        @plans = draft_plans(cars, @landings.calls, @promises, @clock_ms)
+        @plans_miss_people = false
+        @needs_dispatch = true
+      }
+
       choose_car(cars, @plans, @landings.calls, leg.from, waiter, @clock_ms)
     } else {
+      @plans_miss_people = true
       none
     }
 

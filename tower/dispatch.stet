@@ -54,6 +54,12 @@ pub fn dispatch(
   plans
 }
 
+// The plans that a dispatch would make now. No car is told of them, and nothing is remembered.
+pub fn draft_plans(cars: [Car], calls: [Call], promises: Promises, now_ms: Int) -> List<Plan> {
+  var scratch = copy promises
+  assign_calls(cars, calls, edit scratch, now_ms)
+}
+
 fn make_visit(edit car: Car, plan: Plan, visit: Visit) {
   if not car.is_standing_at(visit.floor) {
     steer(edit car, plan, visit.floor)

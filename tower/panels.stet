@@ -15,8 +15,7 @@ const carloads_followed = 3
 const setbacks_before_avoiding_keys = 3
 
 // Returns the car that this person would add least to everyone's waiting and riding by taking. A
-// tie goes to the lowest number. `plans` are the dispatcher's latest, and say which cars have been
-// sent to buttons.
+// tie goes to the lowest number. `plans` say which cars are sent for the people at buttons.
 pub fn choose_car(
   cars: [Car],
   plans: [Plan],
