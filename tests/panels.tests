@@ -263,3 +263,12 @@ test "whenever a crowd came to buttons, someone who comes after it gets a car th
   quiet.advance_to(60_000)
   expect ride(crowded, ann).wait_ms == ride(quiet, alone).wait_ms
 }
+
+test "a queue at buttons that needs several carloads counts against its car" {
+  var tower = office(two_cars(is_zoned: true), [9])
+  for _ in 0..100 { _ = tower.add_passenger(0, 0, 12) }
+  for _ in 0..9 { _ = tower.add_passenger(1000, 10, 7) }
+  lone = tower.add_passenger(5000, 9, 11)
+  tower.advance_to(65_000)
+  expect ride(tower, lone).told_car == 1 and ride(tower, lone).car == 1
+}
