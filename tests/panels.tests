@@ -272,3 +272,23 @@ test "a queue at buttons that needs several carloads counts against its car" {
   tower.advance_to(65_000)
   expect ride(tower, lone).told_car == 1 and ride(tower, lone).car == 1
 }
+
+test "nobody at a panel waits out a long queue at buttons while a less busy car could take them" (
+  seed: u32,
+) {
+  var rng = random.new(seed)
+  floors = rng.sample(all_floors[1..12], 4)
+  crowded_cars = 1 + rng.below(2)
+  cars = List.filled(crowded_cars, office_car()) + [office_car(13, all_floors[..12])]
+  var tower = office(cars, [floors[0]])
+
+  // The last car is no use to the crowd, and has up to a carload of its own.
+  for _ in 0..crowded_cars * (65 + rng.below(100)) { _ = tower.add_passenger(0, 0, 12) }
+  for _ in 0..rng.below(14) { _ = tower.add_passenger(1000, floors[2], floors[3]) }
+  arrival_ms = 1000 + rng.below(20_000)
+  lone = tower.add_passenger(arrival_ms, floors[0], floors[1])
+
+  // That's time for any car to finish one round trip and reach them.
+  tower.advance_to(arrival_ms + 150_000)
+  expect ride(tower, lone).car is not none
+}
