@@ -42,6 +42,7 @@ These hold with any mix of panels and buttons.
 ## Other rules at panels
 - Someone enters the floor where that ride ends, and is told a car as they join the queue, even if all are full. People who come together are told one at a time, and the controller knows nothing of those who are still to come.
 - They're told the car that is estimated to add least to everyone's waiting and riding, and in a tie the one with the lowest number. People at buttons count too, and are expected to ride to the end of the car's run. That's everyone who came earlier, even in the same tick, or who came at the same moment and was added first.
+- A queue at buttons counts against the cars that are sent for it. Those that they have no place for yet count against all the cars that could take them, in proportion to their sizes.
 - Those who are told again are told one at a time, longest wait first.
 - A ride's count of changes only goes up when they're told a different car.
 - A held car isn't taking in someone that it has no room for. One that's still letting riders out is taking in those that it will then have room for.

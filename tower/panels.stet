@@ -2,7 +2,7 @@
 // be left to wait for one that's held or fetched.
 
 import ./car { Car }
-import ./floor { Floor }
+import ./floor { Direction, Floor }
 import ./forecast { Line, forecast }
 import ./landings { Call, Waiter }
 import ./plan { Plan, overdue_ms }
@@ -32,8 +32,9 @@ pub fn choose_car(
     suitable.retain(index => not cars[index].is_held)
   }
 
+  crowds = calls.filter_map(call => crowd_at_buttons(cars, plans, call))
   best = suitable.min_by(index => {
-    cost_ms = added_ms(index, cars[index], plans[index], calls, from, waiter)
+    cost_ms = added_ms(index, cars[index], calls, crowds, from, waiter)
     (key_to_avoid(cars[index], waiter) else -1, cost_ms)
   })
 
@@ -155,25 +156,36 @@ fn room_for(call: Call, car: Car, plan: Plan) -> Int {
   car.capacity - staying - car.kept_places
 }
 
-fn added_ms(index: Size, car: Car, plan: Plan, calls: [Call], from: Floor, waiter: Waiter) -> i128 {
+fn added_ms(
+  index: Size,
+  car: Car,
+  calls: [Call],
+  crowds: [Crowd],
+  from: Floor,
+  waiter: Waiter,
+) -> i128 {
   direction = from.direction_to(waiter.to)
   var lines: List<Line> = [Line { floor: from, direction, destinations: Deque() }]
   var place = 0, left_out = 0
+  for crowd in crowds {
+    if crowd.shares[index] == 0 { continue }
+    line = line_at_buttons(car, crowd, crowd.shares[index])
+    left_out += crowd.shares[index] - line.destinations.size
+    lines.push(line)
+  }
+
   for call in calls {
-    if call.told is none {
-      if line_at_buttons(index, car, plan, call) is some(line) { lines.push(line) }
-    } else if call.told == index {
-      if call.floor == from and call.direction == direction {
-        ahead = call.place_for(waiter)
-        skipped = max(ahead / car.capacity - 1, 0) * car.capacity
-        lines[0] = line_at_panel(car, call, skipped)
-        place = ahead - skipped
-        left_out += call.queue.size - lines[0].destinations.size
-      } else {
-        line = line_at_panel(car, call, 0)
-        left_out += call.queue.size - line.destinations.size
-        lines.push(line)
-      }
+    if call.told != index { continue }
+    if call.floor == from and call.direction == direction {
+      ahead = call.place_for(waiter)
+      skipped = max(ahead / car.capacity - 1, 0) * car.capacity
+      lines[0] = line_at_panel(car, call, skipped)
+      place = ahead - skipped
+      left_out += call.queue.size - lines[0].destinations.size
+    } else {
+      line = line_at_panel(car, call, 0)
+      left_out += call.queue.size - line.destinations.size
+      lines.push(line)
     }
   }
 
@@ -193,13 +205,30 @@ fn line_at_panel(car: Car, call: Call, skipped: Size) -> Line {
   Line { floor: call.floor, direction: call.direction, destinations: Deque.of(destinations) }
 }
 
-// The people that this car has been sent for, if any. Nobody knows where they're going until they
-// get in, so they're expected to ride to the end of the sweep.
-fn line_at_buttons(index: Size, car: Car, plan: Plan, call: Call) -> Line? {
-  if not call.cars.has(index) { return none }
-  count = min(call.queue.size, plan.places_for(call.floor, call.direction))
-  if count == 0 { return none }
+// A queue at buttons, and how many of its people each car is expected to take.
+data Crowd { floor: Floor, direction: Direction, shares: List<Size> }
 
-  destinations = List.filled(count, car.last_floor(call.direction))
-  Line { floor: call.floor, direction: call.direction, destinations: Deque.of(destinations) }
+// Plans only reach a carload or two ahead. Those that they have no place for are shared among the
+// call's cars by size. That's rounded down, or one person would count against every car.
+fn crowd_at_buttons(cars: [Car], plans: [Plan], call: Call) -> Crowd? {
+  if call.told is not none { return none }
+
+  var shares = List<Size>.filled(cars.size, 0)
+  for index in call.cars {
+    shares[index] = min(call.queue.size, plans[index].places_for(call.floor, call.direction))
+  }
+
+  unplaced = max(call.queue.size - shares.sum(), 0)
+  capacity = call.cars.sum(index => cars[index].capacity)
+  for index in call.cars { shares[index] += unplaced * cars[index].capacity / capacity }
+
+  Crowd { floor: call.floor, direction: call.direction, shares }
+}
+
+// Nobody knows where these people are going until they get in, so they're expected to ride to the
+// end of the sweep.
+fn line_at_buttons(car: Car, crowd: Crowd, people: Size) -> Line {
+  count = min(people, carloads_followed * car.capacity)
+  destinations = List.filled(count, car.last_floor(crowd.direction))
+  Line { floor: crowd.floor, direction: crowd.direction, destinations: Deque.of(destinations) }
 }

@@ -43,3 +43,12 @@ test "the people that a car has been sent to buttons for are counted" {
   expect choose_car(cars, [sent, Plan(cars[1])], calls, floor(0), waiter, 0) == 1
   expect choose_car(cars, [Plan(cars[0]), sent], calls, floor(0), waiter, 0) == 0
 }
+
+test "those that no plan has a place for are shared among their cars by size" {
+  cars = [car_at(0, 2), car_at(0, 6), car_serving([0, 1])]
+  calls = fixtures.landings_with(cars, List<(Int, Size, Size)>.filled(42, (0, 9, 0))).calls
+  pickup = plan.Pickup { floor: floor(9), direction: :down, people: 42, is_overdue: false }
+  var plans = cars.map(car => Plan(car))
+  plans[0] = Plan(cars[0]).offer(cars[0], pickup)?.plan else panic("no offer")
+  expect crowd_at_buttons(cars, plans, calls[0])?.shares == [2 + 10, 30, 0]
+}
