@@ -63,7 +63,7 @@ These hold with any mix of panels and buttons.
 - From then the car counts as held and is no longer being fetched, so it can be given another key.
 - A key that's given before someone has waited 60 s doesn't change their told car until its hold begins. Estimates at buttons and panels allow for the trip and the hold, so the car may still be given calls for afterward.
 - Keys could take an overdue call's cars away in turn for ever. So at buttons, one more car is sent whenever a key holds the latest that was promised, and whenever each that was promised is held or has been fetched since the call had waited 120 s.
-- At a panel, it's a setback each time that someone is told again because their car is held or has been given a key, even if it's the same car. Setbacks only matter if a car that serves both their floors has been fetched since they came, and they count wherever that person stands in a queue:
-  - From the 3rd, they're told a car that hasn't been fetched since they came, or else the one that has gone longest without a key. A car that isn't held still comes first, and estimates only settle a tie.
+- At a panel, it's a setback each time that someone is told again because their car is held or has been given a key, even if they're told the same one. Of those in a queue who are told again together and can use the same cars, only the first carload count one. Setbacks only matter if a car that serves both their floors has been fetched since they came:
+  - From the 5th, they're told a car that hasn't been fetched since they came, or else the one that has gone longest without a key. A car that isn't held still comes first, and estimates only settle a tie.
   - From the 8th, no car that serves both their floors takes a newer call until they have boarded.
 - The porter isn't a passenger, takes no place, and doesn't count toward parking.

@@ -587,20 +587,20 @@ fn Tower.tell_again(edit self, full_cars: [Size]) {
   claim @cars == old @cars and @clock_ms == old @clock_ms
   claim are_told_with_reason(old @passengers, @passengers, @cars, full_cars, @clock_ms)
 
-  waiters = to_tell_again(@cars, @plans, @landings.calls, full_cars, @clock_ms)
-  if @plans_miss_people and not waiters.is_empty() {
+  retellings = to_tell_again(@cars, @plans, @landings.calls, full_cars, @clock_ms)
+  if @plans_miss_people and not retellings.is_empty() {
     @plans = draft_plans(@cars, @landings.calls, @promises, @clock_ms)
     @plans_miss_people = false
   }
 
-  for waiter in waiters {
+  for retelling in retellings {
     invariant are_told_with_reason(old @passengers, @passengers, @cars, full_cars, @clock_ms)
 
-    @tell_one_again(waiter)
+    @tell_one_again(retelling.waiter, retelling.is_setback)
   }
 }
 
-fn Tower.tell_one_again(edit self, waiter: Waiter) {
+fn Tower.tell_one_again(edit self, waiter: Waiter, is_setback: Bool) {
   claim @cars == old @cars
     and @clock_ms == old @clock_ms
     and @passengers.size == old @passengers.size
@@ -629,7 +629,6 @@ fn Tower.tell_one_again(edit self, waiter: Waiter) {
     (call.told is not none) == @panel_floors.has(call.floor.number)
   }
 
-  is_setback = @cars[told].is_held or @cars[told].fetched_ms == @clock_ms
   again = Waiter { ..waiter, setbacks: waiter.setbacks + Int(is_setback) }
   car = choose_car(@cars, @plans, @landings.calls, leg.from, again, @clock_ms)
   _ = join_queue(edit @landings, edit @passengers, @cars, again, car)

@@ -381,7 +381,7 @@ fn car_that_skips(floor: Int) -> CarSpec {
 test "someone behind a person who depends on fetched cars takes one that's never fetched" {
   slow = CarSpec { ..car_that_skips(3), speed_mm_s: 500 }
   var tower = office([office_car(), office_car(), slow], all_floors)
-  _ = tower.add_passenger(0, 12, 3)
+  for _ in 0..each(1, 40) { _ = tower.add_passenger(0, 12, 3) }
   bob = tower.add_passenger(1000, 12, 0)
   rounds: List<Round> = [
     Round { car: 0, floor: 2, start_ms: 2000, period_ms: 20_000 },

@@ -348,7 +348,7 @@ test "keys keep nobody from a car that's never fetched, whoever is ahead and whe
 
   // These wait up there. Some of them can only use fetched cars, and the rest have to get in.
   var owed = List<Int>()
-  for second in 0..1 + rng.below(4) {
+  for second in 0..1 + rng.below(if rng.chance(0.7) { 4 } else { 10 }) {
     to = 2 + rng.below(3)
     id = tower.add_passenger(60_000 + second * 1000, 9, to)
     if cars[porters.size..].any(car => car.floors.has(to)) { owed.push(id) }

@@ -11,8 +11,9 @@ import ./plan { Plan, overdue_ms }
 const carloads_followed = 3
 
 // Estimates can go on choosing cars that are fetched away before they get there. So after this many
-// setbacks, someone is told the car that has gone longest without a key.
-const setbacks_before_avoiding_keys = 3
+// setbacks, someone is told the car that has gone longest without a key. A lower number
+// slowed busy towers that only had a key now and then.
+const setbacks_before_avoiding_keys = 5
 
 // Returns the car that this person would add least to everyone's waiting and riding by taking. A
 // tie goes to the lowest number. `plans` say which cars are sent for the people at buttons.
@@ -47,6 +48,9 @@ fn key_to_avoid(car: Car, waiter: Waiter) -> Int? {
   if is_wary and car.was_fetched_since(waiter.since_ms) { car.fetched_ms } else { none }
 }
 
+// Someone who has to be told a car afresh, and whether that counts as a setback for them.
+pub data Retelling { waiter: Waiter, is_setback: Bool }
+
 // Returns those who have to be told a car afresh, longest wait first. Either theirs is one of
 // `full_cars`, which have just shut their doors, or it's held, or it has just been fetched.
 pub fn to_tell_again(
@@ -55,24 +59,42 @@ pub fn to_tell_again(
   calls: [Call],
   full_cars: [Size],
   now_ms: Int,
-) -> List<Waiter> {
-  claim every waiter in result { has_reason(waiter, cars, calls, full_cars, now_ms) }
+) -> List<Retelling> {
+  claim every one in result { has_reason(one.waiter, cars, calls, full_cars, now_ms) }
 
-  var found = List<Waiter>()
+  var found = List<Retelling>()
   for call in calls {
-    invariant every waiter in found { has_reason(waiter, cars, calls, full_cars, now_ms) }
+    invariant every one in found { has_reason(one.waiter, cars, calls, full_cars, now_ms) }
 
     index = call.told else continue
     if full_cars.has(index) and call.is_met_by(index, cars[index]) {
-      for waiter in call.queue { found.push(waiter) }
+      for waiter in call.queue { found.push(Retelling { waiter, is_setback: false }) }
     } else if cars[index].fetched_ms == now_ms {
-      found.append(let_down(call, cars, room_for(call, cars[index], plans[index]), now_ms))
+      waiters = let_down(call, cars, room_for(call, cars[index], plans[index]), now_ms)
+      found.append(with_setbacks(waiters, cars, call.floor, cars[index].capacity))
     } else if cars[index].is_held {
-      found.append(stranded(call, cars, room_for(call, cars[index], plans[index]), now_ms))
+      waiters = stranded(call, cars, room_for(call, cars[index], plans[index]), now_ms)
+      found.append(with_setbacks(waiters, cars, call.floor, cars[index].capacity))
     }
   }
 
-  found.sorted_by(waiter => waiter.turn())
+  found.sorted_by(one => one.waiter.turn())
+}
+
+// Only the first carload count a setback, since the rest would have had to wait anyway. Otherwise a
+// whole crowd would shun a car for a few keys. People who can use different cars are counted apart,
+// as those ahead may never leave.
+fn with_setbacks(waiters: [Waiter], cars: [Car], from: Floor, carload: Size) -> List<Retelling> {
+  claim every one in result { waiters.has(one.waiter) }
+
+  var counts = Map<List<Size>, Int>(), found = List<Retelling>()
+  for waiter in waiters {
+    edit count = counts.get_or_insert(landings.cars_linking(cars, from, waiter.to), 0)
+    count += 1
+    found.push(Retelling { waiter, is_setback: count <= carload })
+  }
+
+  found
 }
 
 pub spec fn has_reason(
