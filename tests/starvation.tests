@@ -357,9 +357,12 @@ test "keys keep nobody from a car that's never fetched, whoever is ahead and whe
   // Others use the lobby, and hold the remaining cars there for the first part of each period.
   parties: List<Party> = [Party { offset_ms: 0, from: 0, to: 1, people: 1 + rng.below(8) }]
   holding_ms = period_ms - 4000 - rng.below(if rng.chance(0.7) { 6000 } else { period_ms - 4000 })
+
+  // The slowest car needs nearly five minutes for each carload.
+  deadline_ms = 600_000 + 300_000 * owed.size.ceil_div(4)
   while owed.any(id => tower.ride(id, 0)?.car is none) {
     now_ms = tower.now_ms()
-    expect now_ms < 900_000
+    expect now_ms < deadline_ms
     if now_ms % period_ms == 0 { add_parties(edit tower, now_ms, parties) }
     for porter in porters {
       if now_ms % period_ms != porter.offset_ms { continue }
