@@ -152,6 +152,17 @@ static void test_a_porters_key(void) {
   elevators_drop_Tower(&tower);
 }
 
+static void test_nobody_sits_out_a_delivery(void) {
+  elevators_Tower tower = small_tower();
+  CHECK(elevators_Tower_fetch_car(&tower, 0, 0, 600000).kind == elevators_NothingOrRefusal_ok);
+  int64_t passenger = add(&tower, 5000, 0, 2);
+
+  advance(&tower, 700000);
+  elevators_Journey journey = elevators_Tower_journey(&tower, passenger).value;
+  CHECK(journey.wait_ms == 565000 && journey.ride_ms == 40000 && !journey.was_left_behind);
+  elevators_drop_Tower(&tower);
+}
+
 int main(void) {
   test_a_journey_with_a_transfer();
   test_a_passenger_left_by_a_full_car();
@@ -159,5 +170,6 @@ int main(void) {
   test_a_panel_where_passengers_change_cars();
   test_a_panel_on_no_floor_is_refused();
   test_a_porters_key();
+  test_nobody_sits_out_a_delivery();
   puts("The C tests passed.");
 }
