@@ -44,6 +44,8 @@ cars  landings     mean wait  90% within  longest  left behind   enough?  mean t
 
 Panels shorten the trip with any number of cars, and four cars with panels everywhere come close to five with buttons. But "enough" means that 90% wait at most 45 s, and people at a panel let other cars go, so four still aren't enough by that standard.
 
+A panel's choice of car is only an estimate. It counts everyone who came earlier, at buttons too, but follows each queue for just three carloads and averages over the rest. It has to guess where people at buttons are going and which cars will take a long queue, and knows nothing of those still to come. So someone may be told a car that turns out slower than another, and they keep to it unless it leaves them behind, is held or is fetched.
+
 ## Calling it
 
 Compile this as you did office.c. dist/c/elevators.h documents every function and field.
@@ -83,7 +85,7 @@ int main(void) {
 | `add_passenger` | Adds an arrival, now or in the future, and returns the passenger's number |
 | `advance_to` | Runs the tower up to a time, in ticks of 50 ms |
 | `hold_doors` | Has someone hold a car's doors |
-| `fetch_car` | A porter's key. Sends a car to a floor, ahead of parking and calls, and holds its doors there for a time. Riders are never carried past their floors or away from them, so their stops may come first |
+| `fetch_car` | A porter's key. Sends a car to a floor, ahead of parking and calls, and holds its doors there for a time. Riders are never carried past their floors or away from them, so their stops may come first. Nobody steps in until the last 30 s of that time |
 | `car` | A car's height, velocity, next stop, doors and load. `fetched_to` is the floor that it's being fetched to, until that hold begins |
 | `journey`, `ride` | A passenger's total wait and riding time, or those of one ride. A ride also has `told_car`, and `car_changes`, which is how often that changed |
 | `waiting_at`, `undelivered`, `now_ms` | The queue on a floor, the passengers still to be delivered, and the clock |
@@ -91,7 +93,7 @@ int main(void) {
 
 Floors, cars and passengers are numbered from 0. A bad number is refused in the result, and `elevators_Refusal_message` or `elevators_BadTower_message` says why. Use a tower from one thread at a time. NOTES.md has the rules that the cars and passengers follow.
 
-The office's rush takes about 50 ms to run. A day of 24,000 trips with 101 floors and 40 cars (hosts/c/skyscraper.c) takes about 10 s, or 5 s with panels. Each full car has its whole queue told again, so a huge crowd at a panel is slow: 2,000 people who come at once take under a second, and 10,000 take about 25 s.
+The office's rush takes about 50 ms to run. A day of 24,000 trips with 101 floors and 40 cars (hosts/c/skyscraper.c) takes about 10 s, or 5 s with panels. Each full car has its whole queue told again, so a huge crowd at a panel is slow: 2,000 people who come at once take under a second, and 10,000 take about 25 s. With both panels and buttons, the calls are shared out again whenever someone comes to a panel after someone has come to buttons, so a huge crowd that comes to both at once can take half as long again.
 
 ## What's proved
 
@@ -113,13 +115,14 @@ These hold for passengers, after any series of calls (elevators.stet, laws.stet 
 - Whoever steps into a car has waited longest of those that it could take, which at a panel are those who were told it. The order of people who came at the same moment is only tested.
 - When a car shuts its doors full, it marks as left behind everyone that it could have taken, and nobody else. One that shuts them with room marks nobody.
 - A ride has a told car just if it starts at a floor that you gave a panel, and the passenger has come. That car serves both their floors, and they step into no other.
-- A tick only changes someone's told car if that car shuts its doors full at their floor, going their way, or if they've waited 60 s, it's held and the new one isn't. No other call changes it, and `car_changes` goes up whenever it changes.
+- A tick only changes someone's told car if that car shuts its doors full at their floor, going their way, or if they've waited 60 s and either it's held and the new one isn't, or it was given a key just before that tick. No other call changes it, and `car_changes` goes up whenever it changes.
 
 These hold for a porter's key:
 
 - It's accepted just if the car exists, serves that floor and isn't being fetched, and the time is from 0 to `max_delay_ms`. A refused key changes nothing, and giving one changes no passenger, other car or parking demand.
 - `fetched_to` gives the key's floor until the car stands there. Then the doors open, the hold begins and the key is used up. The car never opens on that floor without the hold beginning.
 - The doors don't begin to close until the key's time is up, and the key doesn't shorten a longer hold. That they do close then is only tested, and so is what `hold_doors` does to a hold.
+- Nobody steps into a car while more than 30 s of a key's hold remain. That they do get in after that, and that `hold_doors` keeps nobody out, is only tested.
 - A key doesn't make its car count as held until its hold begins.
 
 The rules on motion, boarding, changing cars and holds are proved for each tick of 50 ms, and time is only skipped while all cars stand still. That `advance_to` does nothing but tick and skip is only tested.
@@ -129,8 +132,8 @@ The proofs cover calls that return. None says that a car ever comes.
 ## What's only tested
 
 - That everyone is delivered, and that neither a crowd nor a held car starves another floor, with any mix of panels and buttons (tests/starvation.tests).
-- That people at a panel are told again whenever they should be, that those whom a held car is taking in stay with it, and that `car_changes` counts nothing but changes.
-- That a fetched car gets to its floor, which stops it makes first, who gets in at them, and that keys for some cars don't keep anyone from a car that's never fetched. REVIEWS.md has a case at a panel where they do.
+- That people at a panel are told again whenever they should be, that those whom a held or fetched car is taking in stay with it, and that `car_changes` counts nothing but changes.
+- That a fetched car gets to its floor, which stops it makes first, who gets in at them, and that keys for some cars don't keep anyone from a car that's never fetched, even one whose doors are often held.
 - That a tower without panels, or without keys, gives the same figures as before there were any.
 - That a car with riders and room takes everyone at its open doors who is going its way and wasn't told another, unless someone further on is overdue.
 - `waiting_at` and `waiting_for`, and that nothing else marks a passenger as left behind. On every tick of random towers, an outside observer works out the passengers' figures for itself.

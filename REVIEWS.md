@@ -1,5 +1,7 @@
 # Reviews
 
+Each describes the library as it was that day. The bugs in the two below have since been fixed.
+
 ## 2027-01-07, after the porter's key
 
 Unless it says otherwise, each case has the ticket's 13 floors and office cars, and was run through the C interface.

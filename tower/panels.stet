@@ -11,8 +11,8 @@ import ./plan { Plan, overdue_ms }
 const carloads_followed = 3
 
 // Estimates can go on choosing cars that are fetched away before they get there. So after this many
-// setbacks, someone is told the car that has gone longest without a key. A lower number
-// slowed busy towers that only had a key now and then.
+// setbacks, someone is told the car that has gone longest without a key. A lower number slowed busy
+// towers that only had a key now and then.
 const setbacks_before_avoiding_keys = 5
 
 // Returns the car that this person would add least to everyone's waiting and riding by taking. A
@@ -162,8 +162,8 @@ fn can_avoid_holds(cars: [Car], from: Floor, waiter: Waiter, now_ms: Int) -> Boo
     and cars.any(car => not car.is_held and car.serves(from) and car.serves(waiter.to))
 }
 
-// How many of the call's people a car is taking in, once its riders for that floor are out.
-// If that leaves it empty, it has no way of its own, and goes by its plan.
+// How many of the call's people a car is taking in, once its riders for that floor are out. If that
+// leaves it empty, it has no way of its own, and goes by its plan.
 fn room_for(call: Call, car: Car, plan: Plan) -> Int {
   if car.doors.are_closed() or car.is_barred() { return 0 }
 
