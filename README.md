@@ -93,7 +93,7 @@ int main(void) {
 
 Floors, cars and passengers are numbered from 0. A bad number is refused in the result, and `elevators_Refusal_message` or `elevators_BadTower_message` says why. Use a tower from one thread at a time. NOTES.md has the rules that the cars and passengers follow.
 
-The office's rush takes about 50 ms to run. A day of 24,000 trips with 101 floors and 40 cars (hosts/c/skyscraper.c) takes about 10 s, or 5 s with panels. Each full car has its whole queue told again, so a huge crowd at a panel is slow: 2,000 people who come at once take under a second, and 10,000 take about 25 s. With both panels and buttons, the calls are shared out again whenever someone comes to a panel after someone has come to buttons, so a huge crowd that comes to both at once can take half as long again.
+The office's rush takes about 50 ms to run. A day of 24,000 trips with 101 floors and 40 cars (hosts/c/skyscraper.c) takes about 10 s, or 5 s with panels. Each full car has its whole queue told again, so a huge crowd at a panel is slow: 2,000 people who come at once take under a second, and 10,000 take about 25 s. With both panels and buttons, the calls are shared out again whenever someone comes to a panel after someone has come to buttons, and long queues at buttons are forecast too. So a huge crowd at both is slow: 5,000 people at a lobby panel and 5,000 at the buttons above take about 15 s.
 
 ## What's proved
 
