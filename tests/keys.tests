@@ -105,6 +105,58 @@ test "even the only car takes nobody until the last 30 s of a key's own time" {
   expect taken.wait_ms == wait_ms and taken.ride_ms == ride_ms and not taken.was_left_behind
 }
 
+test "a second key on the same floor keeps people out until 30 s before both are over" {
+  (first_ms, again_ms, second_ms, wait_ms) =
+    each((60_000, 20_000, 100_000, 85_000), (600_000, 100_000, 5000, 565_000))
+  var tower = one_car_office()
+  fetch_at(edit tower, 0, 0, first_ms)
+  _ = tower.add_passenger(5000, 0, 2)
+  fetch_at(edit tower, again_ms, 0, second_ms)
+  tower.advance_to(700_000)
+  expect ride(tower, 0).wait_ms == wait_ms and ride(tower, 0).ride_ms == 39_550
+}
+
+test "someone who got in during one key's hold stays aboard through a second, which keeps others out" {
+  var tower = one_car_office()
+  fetch_at(edit tower, 0, 0, 100_000)
+  ann = tower.add_passenger(5000, 0, 2)
+  fetch_at(edit tower, 80_000, 0, 100_000)
+  bob = tower.add_passenger(85_000, 0, 2)
+  tower.advance_to(300_000)
+  expect ride(tower, ann).wait_ms == 65_000 and ride(tower, ann).ride_ms == 119_550
+  expect ride(tower, bob).wait_ms == 65_000 and ride(tower, bob).ride_ms == 40_550
+}
+
+test "those whom a key kept out board as they came, and the rest are left behind as the doors shut" {
+  var tower = office([office_car(2)], each<List<Int>>([], all_floors))
+  fetch_at(edit tower, 0, 0, 100_000)
+  last = tower.add_passenger(7000, 0, 2)
+  earlier = [tower.add_passenger(6000, 0, 2), tower.add_passenger(5000, 0, 2)]
+  tower.advance_to(101_950)
+  expect not ride(tower, last).was_left_behind
+  tower.advance_to(102_000)
+  expect ride(tower, last).was_left_behind
+
+  tower.advance_to(300_000)
+  for id in earlier {
+    expect ride(tower, id).wait_ms == 65_000 and ride(tower, id).ride_ms == 39_550
+  }
+
+  expect ride(tower, last).wait_ms == 115_600 and ride(tower, last).ride_ms == 12_050
+}
+
+test "a key that keeps someone out of their second car adds to that ride's wait" {
+  cars = [office_car(13, [0, 6]), office_car(13, all_floors[6..])]
+  var tower = office(cars, each<List<Int>>([], all_floors))
+  tower.fetch_car(1, 6, 100_000)
+  _ = tower.add_passenger(0, 0, 12)
+  tower.advance_to(300_000)
+  (first, second) = (ride(tower, 0, 0), ride(tower, 0, 1))
+  expect first.wait_ms == 2000 and first.ride_ms == 18_150
+  expect second.waiting_since_ms == 30_150 and second.wait_ms == 39_850 and second.ride_ms == 45_650
+  expect tower.journey(0)?.was_left_behind == false
+}
+
 test "a long key stops a car that's loading, and another is sent for the rest" {
   var tower = office([office_car(), office_car()], [])
   for _ in 0..5 { _ = tower.add_passenger(0, 0, 2) }
@@ -381,14 +433,17 @@ fn car_that_skips(floor: Int) -> CarSpec {
 test "someone behind a person who depends on fetched cars takes one that's never fetched" {
   slow = CarSpec { ..car_that_skips(3), speed_mm_s: 500 }
   var tower = office([office_car(), office_car(), slow], all_floors)
-  for _ in 0..each(1, 40) { _ = tower.add_passenger(0, 12, 3) }
+  ahead = each(1, 40)
+  for _ in 0..ahead { _ = tower.add_passenger(0, 12, 3) }
   bob = tower.add_passenger(1000, 12, 0)
   rounds: List<Round> = [
     Round { car: 0, floor: 2, start_ms: 2000, period_ms: 20_000 },
     Round { car: 1, floor: 2, start_ms: 12_000, period_ms: 20_000 },
   ]
   Routine { rounds }.run(edit tower)
-  expect ride(tower, bob).car == 2
+  taken = ride(tower, bob)
+  expect taken.car == 2
+  if ahead == 1 { expect taken.wait_ms == 122_400 and taken.car_changes == 4 }
 }
 
 test "they do even if its doors are often held" {
@@ -397,7 +452,8 @@ test "they do even if its doors are often held" {
   bob = tower.add_passenger(1000, 12, 0)
   round = Round { car: 0, floor: 1, start_ms: 10_000, period_ms: 40_000 }
   Routine { rounds: [round], lobby: Lobby { start_ms: 0, to: 4, hold_ms: 1000 } }.run(edit tower)
-  expect ride(tower, bob).car == 1
+  taken = ride(tower, bob)
+  expect taken.car == 1 and taken.wait_ms == 133_250 and taken.car_changes == 5
 }
 
 test "someone takes a car that's never fetched, though it's held whenever theirs is" {
@@ -407,4 +463,5 @@ test "someone takes a car that's never fetched, though it's held whenever theirs
   Routine { rounds: [round], lobby: Lobby { start_ms: 9000, to: 1, hold_ms: 7000 } }.run(edit tower)
   taken = ride(tower, bob)
   expect taken.car == 1 and taken.waiting_since_ms == 1000 and not taken.was_left_behind
+  expect taken.wait_ms == 252_150 and taken.car_changes == 5
 }

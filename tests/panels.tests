@@ -240,6 +240,16 @@ test "a panel counts those who came to buttons earlier in the same tick" {
   expect ride(tower, ann).told_car == 1 and ride(tower, ann).wait_ms / 100 == 59
 }
 
+test "a panel doesn't count those who come to buttons at the same moment and are added later" {
+  var tower = office([office_car(), office_car()], [1])
+  ann = tower.add_passenger(0, 1, 8)
+  crowd = List.filled_by(13, _ => tower.add_passenger(0, 0, 12))
+  tower.advance_to(100_000)
+  taken = ride(tower, ann)
+  expect taken.told_car == 0 and taken.wait_ms == 5900 and taken.ride_ms == 19_650
+  for id in crowd { expect ride(tower, id).car == 1 }
+}
+
 test "whenever a crowd came to buttons, someone who comes after it gets a car that it leaves idle" (
   seed: u32,
 ) {
