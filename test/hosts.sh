@@ -16,6 +16,20 @@ dist/office | diff hosts/c/office.expected -
 dist/office panels | diff hosts/c/office-panels.expected -
 dist/office at 1350 | grep -q '^22:30 into the rush$'
 
+expect_usage() {
+  status=0
+  dist/office "$@" >dist/office.out 2>dist/office.err || status=$?
+  test "$status" -eq 2
+  diff /dev/null dist/office.out
+  echo 'usage: office [panels | watch | at SECONDS]' | diff - dist/office.err
+}
+
+expect_usage bogus
+expect_usage at x
+
+# The output goes by way of a file, since a pipe would hide the program's exit status.
 compile skyscraper
-dist/skyscraper
-dist/skyscraper panels
+dist/skyscraper >dist/skyscraper.out
+diff hosts/c/skyscraper.expected dist/skyscraper.out
+dist/skyscraper panels >dist/skyscraper.out
+diff hosts/c/skyscraper-panels.expected dist/skyscraper.out
