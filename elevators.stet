@@ -9,7 +9,7 @@ import ./tower/building {
   BadTower, CarSpec, are_at_heights, build_cars, build_floors, build_panels, is_built_as,
 }
 import ./tower/car { Car, Key, Rider }
-import ./tower/dispatch { Promises, dispatch, draft_plans }
+import ./tower/dispatch { Memory, dispatch, draft_plans }
 import ./tower/floor { Floor }
 import ./tower/landings { Call, Landings, Waiter }
 import ./tower/panels { choose_car, has_way_out, to_tell_again }
@@ -74,7 +74,7 @@ pub type Tower {
   passengers: List<Passenger> = [],
   arrivals: Heap<Arrival> = Heap(),
   landings: Landings = Landings.new(),
-  promises: Promises = Map(),
+  memory: Memory = Memory.new(),
   clock_ms: Int = 0,
   delivered: Size = 0,
   needs_dispatch: Bool = false,
@@ -421,7 +421,7 @@ fn Tower.tick(edit self) {
 
   @cars_before_holds = none
   if @needs_dispatch or @clock_ms % dispatch_period_ms == 0 {
-    @plans = dispatch(edit @cars, @landings.calls, edit @promises, @parking, @clock_ms)
+    @plans = dispatch(edit @cars, @landings.calls, edit @memory, @parking, @clock_ms)
     @plans_miss_people = false
     @needs_dispatch = false
   }
@@ -589,7 +589,7 @@ fn Tower.tell_again(edit self, full_cars: [Size]) {
 
   retellings = to_tell_again(@cars, @plans, @landings.calls, full_cars, @clock_ms)
   if @plans_miss_people and not retellings.is_empty() {
-    @plans = draft_plans(@cars, @landings.calls, @promises, @clock_ms)
+    @plans = draft_plans(@cars, @landings.calls, @memory, @clock_ms)
     @plans_miss_people = false
   }
 
@@ -673,7 +673,7 @@ fn Tower.set_clock(edit self, time_ms: Int) {
     told: Size? = if @panel_floors.has(leg.from.number) {
       cars = @cars_before_holds else @cars
       if @plans_miss_people {
-        @plans = draft_plans(cars, @landings.calls, @promises, @clock_ms)
+        @plans = draft_plans(cars, @landings.calls, @memory, @clock_ms)
         @plans_miss_people = false
         @needs_dispatch = true
       }

@@ -1,18 +1,22 @@
 // Shares the calls among the cars. It starts afresh each time, so a call moves to another car as
-// soon as its own fills up or is delayed. All that it remembers is its promises to overdue calls.
+// soon as its own fills up or is delayed. All that it remembers is about overdue calls.
 
 import ./car { Car }
 import ./floor { Floor }
 import ./landings { Call, cars_linking }
 import ./parking { Parking, Spot }
-import ./plan { Offer, Pickup, Plan, Visit, overdue_ms }
+import ./plan { Offer, Pickup, Plan, Visit, best_offer, overdue_ms }
+import ./promises { Promises }
 
-// For the passenger at the head of each overdue call, the car that was first sent for them, and any
-// backups. These keep coming even if a sooner one is sent too. Otherwise two cars could pass a call
-// back and forth for ever, as newer calls delayed each in turn.
-//
-// At a panel only the told car can come, so this lists their told car each time that it was held.
-pub type Promises = Map<Size, List<Size>>
+// What the dispatcher remembers from one time to the next.
+pub type Memory {
+  promises: Promises = Promises.new(),
+  // For the passenger at the head of each overdue call at a panel, their told car each time that it
+  // was held.
+  held_cars: Map<Size, List<Size>> = Map(),
+}
+
+pub fn Memory.new() -> Memory { Memory {} }
 
 // Holds can pass an overdue person at a panel from car to car for ever. After this many, the cars
 // involved take no newer calls. They soon have no stops to be held at, so the next one gets there.
@@ -23,7 +27,7 @@ const holds_before_reserving = 8
 pub fn dispatch(
   edit cars: [Car],
   calls: [Call],
-  edit promises: Promises,
+  edit memory: Memory,
   parking: Parking,
   now_ms: Int,
 ) -> List<Plan> {
@@ -33,7 +37,7 @@ pub fn dispatch(
     if (old cars)[i].doors.state is :closed { car.doors.state is :closed | :opening }
   }
 
-  plans = assign_calls(cars, calls, edit promises, now_ms)
+  plans = assign_calls(cars, calls, edit memory, now_ms)
   var idle = List<Spot>()
   for index, plan in plans {
     edit car = cars[index]
@@ -55,8 +59,8 @@ pub fn dispatch(
 }
 
 // The plans that a dispatch would make now. No car is told of them, and nothing is remembered.
-pub fn draft_plans(cars: [Car], calls: [Call], promises: Promises, now_ms: Int) -> List<Plan> {
-  var scratch = copy promises
+pub fn draft_plans(cars: [Car], calls: [Call], memory: Memory, now_ms: Int) -> List<Plan> {
+  var scratch = copy memory
   assign_calls(cars, calls, edit scratch, now_ms)
 }
 
@@ -77,7 +81,7 @@ fn steer(edit car: Car, plan: Plan, floor: Floor) {
 
 // Returns a plan for each car. The oldest call chooses first, and takes the car with the best
 // offer, and then the next best, until there's a place for everyone in its queue.
-fn assign_calls(cars: [Car], calls: [Call], edit promises: Promises, now_ms: Int) -> List<Plan> {
+fn assign_calls(cars: [Car], calls: [Call], edit memory: Memory, now_ms: Int) -> List<Plan> {
   var plans = cars.map(car => Plan(car))
   var pickups = calls.map(call => pickup_for(call, now_ms))
   oldest_first = List.filled_by(calls.size, at => at).sorted_by(at => calls[at].since_ms())
@@ -95,7 +99,8 @@ fn assign_calls(cars: [Car], calls: [Call], edit promises: Promises, now_ms: Int
     }
   }
 
-  promises.retain((passenger, _) => calls.any(call => call.first_passenger() == passenger))
+  memory.promises.keep_only(calls)
+  memory.held_cars.retain((passenger, _) => calls.any(call => call.first_passenger() == passenger))
   reservations = reservations_against_keys(cars, calls)
   var reserved = List<Size>()
   for at in oldest_first {
@@ -114,29 +119,20 @@ fn assign_calls(cars: [Car], calls: [Call], edit promises: Promises, now_ms: Int
     while pickups[at].people > 0 {
       (index, offer) = best_offer(cars, plans, among, pickups[at]) else break
       accept(offer, edit plans[index], edit pickups[at])
-      if needs_promise and not promises.has(passenger) { promises[passenger] = [index] }
+      if needs_promise { memory.promises.make(calls[at], index) }
+    }
+
+    if needs_promise {
+      memory.promises.send_cars(cars, edit plans, calls[at], among)
     }
 
     if calls[at].told is some(index) and pickups[at].is_overdue {
-      edit held = promises.get_or_insert(passenger, [])
+      edit held = memory.held_cars.get_or_insert(passenger, [])
       if cars[index].is_held and held.last() != index { held.push(index) }
       if held.size >= holds_before_reserving {
         reserved.extend(held)
         reserved.push(index)
       }
-
-      continue
-    }
-
-    edit promised = promises.get(passenger) else continue
-    one_place = Pickup { ..pickups[at], people: 1 }
-    if needs_backup(cars, promised, calls[at].since_ms()) {
-      others = among.filter(index => not promised.has(index))
-      if find_backup(cars, plans, others, one_place) is some(index) { promised.push(index) }
-    }
-
-    for index in promised {
-      if not reserved.has(index) { keep_promise(cars[index], edit plans[index], one_place) }
     }
   }
 
@@ -165,44 +161,9 @@ fn reservations_against_keys(cars: [Car], calls: [Call]) -> Map<Size, Int> {
   reservations
 }
 
-// A hold can be renewed for ever, so an overdue call never relies on held cars alone. Keys can take
-// its cars away in turn without ever holding them all, so it also gets another when they take the
-// latest. The others may be held at just those times, so after another minute, a car that's fetched
-// is never relied on again.
-fn needs_backup(cars: [Car], promised: [Size], since_ms: Int) -> Bool {
-  wary_ms = since_ms + 2 * overdue_ms
-  promised.all(index => cars[index].is_held or cars[index].was_fetched_since(wary_ms))
-    or cars[promised[promised.size - 1]].is_held_by_key
-}
-
-// The backup is a car that's coming anyway, if there's one.
-fn find_backup(cars: [Car], plans: [Plan], among: [Size], pickup: Pickup) -> Size? {
-  free = among.filter(index => not cars[index].is_held)
-  free.first_where(index => plans[index].picks_up(pickup.floor, pickup.direction))
-    else best_offer(cars, plans, free, pickup).map(((index, _)) => index)
-}
-
-// Has the car come, unless it's coming anyway. Only an older call can leave it without room.
-fn keep_promise(car: Car, edit plan: Plan, pickup: Pickup) {
-  if plan.picks_up(pickup.floor, pickup.direction) { return }
-  if plan.offer(car, pickup) is some(offer) { plan = offer.plan }
-}
-
 fn pickup_for(call: Call, now_ms: Int) -> Pickup {
   is_overdue = now_ms - call.since_ms() >= overdue_ms
   Pickup { floor: call.floor, direction: call.direction, people: call.queue.size, is_overdue }
-}
-
-// A tie goes to the car with the lowest number.
-fn best_offer(cars: [Car], plans: [Plan], among: [Size], pickup: Pickup) -> (Size, Offer)? {
-  var best: (Size, Offer)? = none
-  for index in among {
-    offer = plans[index].offer(cars[index], pickup) else continue
-    if best is some((_, rival)) and rival.cost_ms <= offer.cost_ms { continue }
-    best = (index, offer)
-  }
-
-  best
 }
 
 fn accept(take offer: Offer, edit plan: Plan, edit pickup: Pickup) {

@@ -3,17 +3,17 @@ import ./units { Delay }
 
 // Returns the floors where each car would pick people up, in order.
 fn pickups(cars: [Car], trips: [(Int, Size, Size)], now_ms: Int = 0) -> List<List<Size>> {
-  var promises: Promises = Map()
-  pickups_after(edit promises, cars, trips, now_ms)
+  var memory = Memory.new()
+  pickups_after(edit memory, cars, trips, now_ms)
 }
 
 fn pickups_after(
-  edit promises: Promises,
+  edit memory: Memory,
   cars: [Car],
   trips: [(Int, Size, Size)],
   now_ms: Int,
 ) -> List<List<Size>> {
-  plans = assign_calls(cars, landings_with(cars, trips).calls, edit promises, now_ms)
+  plans = assign_calls(cars, landings_with(cars, trips).calls, edit memory, now_ms)
   plans.map(plan => plan.visits.filter_map(visit => visit.pickup?.floor.number))
 }
 
@@ -49,23 +49,23 @@ test "a call that has waited 60 s is served before a newer crowd that would fill
 
 test "the car that was sent for an overdue call keeps coming when a sooner one is sent too" {
   now_ms = each(overdue_ms - 1, overdue_ms)
-  var promises: Promises = Map()
-  expect pickups_after(edit promises, [car_at(0), car_at(20)], [(0, 5, 0)], now_ms) == [[5], []]
-  expect pickups_after(edit promises, [car_at(0), car_at(6)], [(0, 5, 0)], now_ms)
+  var memory = Memory.new()
+  expect pickups_after(edit memory, [car_at(0), car_at(20)], [(0, 5, 0)], now_ms) == [[5], []]
+  expect pickups_after(edit memory, [car_at(0), car_at(6)], [(0, 5, 0)], now_ms)
     == if now_ms == overdue_ms { [[5], [5]] } else { [[], [5]] }
 
   // The promise ends when the passenger has left the landing.
-  _ = pickups_after(edit promises, [car_at(0), car_at(6)], [], now_ms)
-  expect promises.is_empty()
+  _ = pickups_after(edit memory, [car_at(0), car_at(6)], [], now_ms)
+  expect memory.promises == Promises.new()
 }
 
 test "an overdue call whose car is held gets one more, and only one" {
-  var promises: Promises = Map(), cars = [car_at(4), car_at(20), car_at(15)]
+  var memory = Memory.new(), cars = [car_at(4), car_at(20), car_at(15)]
   expect cars[0].answer(:up)
-  expect pickups_after(edit promises, cars, [(0, 5, 9)], overdue_ms) == [[5], [], []]
+  expect pickups_after(edit memory, cars, [(0, 5, 9)], overdue_ms) == [[5], [], []]
   expect cars[0].hold_doors(0)
   for _ in 0..2 {
-    expect pickups_after(edit promises, cars, [(0, 5, 9)], overdue_ms) == [[5], [], [5]]
+    expect pickups_after(edit memory, cars, [(0, 5, 9)], overdue_ms) == [[5], [], [5]]
   }
 
   // Once its doors have shut, a car is trusted again.
@@ -74,11 +74,11 @@ test "an overdue call whose car is held gets one more, and only one" {
 }
 
 test "a car opens for a call where it stands, and sets off for one elsewhere" {
-  var cars = [car_at(0), car_at(9)], promises: Promises = Map()
+  var cars = [car_at(0), car_at(9)], memory = Memory.new()
   _ = dispatch(
     edit cars,
     landings_with(cars, [(0, 0, 3), (0, 7, 0)]).calls,
-    edit promises,
+    edit memory,
     Parking(cars),
     0,
   )

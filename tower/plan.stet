@@ -49,6 +49,18 @@ pub fn Plan.new(car: Car) -> Plan {
   plan
 }
 
+// The cheapest offer of the cars in `among`. A tie goes to the one with the lowest number.
+pub fn best_offer(cars: [Car], plans: [Plan], among: [Size], pickup: Pickup) -> (Size, Offer)? {
+  var best: (Size, Offer)? = none
+  for index in among {
+    offer = plans[index].offer(cars[index], pickup) else continue
+    if best is some((_, rival)) and rival.cost_ms <= offer.cost_ms { continue }
+    best = (index, offer)
+  }
+
+  best
+}
+
 // Fits the pickup into the first sweep that passes it with room to spare, if any does.
 pub fn Plan.offer(self, car: Car, pickup: Pickup) -> Offer? {
   if @key_visit(car) is some(key) { return @offer_with_key(key, car, pickup) }
