@@ -58,8 +58,10 @@ pub fn draft_plans(cars: [Car], calls: [Call], memory: Memory, now_ms: Int) -> L
 fn make_visit(edit car: Car, plan: Plan, visit: Visit) {
   if not car.is_standing_at(visit.floor) {
     steer(edit car, plan, visit.floor)
-  } else if visit.pickup is some(pickup) {
-    if not car.answer(pickup.direction) { panic("a plan only has calls that its car can answer") }
+  } else if visit.purpose is :pick_up(booking) {
+    if not car.answer(booking.pickup.direction) {
+      panic("a plan only has calls that its car can answer")
+    }
   }
 }
 

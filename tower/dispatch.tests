@@ -14,7 +14,11 @@ fn pickups_after(
   now_ms: Int,
 ) -> List<List<Size>> {
   plans = assign_calls(cars, landings_with(cars, trips).calls, edit memory, now_ms)
-  plans.map(plan => plan.visits.filter_map(visit => visit.pickup?.floor.number))
+  plans.map(
+    plan => plan.visits
+      .filter(visit => visit.purpose is :pick_up(_))
+      .map(visit => visit.floor.number)
+  )
 }
 
 test "a call goes to the car that will get there first, which may not be the nearest" {

@@ -19,15 +19,18 @@ const setback_ms = 60_000
 // The people at a landing that no other car is going to take.
 pub data Pickup { floor: Floor, direction: Direction, people: Size, is_overdue: Bool }
 
-pub data Visit {
-  sweep: Int,
-  floor: Floor,
-  pickup: Pickup? = none,
-  hold_ms: Delay? = none,  // For a porter's key. With neither, the visit is to let a rider out.
-  promised: Int = 0,       // The places that the pickup was given when it was added.
-  places: Int = 0,         // The places that it gets as the plan now stands.
-  eta_ms: Int = 0,         // From now until the first of its people can step through the doors.
+// A pickup that's in a plan.
+pub data Booking {
+  pickup: Pickup,
+  promised: Int = 0,  // The places that it was given when it was added.
+  places: Int = 0,    // The places that it gets as the plan now stands.
+  eta_ms: Int = 0,    // From now until the first of its people can step through the doors.
 }
+
+// A car stops to let one rider out, to pick people up, or to be held for a porter's key.
+pub type Purpose = let_out | pick_up(Booking) | key(Delay)
+
+pub data Visit { sweep: Int, floor: Floor, purpose: Purpose }
 
 pub type Plan { pub readonly nearest_stop: Floor, pub readonly visits: List<Visit> }
 
@@ -38,11 +41,11 @@ pub data Offer { plan: Plan, places: Size, cost_ms: Int }
 // A plan that only delivers the car's riders, and goes where it's being fetched. The car can't turn
 // back with riders or pass their floors, so some of them may come before the key.
 pub fn Plan.new(car: Car) -> Plan {
-  visits = car.riders.map(rider => Visit { sweep: 0, floor: rider.floor })
+  visits = car.riders.map(rider => Visit { sweep: 0, floor: rider.floor, purpose: :let_out })
   var plan = Plan { nearest_stop: car.nearest_stop(), visits }
   if car.key is some(key) {
     sweep = if plan.lies_ahead(car, key.floor) { 0 } else { 1 }
-    plan.visits.insert(0, Visit { sweep, floor: key.floor, hold_ms: key.hold_ms })
+    plan.visits.insert(0, Visit { sweep, floor: key.floor, purpose: :key(key.hold_ms) })
   }
 
   plan.visits.sort_by(visit => visit.position(car))
@@ -79,7 +82,7 @@ pub fn Plan.offer_on_the_way(self, car: Car, pickup: Pickup) -> Offer? {
 pub fn Plan.can_open_in(self, sweep: Int, car: Car, floor: Floor) -> Bool {
   if sweep == 0 and not @can_open_on_the_way(car, floor) { return false }
   key = @key_visit(car) else return true
-  if Visit { sweep, floor }.position(car) >= key.position(car) { return true }
+  if position_of(sweep, floor, car) >= key.position(car) { return true }
   if floor != car.stop { return false }
   if sweep == 0 { return car.is_loading() or car.is_finishing_stop() }
   sweep == 1 and @turns_at_its_stop(car)
@@ -87,7 +90,7 @@ pub fn Plan.can_open_in(self, sweep: Int, car: Car, floor: Floor) -> Bool {
 
 pub fn Plan.key_visit(self, car: Car) -> Visit? {
   if car.key is none { return none }
-  @visits.first_where(visit => visit.hold_ms is not none)
+  @visits.first_where(visit => visit.purpose is :key(_))
 }
 
 fn Plan.can_open_on_the_way(self, car: Car, floor: Floor) -> Bool {
@@ -95,17 +98,17 @@ fn Plan.can_open_on_the_way(self, car: Car, floor: Floor) -> Bool {
 }
 
 pub fn Plan.picks_up(self, floor: Floor, direction: Direction) -> Bool {
-  @visits.any(visit => visit.picks_up(floor, direction))
+  @visits.any(visit => visit.booking_for(floor, direction) is not none)
 }
 
 // Whether that's the first thing that the car does, apart from letting riders out.
 pub fn Plan.first_picks_up(self, floor: Floor, direction: Direction) -> Bool {
-  @visits.first_where(visit => not visit.lets_out()) is some(first)
-    and first.picks_up(floor, direction)
+  @visits.first_where(visit => visit.purpose is not :let_out) is some(first)
+    and first.booking_for(floor, direction) is not none
 }
 
 pub fn Plan.places_for(self, floor: Floor, direction: Direction) -> Int {
-  @visits.sum(visit => if visit.picks_up(floor, direction) { visit.places } else { 0 })
+  @visits.sum(visit => visit.booking_for(floor, direction)?.places else 0)
 }
 
 // Where the car has to go to get to `floor`. If it's too late to brake, it stops beyond it first.
@@ -120,8 +123,12 @@ pub fn Plan.places_to_keep(self, car: Car) -> Size {
   var needed = 0, most = 0
   for visit in @visits {
     if visit.sweep != sweep or visit.floor == car.stop { continue }
-    if visit.lets_out() { needed -= 1 }
-    if visit.is_overdue() { needed += visit.promised }
+    match visit.purpose {
+      :let_out => needed -= 1
+      :pick_up(booking) if booking.pickup.is_overdue => needed += booking.promised
+      :pick_up(_) | :key(_) => {}
+    }
+
     most = max(most, needed)
   }
 
@@ -134,10 +141,10 @@ fn Plan.lies_ahead(self, car: Car, floor: Floor) -> Bool {
 
 // Whether the car is finishing a stop where, but for its key, it would be free to turn around.
 fn Plan.turns_at_its_stop(self, car: Car) -> Bool {
-  turn = Visit { sweep: 1, floor: car.stop }.position(car)
+  turn = position_of(1, car.stop, car)
   car.is_finishing_stop() and @visits.all(visit => {
-    visit.hold_ms is not none
-      or (visit.lets_out() and visit.floor == car.stop)
+    visit.purpose is :key(_)
+      or (visit.purpose is :let_out and visit.floor == car.stop)
       or visit.position(car) >= turn
   })
 }
@@ -148,7 +155,7 @@ fn Plan.offer_with_key(self, key: Visit, car: Car, pickup: Pickup) -> Offer? {
   if key.sweep == 0 and is_turning and @turns_at_its_stop(car) {
     var plan = copy self
     for edit visit in plan.visits {
-      if not visit.lets_out() { visit.sweep += 2 }
+      if visit.purpose is not :let_out { visit.sweep += 2 }
     }
 
     return plan.offer_in_sweep(car, pickup, 1)
@@ -164,7 +171,7 @@ fn Plan.offer_with_key(self, key: Visit, car: Car, pickup: Pickup) -> Offer? {
 }
 
 fn Plan.offer_in_sweep(self, car: Car, pickup: Pickup, sweep: Int) -> Offer? {
-  added = Visit { sweep, floor: pickup.floor, pickup }
+  added = Visit { sweep, floor: pickup.floor, purpose: :pick_up(Booking { pickup }) }
   at = @visits.partition_point(visit => visit.position(car) <= added.position(car))
 
   // This is the dispatcher's hottest code, so the copy is made with room for one more.
@@ -174,12 +181,11 @@ fn Plan.offer_in_sweep(self, car: Car, pickup: Pickup, sweep: Int) -> Offer? {
   plan.visits.insert(at, added)
   plan.forecast(car)
 
-  places = plan.visits[at].places
-  if places == 0 or plan.visits.any(visit => visit.is_short() and visit.is_overdue()) {
-    return none
-  }
+  :pick_up(booking) = edit plan.visits[at].purpose else panic("the pickup was just put there")
+  places = booking.places
+  booking.promised = places
+  if places == 0 or plan.visits.any(visit => visit.fails_overdue_call()) { return none }
 
-  plan.visits[at].promised = places
   cost_ms = plan.cost_ms() - @cost_ms()
   Offer { plan, places, cost_ms }
 }
@@ -200,17 +206,20 @@ fn Plan.forecast(edit self, car: Car) {
 
     sweep = visit.sweep
     run.go_to(car, visit.floor)
-    if visit.pickup is not none { run.wait_to_board() }
-    visit.eta_ms = run.clear_ms
-    if visit.pickup is some(pickup) {
-      visit.places = min(pickup.people, visit.max_load(car) - riders - picked_up)
-      picked_up += visit.places
-      run.let_through(car, visit.places)
-    } else if visit.hold_ms is some(ms) {
-      run.hold(car, ms)
-    } else {
-      riders -= 1
-      run.let_through(car, 1)
+    match edit visit.purpose {
+      :let_out => {
+        riders -= 1
+        run.let_through(car, 1)
+      }
+      :pick_up(booking) => {
+        run.wait_to_board()
+        booking.eta_ms = run.clear_ms
+        room = max_load(car, sweep, booking.pickup.floor) - riders - picked_up
+        booking.places = min(booking.pickup.people, room)
+        picked_up += booking.places
+        run.let_through(car, booking.places)
+      }
+      :key(hold_ms) => run.hold(car, hold_ms)
     }
   }
 }
@@ -219,27 +228,31 @@ fn direction_of(sweep: Int, car: Car) -> Direction {
   if sweep % 2 == 1 { car.heading.opposite() } else { car.heading }
 }
 
-// Visits are made in the order of this key.
-fn Visit.position(self, car: Car) -> (Int, Int) {
-  (@sweep, direction_of(@sweep, car).distance(0, @floor.height))
+// Visits are made in the order of their positions.
+fn position_of(sweep: Int, floor: Floor, car: Car) -> (Int, Int) {
+  (sweep, direction_of(sweep, car).distance(0, floor.height))
 }
 
+fn Visit.position(self, car: Car) -> (Int, Int) { position_of(@sweep, @floor, car) }
+
 // Where a car is loading now, it won't fill the places that it's keeping.
-fn Visit.max_load(self, car: Car) -> Int {
-  is_under_way = @sweep == 0 and @floor == car.stop and car.is_loading()
+fn max_load(car: Car, sweep: Int, floor: Floor) -> Int {
+  is_under_way = sweep == 0 and floor == car.stop and car.is_loading()
   if is_under_way { car.capacity - car.kept_places } else { car.capacity }
 }
 
-fn Visit.picks_up(self, floor: Floor, direction: Direction) -> Bool {
-  @floor == floor and @pickup?.direction == direction
+fn Visit.booking_for(self, floor: Floor, direction: Direction) -> Booking? {
+  :pick_up(booking) = @purpose else return none
+  if @floor == floor and booking.pickup.direction == direction { booking } else { none }
 }
 
-fn Visit.lets_out(self) -> Bool { @pickup is none and @hold_ms is none }
-
-fn Visit.is_short(self) -> Bool { @places < @promised }
-
-fn Visit.is_overdue(self) -> Bool { @pickup is some(pickup) and pickup.is_overdue }
+fn Visit.fails_overdue_call(self) -> Bool {
+  @purpose is :pick_up(booking) and booking.is_short() and booking.pickup.is_overdue
+}
 
 fn Visit.cost_ms(self) -> Int {
-  if @pickup is none { 0 } else if @is_short() { @eta_ms + setback_ms } else { @eta_ms }
+  :pick_up(booking) = @purpose else return 0
+  if booking.is_short() { booking.eta_ms + setback_ms } else { booking.eta_ms }
 }
+
+fn Booking.is_short(self) -> Bool { @places < @promised }
