@@ -87,7 +87,7 @@ fn assign_calls(cars: [Car], calls: [Call], edit memory: Memory, now_ms: Int) ->
   reservations = Reservations(cars, calls, oldest_first, memory.holds)
   for turn, at in oldest_first {
     call = calls[at]
-    among = reservations.free_cars(call, turn)
+    among = if reservations.is_empty() { call.cars } else { reservations.free_cars(call, turn) }
     first_sent = take_best_offers(cars, edit plans, among, edit pickups[at])
     if call.told is none and pickups[at].is_overdue {
       if first_sent is some(index) { memory.promises.make(call, index) }

@@ -44,9 +44,10 @@ pub fn Reservations.new(
   reservations
 }
 
+pub fn Reservations.is_empty(self) -> Bool { @from_turn.is_empty() }
+
 // Those of a call's cars that it may choose on its turn.
 pub fn Reservations.free_cars(self, call: Call, turn: Size) -> List<Size> {
-  if @from_turn.is_empty() { return call.cars }
   call.cars.filter(index => not (@from_turn.get(index) is some(first) and first <= turn))
 }
 
@@ -56,7 +57,9 @@ fn Reservations.add_for_holds(edit self, calls: [Call], oldest_first: [Size], ho
   for turn, at in oldest_first {
     told = calls[at].told else continue
     held = holds.cars_for.get(calls[at].first_passenger()) else continue
-    if held.size >= holds_before_reserving { @reserve(held + [told], turn + 1) }
+    if held.size < holds_before_reserving { continue }
+    @reserve(held, turn + 1)
+    @reserve([told], turn + 1)
   }
 }
 
