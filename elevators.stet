@@ -118,7 +118,7 @@ pub type Tower {
   // Only `fetch_car` gives a car a key, and only a tick uses one up or runs down its time.
   claim every method except [fetch_car, advance_to, tick, move_car] {
     every i, was in old @cars {
-      @cars[i].key == was.key and @cars[i].key_left_ms == was.key_left_ms
+      @cars[i].key == was.key and @cars[i].key_left_ms() == was.key_left_ms()
     }
   }
   claim every method except [fetch_car] {
@@ -274,7 +274,9 @@ export fn Tower.fetch_car(edit self, car: Int, floor: Int, ms: Int) fails Refusa
     if was.is_standing_at(key.floor) {
       @cars[car].has_begun_hold(key, was)
     } else {
-      @cars[car].key == key and @cars[car].is_held == was.is_held and @cars[car].doors == was.doors
+      @cars[car].key == key
+        and @cars[car].is_held() == was.is_held()
+        and @cars[car].doors == was.doors
     }
   }
 
@@ -485,7 +487,7 @@ fn Tower.let_one_in(edit self, index: Size) {
   }
 
   claim @passengers == old @passengers or @cars[index].doors.state is :open
-  claim @passengers == old @passengers or (old @cars)[index].key_left_ms <= 30_000
+  claim @passengers == old @passengers or (old @cars)[index].key_left_ms() <= 30_000
   claim every i, car in @cars { car.drive == (old @cars)[i].drive }
   claim every i, car in @cars { car.has_same_key_and_hold((old @cars)[i]) }
 
@@ -617,7 +619,7 @@ fn Tower.tell_one_again(edit self, waiter: Waiter, is_setback: Bool) {
     leg = @passengers[waiter.passenger].current_leg()
     if leg.told_car is some(car)
         and has_way_out(@cars, leg.from, leg.to, @clock_ms - leg.waiting_since_ms) {
-      not @cars[car].is_held
+      not @cars[car].is_held()
     }
   }
 

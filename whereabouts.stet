@@ -129,9 +129,9 @@ spec fn is_going_their_way(car: Car, leg: Leg) -> Bool {
 // Whether they have waited 60 s, car `before` is held, and the one that they're now told isn't.
 spec fn escapes_hold(cars: [Car], before: Size, leg: Leg, now_ms: Int) -> Bool {
   now_ms - leg.waiting_since_ms >= 60_000
-    and cars.get(before)?.is_held == true
+    and cars.get(before)?.is_held() == true
     and leg.told_car is some(after)
-    and cars.get(after)?.is_held == false
+    and cars.get(after)?.is_held() == false
 }
 
 // Whether they have waited 60 s, and car `before` was given a key just before this tick, and so

@@ -14,6 +14,17 @@ pub data Key { floor: Floor, hold_ms: Delay }
 // Nobody steps into a car until no more than this is left of a key's hold.
 pub const boarding_window_ms = 30_000
 
+// Who is holding a car's doors. If any of the holds was a key's, this has what's left of its time.
+pub type Hold = by_hand | by_key(Delay)
+
+// What is only so until the car's doors shut.
+pub data Opening {
+  is_answering: Bool = false,  // Whether they're open for people to get in.
+  kept_places: Size = 0,       // Room that nobody at this stop may have.
+  hold: Hold? = none,          // It stays when its time is up.
+  was_fetched: Bool = false,   // Whether the car was fetched to another floor while they were open.
+}
+
 pub type Car {
   pub readonly capacity: Size,
   pub readonly floors: List<Floor>,  // The ones that it serves, from the bottom up.
@@ -22,15 +33,10 @@ pub type Car {
   pub readonly stop: Floor,  // Where it's going, or else where it's standing.
   pub readonly heading: Direction = :up,
   pub readonly riders: List<Rider> = [],
-  pub readonly kept_places: Size = 0,  // Room that nobody at this stop may have.
-  pub readonly is_held: Bool = false,  // From when someone holds the doors until they shut.
-  pub readonly is_held_by_key: Bool = false,  // The same, if one of those holds is a key's.
-  pub readonly key_left_ms: Delay = 0,  // How much longer a key is holding them.
-  pub readonly key: Key? = none,  // From when it's fetched until that hold begins.
-  pub readonly fetched_ms: Int? = none,  // When it was last given a key.
-  was_fetched_while_open: Bool = false,  // It lasts until the doors shut.
-  is_answering: Bool = false,  // Whether the doors are open for people to get in.
-  openings: Size = 0,  // How often the doors have opened at this stop with riders aboard.
+  pub readonly opening: Opening = Opening {},  // It's cleared when the doors shut.
+  pub readonly key: Key? = none,  // It's cleared when its hold begins.
+  pub readonly fetched_ms: Int? = none,  // When it was last given a key. It's never cleared.
+  times_opened: Size = 0,  // With riders aboard. It's cleared when the car leaves this stop.
 }
   // **Capacity.**
   claim @riders.size <= @capacity
@@ -48,15 +54,15 @@ pub type Car {
       and every rider in @riders { @stop.height >= rider.floor.height }
   }
   claim every rider in @riders { @floors.has(rider.floor) }
-  claim not (@is_held and @doors.are_closed())
+  claim not (@is_held() and @doors.are_closed())
   // **Keys.** The doors never open on a key's floor without its hold beginning.
   claim if @key is some(key) {
     @floors.has(key.floor) and (@doors.are_closed() or @stop != key.floor)
   }
   // **Deliveries.** Nobody steps in while more than 30 s of a key's hold remain.
-  claim @key_left_ms <= @doors.held_ms
+  claim @key_left_ms() <= @doors.held_ms
   claim every method {
-    old @key_left_ms <= 30_000 or every rider in @riders { (old @riders).has(rider) }
+    old @key_left_ms() <= 30_000 or every rider in @riders { (old @riders).has(rider) }
   }
   claim every method { @is_built_like(old self) }
   // The same rules as a rider would feel them, across any one change to the car.
@@ -85,18 +91,18 @@ pub spec fn Car.is_built_like(self, other: Car) -> Bool {
 // hold that `was` under.
 pub spec fn Car.has_begun_hold(self, key: Key, was: Car) -> Bool {
   @key is none
-    and @is_held
+    and @is_held()
     and @drive.height == key.floor.height
     and @doors.state is :opening | :open
     and @doors.held_ms == max(key.hold_ms, was.doors.held_ms)
-    and @key_left_ms == max(key.hold_ms, was.key_left_ms)
+    and @key_left_ms() == max(key.hold_ms, was.key_left_ms())
 }
 
 pub spec fn Car.has_same_key_and_hold(self, was: Car) -> Bool {
   @key == was.key
-    and @is_held == was.is_held
+    and @is_held() == was.is_held()
     and @doors.held_ms == was.doors.held_ms
-    and @key_left_ms == was.key_left_ms
+    and @key_left_ms() == was.key_left_ms()
 }
 
 // In a tick, a key begins its hold if the car is standing at its floor, and otherwise stays as it
@@ -104,9 +110,9 @@ pub spec fn Car.has_same_key_and_hold(self, was: Car) -> Bool {
 pub spec fn Car.follows_key_and_hold(self, was: Car) -> Bool {
   if was.key is some(key) and @is_standing_at(key.floor) { return @has_begun_hold(key, was) }
   @key == was.key
-    and @is_held == (was.is_held and not @doors.are_closed())
+    and @is_held() == (was.is_held() and not @doors.are_closed())
     and @doors.held_ms == max(was.doors.held_ms - units.tick_ms, 0)
-    and @key_left_ms == max(was.key_left_ms - units.tick_ms, 0)
+    and @key_left_ms() == max(was.key_left_ms() - units.tick_ms, 0)
 }
 
 // The car starts at its lowest floor.
@@ -138,6 +144,15 @@ pub fn Car.is_parked(self) -> Bool {
 
 pub fn Car.is_standing_at(self, floor: Floor) -> Bool { @stop == floor and @drive.is_at_rest() }
 
+pub fn Car.is_held(self) -> Bool { @opening.hold is not none }
+
+pub fn Car.is_held_by_key(self) -> Bool { @opening.hold is some(:by_key(_)) }
+
+// How much longer a key is holding the doors.
+pub fn Car.key_left_ms(self) -> Delay {
+  if @opening.hold is some(:by_key(left_ms)) { left_ms } else { 0 }
+}
+
 pub fn Car.was_fetched_since(self, time_ms: Int) -> Bool {
   @fetched_ms is some(latest_ms) and latest_ms >= time_ms
 }
@@ -162,10 +177,10 @@ pub fn Car.last_floor(self, direction: Direction) -> Floor {
 
 // Whether the car's doors are open, or opening, for people who are going its way. That's only so
 // once the dispatcher has had it answer, since its room may be promised to people further on.
-pub fn Car.is_loading(self) -> Bool { @is_answering and @doors.state is :opening | :open }
+pub fn Car.is_loading(self) -> Bool { @opening.is_answering and @doors.state is :opening | :open }
 
 // How much longer a key's hold keeps people from stepping in.
-pub fn Car.barred_ms(self) -> Int { max(@key_left_ms - boarding_window_ms, 0) }
+pub fn Car.barred_ms(self) -> Int { max(@key_left_ms() - boarding_window_ms, 0) }
 
 pub fn Car.is_barred(self) -> Bool { @barred_ms() > 0 }
 
@@ -176,13 +191,13 @@ pub fn Car.is_open_midway(self) -> Bool {
 
 // Whether the car is being fetched from a stop that it's still making, and may take calls there.
 pub fn Car.is_finishing_stop(self) -> Bool {
-  @key is not none and @was_fetched_while_open and @may_open_again()
+  @key is not none and @opening.was_fetched and @may_open_again()
 }
 
 // Doors open a second time for latecomers, but not a third, or a trickle of them could keep the
 // riders from ever leaving. A car that's being fetched doesn't open for them at all.
 pub fn Car.may_open_again(self) -> Bool {
-  @doors.state is :opening | :open or (@key is none and (@riders.is_empty() or @openings < 2))
+  @doors.state is :opening | :open or (@key is none and (@riders.is_empty() or @times_opened < 2))
 }
 
 // Makes `floor` the car's next stop, or returns false and changes nothing.
@@ -212,7 +227,7 @@ pub fn Car.accept_stop(edit self, floor: Floor) -> Bool {
   if @riders.any(rider => heading.distance(floor.height, rider.floor.height) < 0) { return false }
   if not @drive.aim_at(floor.height) { return false }
 
-  if floor != @stop { @openings = 0 }
+  if floor != @stop { @times_opened = 0 }
   @stop = floor
   @heading = heading
   true
@@ -224,22 +239,22 @@ pub fn Car.answer(edit self, direction: Direction) -> Bool {
   if direction != @heading and not @riders.is_empty() { return false }
 
   @heading = direction
-  @is_answering = true
+  @opening.is_answering = true
   @open_doors()
   true
 }
 
 // Saves room for people further on, until the doors have shut.
-pub fn Car.keep_places(edit self, count: Size) { @kept_places = count }
+pub fn Car.keep_places(edit self, count: Size) { @opening.kept_places = count }
 
 fn Car.open_doors(edit self) {
   require @drive.is_at_rest()
   proved require @key?.floor != @stop
 
   if @riders.is_empty() {
-    @openings = 1
+    @times_opened = 1
   } else if @doors.state is :closed | :closing {
-    @openings += 1
+    @times_opened += 1
   }
 
   @doors.open()
@@ -249,7 +264,7 @@ fn Car.open_doors(edit self) {
 pub fn Car.hold_doors(edit self, ms: Delay) -> Bool {
   if @doors.are_closed() { return false }
   @doors.hold(ms)
-  @is_held = true
+  if @opening.hold is none { @opening.hold = :by_hand }
   true
 }
 
@@ -263,7 +278,7 @@ pub fn Car.fetch(edit self, key: Key, now_ms: Int) {
     @hold_for(key)
   } else {
     @key = key
-    @was_fetched_while_open = not @doors.are_closed()
+    @opening.was_fetched = not @doors.are_closed()
   }
 }
 
@@ -273,8 +288,7 @@ fn Car.hold_for(edit self, key: Key) {
   @key = none
   if @doors.are_closed() { @open_doors() }
   if not @hold_doors(key.hold_ms) { panic("doors that are opening can be held") }
-  @is_held_by_key = true
-  @key_left_ms = max(@key_left_ms, key.hold_ms)
+  @opening.hold = :by_key(max(@key_left_ms(), key.hold_ms))
 }
 
 // Lets out one rider whose floor this is, if there's one and the doorway is clear.
@@ -299,7 +313,7 @@ pub fn Car.is_ready_to_board(self) -> Bool {
   @doors.are_clear()
     and @is_loading()
     and not @is_barred()
-    and @riders.size + @kept_places < @capacity
+    and @riders.size + @opening.kept_places < @capacity
     and not @has_rider_for_stop()
 }
 
@@ -321,13 +335,10 @@ pub fn Car.tick(edit self) {
 
   if not @doors.are_closed() {
     @doors.tick()
-    @key_left_ms = doors.count_down(@key_left_ms)
     if @doors.are_closed() {
-      @is_answering = false
-      @is_held = false
-      @is_held_by_key = false
-      @was_fetched_while_open = false
-      @kept_places = 0
+      @opening = Opening {}
+    } else if @opening.hold is some(:by_key(left_ms)) {
+      @opening.hold = :by_key(doors.count_down(left_ms))
     }
 
     return

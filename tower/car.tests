@@ -69,7 +69,7 @@ test "a car stops loading at the places that it keeps, and forgets them as its d
   while not car.doors.are_clear() { car.tick() }
   expect not car.let_in(rider_for(5))
   while not car.doors.are_closed() { car.tick() }
-  expect car.kept_places == 0
+  expect car.opening.kept_places == 0
 }
 
 fn ms_until_shut(edit car: Car) -> Int {
@@ -89,14 +89,14 @@ test "a fetched car is held once, from when it comes to rest at the key's floor"
   for number in [5, 3] {
     expect car.accept_stop(floor(number))
     while not car.drive.is_at_rest() {
-      expect car.key == key and not car.is_held and car.doors.are_closed()
+      expect car.key == key and not car.is_held() and car.doors.are_closed()
       car.tick()
     }
   }
 
-  expect car.key is none and car.is_held and ms_until_shut(edit car) == 32_000
+  expect car.key is none and car.is_held() and ms_until_shut(edit car) == 32_000
   car.tick()
-  expect car.doors.are_closed() and not car.is_held
+  expect car.doors.are_closed() and not car.is_held()
 }
 
 test "a car that's standing there is held at once, whatever its doors are doing" {
@@ -106,7 +106,7 @@ test "a car that's standing there is held at once, whatever its doors are doing"
   while car.doors.state != state { car.tick() }
 
   car.fetch(Key { floor: floor(2), hold_ms: 30_000 }, 0)
-  expect car.key is none and car.is_held and ms_until_shut(edit car) == 32_000
+  expect car.key is none and car.is_held() and ms_until_shut(edit car) == 32_000
 }
 
 test "a key doesn't shorten a hold" {

@@ -34,7 +34,7 @@ pub fn dispatch(
     edit car = cars[index]
     if plan.visits.first() is some(next) {
       make_visit(edit car, plan, next)
-    } else if not car.is_held {
+    } else if not car.is_held() {
       idle.push(Spot { car: index, floor: plan.nearest_stop })
     }
 

@@ -29,7 +29,10 @@ pub fn forecast(car: Car, take lines: List<Line>) -> Forecast {
 
       tour.go_as_far_as(line.floor, direction)
       is_under_way = sweep == 0 and line.floor == car.stop
-      tour.load(edit line, if is_under_way { car.capacity - car.kept_places } else { car.capacity })
+      tour.load(
+        edit line,
+        if is_under_way { car.capacity - car.opening.kept_places } else { car.capacity },
+      )
     }
 
     tour.go_as_far_as(car.last_floor(direction), direction)

@@ -26,11 +26,13 @@ pub fn choose_car(
   now_ms: Int,
 ) -> Size {
   claim result < cars.size and landings.links(cars[result], from, waiter.to)
-  claim if has_way_out(cars, from, waiter.to, now_ms - waiter.since_ms) { not cars[result].is_held }
+  claim if has_way_out(cars, from, waiter.to, now_ms - waiter.since_ms) {
+    not cars[result].is_held()
+  }
 
   var suitable = landings.cars_linking(cars, from, waiter.to)
   if can_avoid_holds(cars, from, waiter, now_ms) {
-    suitable.retain(index => not cars[index].is_held)
+    suitable.retain(index => not cars[index].is_held())
   }
 
   crowds = calls.filter_map(call => crowd_at_buttons(cars, plans, call))
@@ -72,7 +74,7 @@ pub fn to_tell_again(
     } else if cars[index].fetched_ms == now_ms {
       waiters = let_down(call, cars, room_for(call, cars[index], plans[index]), now_ms)
       found.append(with_setbacks(waiters, cars, call.floor, cars[index].capacity))
-    } else if cars[index].is_held {
+    } else if cars[index].is_held() {
       waiters = stranded(call, cars, room_for(call, cars[index], plans[index]), now_ms)
       found.append(with_setbacks(waiters, cars, call.floor, cars[index].capacity))
     }
@@ -110,14 +112,14 @@ pub spec fn has_reason(
       and index < cars.size
       and ((full_cars.has(index) and call.is_met_by(index, cars[index]))
         or (cars[index].fetched_ms == now_ms and now_ms - waiter.since_ms >= 60_000)
-        or (cars[index].is_held
+        or (cars[index].is_held()
           and has_way_out(cars, call.floor, waiter.to, now_ms - waiter.since_ms)))
   }
 }
 
 // Whether someone has waited too long to rely on a held car, and there's another.
 pub spec fn has_way_out(cars: [Car], from: Floor, to: Floor, wait_ms: Int) -> Bool {
-  wait_ms >= 60_000 and any car in cars { not car.is_held and landings.links(car, from, to) }
+  wait_ms >= 60_000 and any car in cars { not car.is_held() and landings.links(car, from, to) }
 }
 
 // Those in the queue for a car that has just been fetched who are overdue, and have a choice of
@@ -145,7 +147,7 @@ fn stranded(call: Call, cars: [Car], room: Int, now_ms: Int) -> List<Waiter> {
   }
 
   // This runs on every tick of a hold, so a long queue isn't gone through in vain.
-  if not cars.any(car => not car.is_held and car.serves(call.floor)) { return [] }
+  if not cars.any(car => not car.is_held() and car.serves(call.floor)) { return [] }
 
   var found = List<Waiter>()
   for place, waiter in call.queue {
@@ -159,7 +161,7 @@ fn can_avoid_holds(cars: [Car], from: Floor, waiter: Waiter, now_ms: Int) -> Boo
   claim result == has_way_out(cars, from, waiter.to, now_ms - waiter.since_ms)
 
   now_ms - waiter.since_ms >= overdue_ms
-    and cars.any(car => not car.is_held and car.serves(from) and car.serves(waiter.to))
+    and cars.any(car => not car.is_held() and car.serves(from) and car.serves(waiter.to))
 }
 
 // How many of the call's people a car is taking in, once its riders for that floor are out. If that
@@ -175,7 +177,7 @@ fn room_for(call: Call, car: Car, plan: Plan) -> Int {
   }
 
   if car.stop != call.floor or not is_going_their_way { return 0 }
-  car.capacity - staying - car.kept_places
+  car.capacity - staying - car.opening.kept_places
 }
 
 fn added_ms(

@@ -238,7 +238,7 @@ fn Visit.position(self, car: Car) -> (Int, Int) { position_of(@sweep, @floor, ca
 // Where a car is loading now, it won't fill the places that it's keeping.
 fn max_load(car: Car, sweep: Int, floor: Floor) -> Int {
   is_under_way = sweep == 0 and floor == car.stop and car.is_loading()
-  if is_under_way { car.capacity - car.kept_places } else { car.capacity }
+  if is_under_way { car.capacity - car.opening.kept_places } else { car.capacity }
 }
 
 fn Visit.booking_for(self, floor: Floor, direction: Direction) -> Booking? {

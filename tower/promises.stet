@@ -42,13 +42,13 @@ pub fn Promises.send_cars(edit self, cars: [Car], edit plans: [Plan], call: Call
 // is never relied on again.
 fn needs_backup(cars: [Car], promised: [Size], since_ms: Int) -> Bool {
   wary_ms = since_ms + 2 * overdue_ms
-  promised.all(index => cars[index].is_held or cars[index].was_fetched_since(wary_ms))
-    or cars[promised[promised.size - 1]].is_held_by_key
+  promised.all(index => cars[index].is_held() or cars[index].was_fetched_since(wary_ms))
+    or cars[promised[promised.size - 1]].is_held_by_key()
 }
 
 // The backup is a car that's coming anyway, if there's one.
 fn find_backup(cars: [Car], plans: [Plan], among: [Size], pickup: Pickup) -> Size? {
-  free = among.filter(index => not cars[index].is_held)
+  free = among.filter(index => not cars[index].is_held())
   free.first_where(index => plans[index].picks_up(pickup.floor, pickup.direction))
     else best_offer(cars, plans, free, pickup).map(((index, _)) => index)
 }

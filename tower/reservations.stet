@@ -21,7 +21,7 @@ pub fn HoldLog.update(edit self, cars: [Car], calls: [Call], now_ms: Int) {
   @cars_for.retain((passenger, _) => calls.any(call => call.first_passenger() == passenger))
   for call in calls {
     index = call.told else continue
-    if not cars[index].is_held or now_ms - call.since_ms() < overdue_ms { continue }
+    if not cars[index].is_held() or now_ms - call.since_ms() < overdue_ms { continue }
     edit held = @cars_for.get_or_insert(call.first_passenger(), [])
     if held.last() != index { held.push(index) }
   }
