@@ -12,11 +12,12 @@ import ./tower/car { Car, Key, Rider }
 import ./tower/dispatch { Memory, dispatch, draft_plans }
 import ./tower/floor { Floor }
 import ./tower/landings { Call, Landings, Waiter }
-import ./tower/panels { choose_car, has_way_out, to_tell_again }
+import ./tower/panels { choose_car, has_way_out }
 import ./tower/parking { Parking }
 import ./tower/passenger { Leg, Passenger, keeps_record }
 import ./tower/plan { Plan }
 import ./tower/reports { CarView, Journey, Ride, journey_of, ride_of, view_of }
+import ./tower/retelling { to_tell_again }
 import ./tower/route { find_route }
 import ./tower/units { Delay, tick_ms }
 

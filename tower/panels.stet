@@ -1,5 +1,4 @@
-// Chooses the car that someone at a destination panel is told to take, and finds those who can't
-// be left to wait for one that's held or fetched.
+// Chooses the car that someone at a destination panel is told to take.
 
 import ./car { Car }
 import ./floor { Direction, Floor }
@@ -44,142 +43,25 @@ pub fn choose_car(
   best else panic("a route only has rides that some car can give")
 }
 
-// The time of the car's latest key, if this person holds that against it.
-fn key_to_avoid(car: Car, waiter: Waiter) -> Int? {
-  is_wary = waiter.setbacks >= setbacks_before_avoiding_keys
-  if is_wary and car.was_fetched_since(waiter.since_ms) { car.fetched_ms } else { none }
-}
-
-// Someone who has to be told a car afresh, and whether that counts as a setback for them.
-pub data Retelling { waiter: Waiter, is_setback: Bool }
-
-// Returns those who have to be told a car afresh, longest wait first. Either theirs is one of
-// `full_cars`, which have just shut their doors, or it's held, or it has just been fetched.
-pub fn to_tell_again(
-  cars: [Car],
-  plans: [Plan],
-  calls: [Call],
-  full_cars: [Size],
-  now_ms: Int,
-) -> List<Retelling> {
-  claim every one in result { has_reason(one.waiter, cars, calls, full_cars, now_ms) }
-
-  var found = List<Retelling>()
-  for call in calls {
-    invariant every one in found { has_reason(one.waiter, cars, calls, full_cars, now_ms) }
-
-    index = call.told else continue
-    if full_cars.has(index) and call.is_met_by(index, cars[index]) {
-      for waiter in call.queue { found.push(Retelling { waiter, is_setback: false }) }
-    } else if cars[index].fetched_ms == now_ms {
-      waiters = let_down(call, cars, room_for(call, cars[index], plans[index]), now_ms)
-      found.append(with_setbacks(waiters, cars, call.floor, cars[index].capacity))
-    } else if cars[index].is_held() {
-      waiters = stranded(call, cars, room_for(call, cars[index], plans[index]), now_ms)
-      found.append(with_setbacks(waiters, cars, call.floor, cars[index].capacity))
-    }
-  }
-
-  found.sorted_by(one => one.waiter.turn())
-}
-
-// Only the first carload count a setback, since the rest would have had to wait anyway. Otherwise a
-// whole crowd would shun a car for a few keys. People who can use different cars are counted apart,
-// as those ahead may never leave.
-fn with_setbacks(waiters: [Waiter], cars: [Car], from: Floor, carload: Size) -> List<Retelling> {
-  claim every one in result { waiters.has(one.waiter) }
-
-  var counts = Map<List<Size>, Int>(), found = List<Retelling>()
-  for waiter in waiters {
-    edit count = counts.get_or_insert(landings.cars_linking(cars, from, waiter.to), 0)
-    count += 1
-    found.push(Retelling { waiter, is_setback: count <= carload })
-  }
-
-  found
-}
-
-pub spec fn has_reason(
-  waiter: Waiter,
-  cars: [Car],
-  calls: [Call],
-  full_cars: [Size],
-  now_ms: Int,
-) -> Bool {
-  any call in calls {
-    call.queue.items().has(waiter)
-      and call.told is some(index)
-      and index < cars.size
-      and ((full_cars.has(index) and call.is_met_by(index, cars[index]))
-        or (cars[index].fetched_ms == now_ms and now_ms - waiter.since_ms >= 60_000)
-        or (cars[index].is_held()
-          and has_way_out(cars, call.floor, waiter.to, now_ms - waiter.since_ms)))
-  }
-}
-
 // Whether someone has waited too long to rely on a held car, and there's another.
 pub spec fn has_way_out(cars: [Car], from: Floor, to: Floor, wait_ms: Int) -> Bool {
   wait_ms >= 60_000 and any car in cars { not car.is_held() and landings.links(car, from, to) }
 }
 
-// Those in the queue for a car that has just been fetched who are overdue, and have a choice of
-// cars. The others may all be held, and this still counts as a setback. It's taking the first
-// `room`.
-fn let_down(call: Call, cars: [Car], room: Int, now_ms: Int) -> List<Waiter> {
-  claim every waiter in result {
-    call.queue.items().has(waiter) and now_ms - waiter.since_ms >= 60_000
-  }
-
-  var found = List<Waiter>()
-  for place, waiter in call.queue {
-    if place < room or now_ms - waiter.since_ms < overdue_ms { continue }
-    if landings.cars_linking(cars, call.floor, waiter.to).size > 1 { found.push(waiter) }
-  }
-
-  found
-}
-
-// Those in the queue for a held car who can't wait for it any longer. It's taking the first `room`.
-fn stranded(call: Call, cars: [Car], room: Int, now_ms: Int) -> List<Waiter> {
-  claim every waiter in result {
-    call.queue.items().has(waiter)
-      and has_way_out(cars, call.floor, waiter.to, now_ms - waiter.since_ms)
-  }
-
-  // This runs on every tick of a hold, so a long queue isn't gone through in vain.
-  if not cars.any(car => not car.is_held() and car.serves(call.floor)) { return [] }
-
-  var found = List<Waiter>()
-  for place, waiter in call.queue {
-    if place >= room and can_avoid_holds(cars, call.floor, waiter, now_ms) { found.push(waiter) }
-  }
-
-  found
-}
-
-fn can_avoid_holds(cars: [Car], from: Floor, waiter: Waiter, now_ms: Int) -> Bool {
+pub fn can_avoid_holds(cars: [Car], from: Floor, waiter: Waiter, now_ms: Int) -> Bool {
   claim result == has_way_out(cars, from, waiter.to, now_ms - waiter.since_ms)
 
   now_ms - waiter.since_ms >= overdue_ms
     and cars.any(car => not car.is_held() and car.serves(from) and car.serves(waiter.to))
 }
 
-// How many of the call's people a car is taking in, once its riders for that floor are out. If that
-// leaves it empty, it has no way of its own, and goes by its plan.
-fn room_for(call: Call, car: Car, plan: Plan) -> Int {
-  if car.doors.are_closed() or car.is_barred() { return 0 }
-
-  staying = car.riders.count(rider => rider.floor != car.stop)
-  is_going_their_way = if staying > 0 {
-    car.heading == call.direction
-  } else {
-    plan.first_picks_up(call.floor, call.direction)
-  }
-
-  if car.stop != call.floor or not is_going_their_way { return 0 }
-  car.capacity - staying - car.opening.kept_places
+// The time of the car's latest key, if this person holds that against it.
+fn key_to_avoid(car: Car, waiter: Waiter) -> Int? {
+  is_wary = waiter.setbacks >= setbacks_before_avoiding_keys
+  if is_wary and car.was_fetched_since(waiter.since_ms) { car.fetched_ms } else { none }
 }
 
+// How much longer everyone would spend waiting and riding if this person took car `index`.
 fn added_ms(
   index: Size,
   car: Car,

@@ -52,11 +52,3 @@ test "those that no plan has a place for are shared among their cars by size" {
   plans[0] = Plan(cars[0]).offer(cars[0], pickup)?.plan else panic("no offer")
   expect crowd_at_buttons(cars, plans, calls[0])?.shares == [2 + 10, 30, 0]
 }
-
-test "only the first carload of those who can use the same cars count a setback" {
-  cars = [car_at(0), car_serving([0, 1, 2])]
-  floors: List<Size> = [9, 8, 7, 1, 2, 1]
-  waiters = floors.map(to => Waiter { passenger: 0, since_ms: 0, to: floor(to) })
-  expect with_setbacks(waiters, cars, floor(0), 2).map(one => one.is_setback)
-    == [true, true, false, true, true, false]
-}

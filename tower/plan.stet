@@ -14,7 +14,7 @@ import ./units { Delay }
 pub const overdue_ms = 60_000
 
 // Roughly what it costs a call to lose its places, since it then needs another car.
-const setback_ms = 60_000
+const lost_places_ms = 60_000
 
 // The people at a landing that no other car is going to take.
 pub data Pickup { floor: Floor, direction: Direction, people: Size, is_overdue: Bool }
@@ -252,7 +252,7 @@ fn Visit.fails_overdue_call(self) -> Bool {
 
 fn Visit.cost_ms(self) -> Int {
   :pick_up(booking) = @purpose else return 0
-  if booking.is_short() { booking.eta_ms + setback_ms } else { booking.eta_ms }
+  if booking.is_short() { booking.eta_ms + lost_places_ms } else { booking.eta_ms }
 }
 
 fn Booking.is_short(self) -> Bool { @places < @promised }
