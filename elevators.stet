@@ -9,9 +9,10 @@ import ./tower/building {
   BadTower, CarSpec, are_at_heights, build_cars, build_floors, build_panels, is_built_as,
 }
 import ./tower/car { Car, Key, Rider }
-import ./tower/dispatch { Memory, dispatch, draft_plans }
+import ./tower/dispatch { Memory, dispatch }
 import ./tower/floor { Floor }
 import ./tower/landings { Call, Landings, Waiter }
+import ./tower/outlook { Outlook }
 import ./tower/panels { choose_car, has_way_out }
 import ./tower/parking { Parking }
 import ./tower/passenger { Leg, Passenger, keeps_record }
@@ -70,8 +71,7 @@ pub type Tower {
   transfer_ms: Delay,
   panel_floors: Set<Int>,
   parking: Parking,
-  plans: List<Plan>,  // From the latest dispatch, or drafted for a panel just before the next.
-  plans_miss_people: Bool = false,  // Whether anyone has come to buttons since they were made.
+  outlook: Outlook,
   passengers: List<Passenger> = [],
   arrivals: Heap<Arrival> = Heap(),
   landings: Landings = Landings.new(),
@@ -79,9 +79,6 @@ pub type Tower {
   clock_ms: Int = 0,
   delivered: Size = 0,
   needs_dispatch: Bool = false,
-  // Panels only notice a hold or a key on the next tick, as the dispatcher does. Otherwise it would
-  // matter whether someone who comes at that moment was added after it or ahead of time.
-  cars_before_holds: List<Car>? = none,
 }
   // The clock never passes someone who hasn't joined their queue.
   claim is_heap(@arrivals.items(), comes_first)
@@ -125,9 +122,7 @@ pub type Tower {
   claim every method except [fetch_car] {
     every i, was in old @cars { @cars[i].fetched_ms == was.fetched_ms }
   }
-  claim if @cars_before_holds is some(cars) {
-    cars.size == @cars.size and every i, car in cars { car.floors == @cars[i].floors }
-  }
+  claim @outlook.is_of(@cars)
   // **Capacity.** The riders that a car counts are the passengers who are reported to be in it.
   claim riders_match(@cars, @passengers)
   // Each car keeps the size, floors and motor that it was built with.
@@ -202,7 +197,7 @@ export fn Tower.with_panels(
     transfer_ms: walk_ms,
     panel_floors: build_panels(floors, panel_floors),
     parking: Parking(built),
-    plans: built.map(car => Plan(car)),
+    outlook: Outlook(built.map(car => Plan(car))),
   }
 }
 
@@ -297,9 +292,11 @@ export fn Tower.fetch_car(edit self, car: Int, floor: Int, ms: Int) fails Refusa
   @cars[car].fetch(Key { floor: wanted, hold_ms }, @clock_ms)
 }
 
-// This is called just before a hold or a key changes a car.
+// This is called just before a hold or a key changes a car. Panels only notice that at the next
+// tick's dispatch. Otherwise it would matter whether someone who comes at this moment was added
+// afterward or ahead of time.
 fn Tower.notice_on_next_tick(edit self) {
-  if @cars_before_holds is none and not @panel_floors.is_empty() { @cars_before_holds = @cars }
+  if not @panel_floors.is_empty() { @outlook.freeze_cars(@cars) }
   @needs_dispatch = true
 }
 
@@ -422,10 +419,9 @@ fn Tower.tick(edit self) {
     }
   }
 
-  @cars_before_holds = none
   if @needs_dispatch or @clock_ms % dispatch_period_ms == 0 {
-    @plans = dispatch(edit @cars, @landings.calls, edit @memory, @parking, @clock_ms)
-    @plans_miss_people = false
+    plans = dispatch(edit @cars, @landings.calls, edit @memory, @parking, @clock_ms)
+    @outlook = Outlook(plans)
     @needs_dispatch = false
   }
 
@@ -590,12 +586,8 @@ fn Tower.tell_again(edit self, full_cars: [Size]) {
   claim @cars == old @cars and @clock_ms == old @clock_ms
   claim are_told_with_reason(old @passengers, @passengers, @cars, full_cars, @clock_ms)
 
-  retellings = to_tell_again(@cars, @plans, @landings.calls, full_cars, @clock_ms)
-  if @plans_miss_people and not retellings.is_empty() {
-    @plans = draft_plans(@cars, @landings.calls, @memory, @clock_ms)
-    @plans_miss_people = false
-  }
-
+  retellings = to_tell_again(@cars, @outlook.plans, @landings.calls, full_cars, @clock_ms)
+  if not retellings.is_empty() { @update_outlook() }
   for retelling in retellings {
     invariant are_told_with_reason(old @passengers, @passengers, @cars, full_cars, @clock_ms)
 
@@ -633,8 +625,16 @@ fn Tower.tell_one_again(edit self, waiter: Waiter, is_setback: Bool) {
   }
 
   again = Waiter { ..waiter, setbacks: waiter.setbacks + Int(is_setback) }
-  car = choose_car(@cars, @plans, @landings.calls, leg.from, again, @clock_ms)
+  car = choose_car(@cars, @outlook.plans, @landings.calls, leg.from, again, @clock_ms)
   _ = join_queue(edit @landings, edit @passengers, @cars, again, car)
+  @needs_dispatch = true
+}
+
+// This is called before a panel chooses a car, so that it counts everyone at buttons. No car has
+// been told of a draft, so the next tick has to dispatch.
+fn Tower.update_outlook(edit self) {
+  if not @outlook.misses_people { return }
+  @outlook.redraft(@cars, @landings.calls, @memory, @clock_ms)
   @needs_dispatch = true
 }
 
@@ -674,16 +674,14 @@ fn Tower.set_clock(edit self, time_ms: Int) {
     @parking.record(leg.from, leg.to)
     waiter = Waiter { passenger, since_ms: leg.waiting_since_ms, to: leg.to }
     told: Size? = if @panel_floors.has(leg.from.number) {
-      cars = @cars_before_holds else @cars
-      if @plans_miss_people {
-        @plans = draft_plans(cars, @landings.calls, @memory, @clock_ms)
-        @plans_miss_people = false
+      if @outlook.misses_people {
+        @outlook.redraft(@cars, @landings.calls, @memory, @clock_ms)
         @needs_dispatch = true
       }
 
-      choose_car(cars, @plans, @landings.calls, leg.from, waiter, @clock_ms)
+      @outlook.car_for_newcomer(@cars, @landings.calls, leg.from, waiter, @clock_ms)
     } else {
-      @plans_miss_people = true
+      @outlook.note_arrival_at_buttons()
       none
     }
 
