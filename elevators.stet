@@ -80,9 +80,13 @@ pub type Tower {
   delivered: Size = 0,
   needs_dispatch: Bool = false,
 }
-  // The clock never passes someone who hasn't joined their queue.
+  // People join queues in the order that they come, and no method leaves the clock past someone who
+  // hasn't.
   claim is_heap(@arrivals.items(), comes_first)
-  claim every arrival in @arrivals.items() { @clock_ms <= arrival.time_ms }
+  claim every arrival in @arrivals.items() { @landings.all_came_by(arrival.time_ms) }
+  claim every method {
+    if (old self).has_passed_nobody() { @has_passed_nobody() }
+  }
   claim 0 <= @clock_ms and @clock_ms % tick_ms == 0
   // **Nobody is lost.** Each passenger is in one place, which is where their record says.
   claim nobody_is_lost(@arrivals.items(), @landings, @passengers)
@@ -220,7 +224,7 @@ export fn Tower.add_passenger(edit self, arrival_ms: Int, from: Int, to: Int) ->
   passenger = @passengers.size
   @passengers.push(Passenger(route, arrival_ms))
   @arrivals.push(Arrival { time_ms: arrival_ms, passenger }, comes_first)
-  @set_clock(@clock_ms)  // They may be due already.
+  @queue_newcomers()  // They may be due already.
   passenger
 }
 
@@ -382,21 +386,24 @@ fn Tower.check_time(self, time_ms: Int) fails Refusal {
 // Whether nothing will change until another passenger comes. That relies on parking, which goes by
 // the latest passengers and not by the clock.
 fn Tower.is_settled(self) -> Bool {
-  not @needs_dispatch and @landings.calls.is_empty() and @cars.all(car => car.is_parked())
+  not @needs_dispatch
+    and @landings.calls.is_empty()
+    and @next_due() is none
+    and @cars.all(car => car.is_parked())
 }
 
 fn Tower.skip_to_next_arrival(edit self, end_ms: Int) {
   proved require @clock_ms <= end_ms and end_ms % tick_ms == 0
-  proved require every car in @cars { car.drive.velocity == 0 }
+  proved require @next_due() is none and every car in @cars { car.drive.velocity == 0 }
   claim @cars == old @cars and @has_nobody_due()
 
-  time_ms = if @arrivals.peek() is some(next) {
+  @clock_ms = if @arrivals.peek() is some(next) {
     min(next.time_ms.round_up(tick_ms), end_ms)
   } else {
     end_ms
   }
 
-  @set_clock(time_ms)
+  @queue_newcomers()
 }
 
 fn Tower.tick(edit self) {
@@ -451,7 +458,8 @@ fn Tower.tick(edit self) {
   // This waits until every car has moved, so that they're all compared at the same moment.
   if not @panel_floors.is_empty() { @tell_again(full_cars) }
 
-  @set_clock(@clock_ms + tick_ms)
+  @clock_ms += tick_ms
+  @queue_newcomers()
 }
 
 fn Tower.let_one_out(edit self, index: Size) {
@@ -638,55 +646,62 @@ fn Tower.update_outlook(edit self) {
   @needs_dispatch = true
 }
 
-// Everyone who has come by this time joins a queue, and is told a car if it's at a panel.
-fn Tower.set_clock(edit self, time_ms: Int) {
-  proved require @clock_ms <= time_ms and time_ms % tick_ms == 0
-  claim @clock_ms == time_ms
+// Everyone who has come by now joins a queue.
+fn Tower.queue_newcomers(edit self) {
   claim @has_nobody_due()
 
-  @clock_ms = time_ms
-  while @arrivals.peek() is some(next) and next.time_ms <= @clock_ms {
-    invariant is_heap(@arrivals.items(), comes_first)
-    invariant every arrival in @arrivals.items() { is_on_the_way(arrival, @passengers) }
-    invariant queues_match(@landings.calls, @passengers, @clock_ms)
-    invariant @landings.lists_cars_of(@cars)
-    invariant marked_stand_first(@landings.calls, @passengers)
-    invariant nobody_is_lost(@arrivals.items(), @landings, @passengers)
-    invariant every arrival in @arrivals.items() { @landings.all_came_by(arrival.time_ms) }
+  while @next_due() is some(passenger) {
     invariant keeps_told_cars(old @passengers, @passengers)
-    invariant keeps_records(old @passengers, @passengers, old @clock_ms, @clock_ms)
+    invariant keeps_records(old @passengers, @passengers, @clock_ms, @clock_ms)
 
-    passenger = next.passenger
-    leg = @passengers[passenger].current_leg()
-    prove leg.told_car is none and leg.boarding is none and not leg.was_left_behind
-    prove every arrival in @arrivals.items() { leg.waiting_since_ms <= arrival.time_ms }
-    prove @landings.all_came_by(leg.waiting_since_ms)
-    _ = @arrivals.pop(comes_first)
-    prove @landings.places_of(passenger) == 0
-    prove @arrivals.items().count(arrival => arrival.passenger == passenger) == 0
-    prove every arrival in @arrivals.items() {
-      arrival.passenger != passenger and is_on_the_way(arrival, @passengers)
-    }
-
-    prove every arrival in @arrivals.items() { @landings.all_came_by(arrival.time_ms) }
-    prove every arrival in @arrivals.items() { leg.waiting_since_ms <= arrival.time_ms }
-
-    @parking.record(leg.from, leg.to)
-    waiter = Waiter { passenger, since_ms: leg.waiting_since_ms, to: leg.to }
-    told: Size? = if @panel_floors.has(leg.from.number) {
-      if @outlook.misses_people {
-        @outlook.redraft(@cars, @landings.calls, @memory, @clock_ms)
-        @needs_dispatch = true
-      }
-
-      @outlook.car_for_newcomer(@cars, @landings.calls, leg.from, waiter, @clock_ms)
-    } else {
-      @outlook.note_arrival_at_buttons()
-      none
-    }
-
-    if join_queue(edit @landings, edit @passengers, @cars, waiter, told) { @needs_dispatch = true }
+    @queue_newcomer(passenger)
   }
+}
+
+// The first passenger who has come to a landing, and has yet to join a queue.
+fn Tower.next_due(self) -> Size? {
+  next = try @arrivals.peek()
+  if next.time_ms <= @clock_ms { next.passenger } else { none }
+}
+
+fn Tower.queue_newcomer(edit self, passenger: Size) {
+  proved require @next_due() == passenger
+
+  leg = @passengers[passenger].current_leg()
+  waiter = Waiter { passenger, since_ms: leg.waiting_since_ms, to: leg.to }
+  told = @receive(leg.from, waiter)
+
+  prove leg.told_car is none and leg.boarding is none and not leg.was_left_behind
+  prove every arrival in @arrivals.items() { leg.waiting_since_ms <= arrival.time_ms }
+  prove @landings.all_came_by(leg.waiting_since_ms)
+  _ = @arrivals.pop(comes_first)
+  prove @landings.places_of(passenger) == 0
+  prove @arrivals.items().count(arrival => arrival.passenger == passenger) == 0
+  prove every arrival in @arrivals.items() {
+    arrival.passenger != passenger and is_on_the_way(arrival, @passengers)
+  }
+
+  prove every arrival in @arrivals.items() { @landings.all_came_by(arrival.time_ms) }
+  prove every arrival in @arrivals.items() { leg.waiting_since_ms <= arrival.time_ms }
+
+  @parking.record(leg.from, leg.to)
+  if join_queue(edit @landings, edit @passengers, @cars, waiter, told) { @needs_dispatch = true }
+}
+
+// Returns the car that a newcomer is told, or none if they have come to buttons.
+fn Tower.receive(edit self, from: Floor, waiter: Waiter) -> Size? {
+  claim (result is not none) == @panel_floors.has(from.number)
+  claim if result is some(car) {
+    car < @cars.size and landings.links(@cars[car], from, waiter.to)
+  }
+
+  if not @panel_floors.has(from.number) {
+    @outlook.note_arrival_at_buttons()
+    return none
+  }
+
+  @update_outlook()
+  @outlook.car_for_newcomer(@cars, @landings.calls, from, waiter, @clock_ms)
 }
 
 // Puts someone in the queue for the car that they're told, or else at the buttons. Returns whether

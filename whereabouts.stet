@@ -42,6 +42,10 @@ spec fn Tower.has_nobody_due(self) -> Bool {
   every arrival in @arrivals.items() { @clock_ms < arrival.time_ms }
 }
 
+spec fn Tower.has_passed_nobody(self) -> Bool {
+  every arrival in @arrivals.items() { @clock_ms <= arrival.time_ms }
+}
+
 spec fn is_on_the_way(arrival: Arrival, passengers: [Passenger]) -> Bool {
   leg = passengers.get(arrival.passenger)?.current_leg() else return false
   leg.boarding is none
