@@ -466,6 +466,9 @@ fn Tower.let_one_out(edit self, index: Size) {
   claim every i, car in @cars { car.drive == (old @cars)[i].drive }
   claim every i, car in @cars { car.has_same_key_and_hold((old @cars)[i]) }
 
+  // Someone who walks to another landing comes after everyone who is in a queue.
+  prove @landings.all_came_by(@clock_ms + @transfer_ms)
+
   rider = @cars[index].let_out() else return
   if not @cars[index].has_rider_for_stop() { @needs_dispatch = true }
 
@@ -650,12 +653,7 @@ fn Tower.update_outlook(edit self) {
 fn Tower.queue_newcomers(edit self) {
   claim @has_nobody_due()
 
-  while @next_due() is some(passenger) {
-    invariant keeps_told_cars(old @passengers, @passengers)
-    invariant keeps_records(old @passengers, @passengers, @clock_ms, @clock_ms)
-
-    @queue_newcomer(passenger)
-  }
+  while @next_due() is some(passenger) { @queue_newcomer(passenger) }
 }
 
 // The first passenger who has come to a landing, and has yet to join a queue.
