@@ -1,12 +1,12 @@
-import ./tower/fixtures { spec_serving }
+import ./tower/fixtures { slow, spec_serving }
 
 // In these tests floors are 4 m apart, and a trip of n floors takes 2n + 2 s. Doors take 2 s each
 // way and pause for 3 s, a person takes 1 s, and the walk between cars takes 10 s.
 
-const all_floors: List<Int> = List.filled_by(21, i => i)
+const tall_floors: List<Int> = List.filled_by(21, i => i)
 
 fn tower_of(cars: [CarSpec], panels: [Int] = []) -> Tower {
-  Tower.with_panels(all_floors.map(i => i * 4000), cars, 10_000, panels)
+  Tower.with_panels(tall_floors.map(i => i * 4000), cars, 10_000, panels)
 }
 
 // Each trip is (arrival_ms, from, to).
@@ -19,7 +19,7 @@ fn Tower.waits(self) -> List<Int> {
 }
 
 test "a passenger is fetched and delivered" {
-  var tower = tower_of([spec_serving(all_floors)])
+  var tower = tower_of([spec_serving(tall_floors)])
   expect tower.add_passenger(1000, 5, 2) == 0
   expect tower.journey(0)?.stage == :expected
 
@@ -47,7 +47,7 @@ test "a passenger is fetched and delivered" {
 }
 
 test "a passenger left by a full car keeps their waiting time and their place" {
-  var tower = tower_of([spec_serving(all_floors)])
+  var tower = tower_of([spec_serving(tall_floors)])
   tower.add_all([(0, 0, 4), (0, 0, 4), (0, 0, 4), (20_000, 0, 4), (20_000, 0, 4)])
   tower.advance_to(15_000)
   expect tower.ride(2, 0) == Ride {
@@ -126,15 +126,14 @@ test "a transfer's wait is added to the first, and the walk isn't" {
 }
 
 test "someone gets into a full car once a rider has got out to make room" {
-  var tower = tower_of([spec_serving(all_floors)])
+  var tower = tower_of([spec_serving(tall_floors)])
   tower.add_all([(0, 0, 4), (0, 0, 6), (0, 4, 6)])
   tower.advance_to(100_000)
   expect tower.waits() == [2000, 3000, 22_000]
 }
 
 test "someone gets into a car that opens going their way, though another was sent for them" {
-  var tower =
-    tower_of([spec_serving(all_floors), CarSpec { ..spec_serving(all_floors), speed_mm_s: 500 }])
+  var tower = tower_of([spec_serving(tall_floors), slow(spec_serving(tall_floors))])
 
   // Car 0 lets a rider out on floor 4. The dispatcher would rather save the place for floor 6.
   tower.add_all([(0, 0, 4), (0, 0, 9), (10_000, 6, 9), (15_000, 4, 9)])
@@ -144,7 +143,7 @@ test "someone gets into a car that opens going their way, though another was sen
 }
 
 test "closing doors reopen for one latecomer, but not for a second" {
-  var tower = tower_of([spec_serving(all_floors, 9)])
+  var tower = tower_of([spec_serving(tall_floors, 9)])
   tower.add_all([(0, 0, 1), (7000, 0, 1), (13_000, 0, 1)])
   tower.advance_to(20_000)
   expect tower.waits() == [2000, 1000, 7000] and tower.journey(2)?.stage == :waiting
@@ -152,8 +151,7 @@ test "closing doors reopen for one latecomer, but not for a second" {
 
 test "a call moves to another car when the doors of its own are held" {
   is_held = each(false, true)
-  var tower =
-    tower_of([spec_serving(all_floors), CarSpec { ..spec_serving(all_floors), speed_mm_s: 500 }])
+  var tower = tower_of([spec_serving(tall_floors), slow(spec_serving(tall_floors))])
   tower.add_all([(0, 0, 9), (1000, 5, 9)])
   tower.advance_to(7000)
   if is_held { tower.hold_doors(0, 120_000) }
@@ -165,8 +163,7 @@ test "a call moves to another car when the doors of its own are held" {
 }
 
 test "held doors are noticed on the next tick, and not the next second" {
-  var tower =
-    tower_of([spec_serving(all_floors), CarSpec { ..spec_serving(all_floors), speed_mm_s: 500 }])
+  var tower = tower_of([spec_serving(tall_floors), slow(spec_serving(tall_floors))])
   tower.add_all([(0, 0, 9), (1000, 5, 9)])
   tower.advance_to(7100)
   expect tower.car(1)?.stop == 0
@@ -176,7 +173,7 @@ test "held doors are noticed on the next tick, and not the next second" {
 }
 
 test "in the morning, idle cars go back to the lobby before they're called" {
-  var tower = tower_of([spec_serving(all_floors), spec_serving(all_floors)])
+  var tower = tower_of([spec_serving(tall_floors), spec_serving(tall_floors)])
   tower.add_all([(0, 0, 20), (0, 0, 19), (0, 0, 18), (0, 0, 17), (300_000, 0, 5)])
   tower.advance_to(299_000)
   for car in 0..2 {
@@ -188,7 +185,7 @@ test "in the morning, idle cars go back to the lobby before they're called" {
 }
 
 test "an empty car that's held elsewhere doesn't keep an idle one from the lobby" {
-  var tower = tower_of([spec_serving(all_floors, 9), spec_serving(all_floors, 9)])
+  var tower = tower_of([spec_serving(tall_floors, 9), spec_serving(tall_floors, 9)])
   tower.add_all([(0, 0, 7), (0, 0, 7), (0, 0, 7), (0, 9, 10), (0, 9, 10)])
   tower.advance_to(30_000)
   expect tower.car(0)?.stop == 7
@@ -198,7 +195,7 @@ test "an empty car that's held elsewhere doesn't keep an idle one from the lobby
 }
 
 test "thousands of quiet years pass at once, and the clock works up to its limit" {
-  var tower = tower_of([spec_serving(all_floors)])
+  var tower = tower_of([spec_serving(tall_floors)])
   tower.add_all([(0, 0, 5), (max_time_ms - 60_001, 0, 5)])
   tower.advance_to(max_time_ms)
   expect tower.undelivered() == 0 and tower.waits() == [2000, 2001]
@@ -210,11 +207,11 @@ test "slicing up the time, or skipping the quiet parts, changes nothing" (
   trips: [(u16, FloorNumber, FloorNumber); 6],
 ) {
   cars = [
-    spec_serving(all_floors[..11]),
-    spec_serving(all_floors[..11]),
-    spec_serving(all_floors[9..]),
+    spec_serving(tall_floors[..11]),
+    spec_serving(tall_floors[..11]),
+    spec_serving(tall_floors[9..]),
   ]
-  empty = tower_of(cars, each<List<Int>>([], [0, 3, 9, 20], all_floors))
+  empty = tower_of(cars, each<List<Int>>([], [0, 3, 9, 20], tall_floors))
   var sliced = copy empty, at_once = copy empty, plain = copy empty, time_ms = 0
   for (gap_ms, from, to) in trips {
     if from == to { continue }

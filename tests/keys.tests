@@ -3,6 +3,7 @@
 import /elevators { Refusal, Tower }
 import /tower/building { CarSpec }
 import /tower/doors { DoorState }
+import /tower/fixtures { slow }
 import /tower/reports { CarView }
 import /tower/units { max_delay_ms, tick_ms }
 import ./offices { all_floors, office, office_car, ride }
@@ -284,7 +285,7 @@ test "closing doors finish closing, though someone comes" {
 }
 
 test "a fetched car that's held empty on its way isn't taking in those who wait there" {
-  var tower = office([office_car(), CarSpec { ..office_car(), speed_mm_s: 500 }], all_floors)
+  var tower = office([office_car(), slow(office_car())], all_floors)
   _ = tower.add_passenger(0, 0, 6)
   waiting = tower.add_passenger(0, 6, each(3, 9))
   fetch_at(edit tower, 9000, each(0, 12), 0)
@@ -328,7 +329,7 @@ test "a second key is refused until the first one's hold has begun, and then wai
 }
 
 test "someone whose car is held by a key is told another once they've waited a minute" {
-  var tower = office([office_car(), CarSpec { ..office_car(), speed_mm_s: 500 }], all_floors)
+  var tower = office([office_car(), slow(office_car())], all_floors)
   _ = tower.add_passenger(0, 10, 12)
   expect ride(tower, 0).told_car == 0
   fetch_at(edit tower, 1000, 2, 600_000)
@@ -379,7 +380,7 @@ test "unless the car is taking them in" {
 
 test "a call goes to a fetched car only if its key is short enough, at buttons or a panel" {
   (hold_ms, car) = each((0, 0), (600_000, 1))
-  cars = [office_car(), CarSpec { ..office_car(), speed_mm_s: 500 }]
+  cars = [office_car(), slow(office_car())]
   var tower = office(cars, each<List<Int>>([], all_floors))
   fetch_at(edit tower, 0, 6, hold_ms)
   _ = tower.add_passenger(1000, 10, 12)
@@ -388,7 +389,7 @@ test "a call goes to a fetched car only if its key is short enough, at buttons o
 }
 
 test "someone who comes just as a car is fetched is told the same car, whichever call is first" {
-  var tower = office([office_car(), CarSpec { ..office_car(), speed_mm_s: 500 }], all_floors)
+  var tower = office([office_car(), slow(office_car())], all_floors)
   is_added_early = each(true, false)
   if is_added_early { _ = tower.add_passenger(3000, 10, 12) }
   fetch_at(edit tower, 3000, each(0, 6), 600_000)
@@ -431,8 +432,7 @@ fn car_that_skips(floor: Int) -> CarSpec {
 }
 
 test "someone behind a person who depends on fetched cars takes one that's never fetched" {
-  slow = CarSpec { ..car_that_skips(3), speed_mm_s: 500 }
-  var tower = office([office_car(), office_car(), slow], all_floors)
+  var tower = office([office_car(), office_car(), slow(car_that_skips(3))], all_floors)
   ahead = each(1, 40)
   for _ in 0..ahead { _ = tower.add_passenger(0, 12, 3) }
   bob = tower.add_passenger(1000, 12, 0)

@@ -1,4 +1,4 @@
-// The office's floors and cars, for the tests of panels and keys.
+// The office's floors and cars, for the tests in this folder.
 
 import /elevators { Tower }
 import /tower/building { CarSpec }

@@ -3,6 +3,7 @@
 import random
 import /elevators { Tower }
 import /tower/building { BadTower, CarSpec }
+import /tower/fixtures { slow }
 import /tower/reports { Ride }
 import ./offices { all_floors, office, office_car, ride }
 
@@ -143,7 +144,7 @@ test "a lobby panel copes with a rush that overwhelms buttons" {
 
 // Car 0 is told to someone on floor 10 at 1 s, and is held in the lobby from 3 s for ten minutes.
 fn office_with_a_hold(other_car: CarSpec) -> Tower {
-  var tower = office([office_car(), CarSpec { ..other_car, speed_mm_s: 500 }], all_floors)
+  var tower = office([office_car(), slow(other_car)], all_floors)
   _ = tower.add_passenger(0, 0, 12)
   _ = tower.add_passenger(1000, 10, 12)
   tower.advance_to(3000)
@@ -210,7 +211,7 @@ test "a held car that's still letting riders out counts as taking them in" {
 }
 
 test "someone who comes just as doors are held is told the same car, whichever call is first" {
-  var tower = office([office_car(), CarSpec { ..office_car(), speed_mm_s: 500 }], all_floors)
+  var tower = office([office_car(), slow(office_car())], all_floors)
   is_added_early = each(true, false)
   _ = tower.add_passenger(0, 0, 12)
   if is_added_early { _ = tower.add_passenger(3000, 10, 12) }

@@ -4,29 +4,21 @@
 import random
 import /elevators { Tower }
 import /tower/building { CarSpec }
+import /tower/fixtures { slow }
 import /tower/reports { Ride }
+import ./offices { office_car }
 
-const all_floors: List<Int> = List.filled_by(10, number => number)
+// Most of these tests use a small tower, whose ten floors are 4 m apart. Its cars are the office's.
+const ten_floors: List<Int> = List.filled_by(10, number => number)
 
-// Ten floors 4 m apart, with cars that serve them all.
-fn office_tower(car_count: Size, capacity: Int, panels: [Int] = []) -> Tower {
-  tower_of(List.filled(car_count, office_car(capacity)), panels)
+fn small_tower(cars: [CarSpec], panels: [Int]) -> Tower {
+  Tower.with_panels(ten_floors.map(number => number * 4000), cars, 0, panels)
 }
 
-fn tower_of(cars: [CarSpec], panels: [Int]) -> Tower {
-  Tower.with_panels(all_floors.map(number => number * 4000), cars, 0, panels)
-}
+fn ten_floor_car(capacity: Int) -> CarSpec { office_car(capacity, ten_floors) }
 
-fn office_car(capacity: Int) -> CarSpec {
-  CarSpec {
-    floors: all_floors,
-    capacity,
-    speed_mm_s: 2500,
-    acceleration_mm_s2: 1000,
-    door_ms: 2000,
-    dwell_ms: 1500,
-    step_ms: 1000,
-  }
+fn small_tower_with(car_count: Size, capacity: Int, panels: [Int] = []) -> Tower {
+  small_tower(List.filled(car_count, ten_floor_car(capacity)), panels)
 }
 
 // Has a test run with panels on neither floor, on each, and on both.
@@ -39,7 +31,7 @@ fn wait_of(tower: Tower, passenger: Int) -> Int {
 }
 
 test "latecomers to a car that's loading don't take the place of an overdue call" {
-  var tower = office_tower(1, 2, panels_on_either(4, 8))
+  var tower = small_tower_with(1, 2, panels_on_either(4, 8))
   lone = tower.add_passenger(5000, 4, 0)
   _ = tower.add_passenger(0, 8, 0)
   for k in 0..100 {
@@ -53,7 +45,7 @@ test "latecomers to a car that's loading don't take the place of an overdue call
 }
 
 test "nor does a carful that comes each time the doors open" {
-  var tower = office_tower(1, 13, panels_on_either(4, 8))
+  var tower = small_tower_with(1, 13, panels_on_either(4, 8))
   lone = tower.add_passenger(5000, 4, 0)
   _ = tower.add_passenger(0, 8, 0)
   var was_shut = true
@@ -95,7 +87,7 @@ test "cars that are delayed in turn don't pass an overdue call between them for 
   )
   parties =
     [first, second].map(((offset_ms, from, to, people)) => Party { offset_ms, from, to, people })
-  var tower = office_tower(2, capacity, panels_on_either(9, first.1))
+  var tower = small_tower_with(2, capacity, panels_on_either(9, first.1))
   lone = tower.add_passenger(60_000, 9, 0)
   while tower.now_ms() < 900_000 { run_period(edit tower, period_ms, parties) }
   expect tower.journey(lone)?.stage == :delivered
@@ -106,7 +98,7 @@ test "nor do they when the first car that was sent has its doors held" {
     Party { offset_ms: 2000, from: 2, to: 1, people: 13 },
     Party { offset_ms: 6000, from: 0, to: 2, people: 11 },
   ]
-  var tower = office_tower(3, 13)
+  var tower = small_tower_with(3, 13)
   lone = tower.add_passenger(6000, 9, 0)
   for start_ms in 0..900_000 by 13_000 { add_parties(edit tower, start_ms, parties) }
   tower.advance_to(67_000)
@@ -116,7 +108,7 @@ test "nor do they when the first car that was sent has its doors held" {
 }
 
 test "doors that are held a second at a time don't keep a call from an idle car" {
-  var tower = office_tower(2, 4)
+  var tower = small_tower_with(2, 4)
 
   // One car parks on floor 9, and the other opens in the lobby.
   _ = tower.add_passenger(0, 9, 8)
@@ -132,7 +124,7 @@ test "doors that are held a second at a time don't keep a call from an idle car"
 }
 
 test "short holds don't pass someone at a panel from car to car for ever" {
-  var tower = office_tower(2, 4, [4])
+  var tower = small_tower_with(2, 4, [4])
   lone = tower.add_passenger(30_000, 4, 9)
 
   // Each car is held in the lobby, so they're told the other one just before it would come.
@@ -149,8 +141,8 @@ test "short holds don't pass someone at a panel from car to car for ever" {
 }
 
 test "cars that are fetched in turn don't keep a call from one that never is" {
-  slow = CarSpec { ..office_car(4), speed_mm_s: 500 }
-  var tower = tower_of([office_car(4), office_car(4), slow], each<List<Int>>([], [9]))
+  quick = ten_floor_car(4)
+  var tower = small_tower([quick, quick, slow(quick)], each<List<Int>>([], [9]))
 
   // Earlier passengers have the idle cars park in the lobby.
   for _ in 0..10 { _ = tower.add_passenger(0, 0, 1) }
@@ -171,7 +163,7 @@ test "cars that are fetched in turn don't keep a call from one that never is" {
 }
 
 test "nor does one fetched car, if the other is held whenever a key holds it" {
-  var tower = tower_of([office_car(4), CarSpec { ..office_car(4), speed_mm_s: 550 }], [])
+  var tower = small_tower([ten_floor_car(4), CarSpec { ..ten_floor_car(4), speed_mm_s: 550 }], [])
   lone = tower.add_passenger(60_000, 9, 0)
   for time_ms in 0..900_000 by 1000 {
     tower.advance_to(time_ms)
@@ -190,7 +182,7 @@ test "nor does one fetched car, if the other is held whenever a key holds it" {
 }
 
 fn add_stray(edit tower: Tower, arrival_ms: Int, edit rng: random.Rng) {
-  trip = rng.sample(all_floors, 2)
+  trip = rng.sample(ten_floors, 2)
   _ = tower.add_passenger(arrival_ms, trip[0], trip[1])
 }
 
@@ -199,7 +191,7 @@ fn add_steady_traffic(edit tower: Tower, capacity: Int, edit rng: random.Rng) {
   add_stray(edit tower, 60_000, edit rng)
 
   period_ms = (5 + rng.below(60)) * 1000
-  busy_floors = all_floors[..2 + rng.below(9)]
+  busy_floors = ten_floors[..2 + rng.below(9)]
   var parties = List<Party>()
   for _ in 0..1 + rng.below(4) {
     trip = rng.sample(busy_floors, 2)
@@ -216,7 +208,7 @@ fn add_steady_traffic(edit tower: Tower, capacity: Int, edit rng: random.Rng) {
 fn check_waits(tower: Tower, capacity: Int, start_ms: Int) {
   // At worst a car takes 4 s to reach each floor, works its doors twice there at 5.5 s a time, and
   // changes all its riders, each of whom comes just as the doors' pause ends.
-  sweep_ms = all_floors.size * (4000 + 2 * 5500 + capacity * 3500)
+  sweep_ms = ten_floors.size * (4000 + 2 * 5500 + capacity * 3500)
   var turn_ms = start_ms
   for ride in first_rides(tower).sorted_by(ride => ride.waiting_since_ms) {
     end_ms = ride.waiting_since_ms + ride.wait_ms
@@ -232,7 +224,7 @@ test "in any steady traffic, the longest wait ends within three sweeps of being 
   var rng = random.new(seed)
   capacity = 1 + rng.below(4)
   panels = if each(false, true) { random_panels(edit rng) } else { [] }
-  var tower = office_tower(1 + rng.below(3), capacity, panels)
+  var tower = small_tower_with(1 + rng.below(3), capacity, panels)
   add_steady_traffic(edit tower, capacity, edit rng)
   tower.advance_to(1_900_000)
   check_waits(tower, capacity, 0)
@@ -244,7 +236,7 @@ test "it still does when some cars' doors are held, for long or again and again"
   capacity = 1 + rng.below(4)
   cars = List.filled_by(2 + rng.below(3), car => car)
   panels = if each(false, true) { random_panels(edit rng) } else { [] }
-  var tower = office_tower(cars.size, capacity, panels)
+  var tower = small_tower_with(cars.size, capacity, panels)
   if rng.chance(0.5) { add_steady_traffic(edit tower, capacity, edit rng) }
 
   // Each of these is caught when it next opens, and is never let go.
@@ -255,7 +247,7 @@ test "it still does when some cars' doors are held, for long or again and again"
     tower.advance_to(time_ms)
 
     // Stray passengers come one at a time, so that none is rescued by a car sent for the next.
-    if all_floors.all(floor => tower.waiting_at(floor) == 0) and rng.chance(0.1) {
+    if ten_floors.all(floor => tower.waiting_at(floor) == 0) and rng.chance(0.1) {
       add_stray(edit tower, time_ms, edit rng)
     }
 
@@ -274,10 +266,10 @@ test "nor when every car is held for a moment whenever it opens on certain floor
   var rng = random.new(seed)
   capacity = 1 + rng.below(4)
   car_count = 2 + rng.below(3)
-  var tower = office_tower(car_count, capacity, random_panels(edit rng))
+  var tower = small_tower_with(car_count, capacity, random_panels(edit rng))
   add_steady_traffic(edit tower, capacity, edit rng)
 
-  chatty = rng.sample(all_floors, 1 + rng.below(all_floors.size))
+  chatty = rng.sample(ten_floors, 1 + rng.below(ten_floors.size))
   for time_ms in 0..1_900_000 by 1000 {
     tower.advance_to(time_ms)
     for index in 0..car_count {
@@ -295,7 +287,7 @@ test "nor when some cars are fetched again and again" (seed: u32) {
   capacity = 1 + rng.below(4)
   car_count = 2 + rng.below(3)
   panels = if rng.chance(0.5) { random_panels(edit rng) } else { [] }
-  var tower = office_tower(car_count, capacity, panels)
+  var tower = small_tower_with(car_count, capacity, panels)
   add_steady_traffic(edit tower, capacity, edit rng)
 
   fetched_count = 1 + rng.below(car_count - 1)
@@ -305,7 +297,7 @@ test "nor when some cars are fetched again and again" (seed: u32) {
     tower.advance_to(time_ms)
     for index in 0..fetched_count {
       if not rng.chance(rate) { continue }
-      tower.fetch_car(index, rng.below(all_floors.size), hold_ms) catch :already_fetched {}
+      tower.fetch_car(index, rng.below(ten_floors.size), hold_ms) catch :already_fetched {}
     }
   }
 
@@ -314,12 +306,12 @@ test "nor when some cars are fetched again and again" (seed: u32) {
 
 // Cars of any speed. All but the first may skip one of floors 3 and 4.
 fn random_cars(edit rng: random.Rng) -> List<CarSpec> {
-  var cars: List<CarSpec> = [office_car(4)]
+  var cars: List<CarSpec> = [ten_floor_car(4)]
   for _ in 0..1 + rng.below(3) {
     skipped = rng.sample([3, 4], rng.below(2))
     cars.push(CarSpec {
-      ..office_car(4),
-      floors: all_floors.filter(floor => not skipped.has(floor)),
+      ..ten_floor_car(4),
+      floors: ten_floors.filter(floor => not skipped.has(floor)),
       speed_mm_s: if rng.chance(0.4) { 2500 } else { 300 + rng.below(1000) },
     })
   }
@@ -336,7 +328,7 @@ test "keys keep nobody from a car that's never fetched, whoever is ahead and whe
   set_time_limit(120s)
   var rng = random.new(seed)
   cars = random_cars(edit rng)
-  var tower = tower_of(cars, if each(true, false) { all_floors[rng.below(9)..] } else { [] })
+  var tower = small_tower(cars, if each(true, false) { ten_floors[rng.below(9)..] } else { [] })
 
   // The first cars are wanted so often, and so low down, that they may never reach the top.
   period_ms = (16 + rng.below(20)) * 1000
@@ -380,7 +372,7 @@ test "keys keep nobody from a car that's never fetched, whoever is ahead and whe
 }
 
 fn random_panels(edit rng: random.Rng) -> List<Int> {
-  if rng.chance(0.3) { all_floors } else { rng.sample(all_floors, 1 + rng.below(all_floors.size)) }
+  if rng.chance(0.3) { ten_floors } else { rng.sample(ten_floors, 1 + rng.below(ten_floors.size)) }
 }
 
 fn first_rides(tower: Tower) -> List<Ride> {

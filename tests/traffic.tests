@@ -321,10 +321,10 @@ fn check_head_counts(tower: Tower, design: Design, observers: [Observer]) {
 }
 
 // Follows the keys for one car. `floor` is that of the one whose hold has yet to begin.
-type Porter { car: Int, floor: Int? = none, hold_ms: Int = 0, held_until_ms: Int = 0 }
+type KeyObserver { car: Int, floor: Int? = none, hold_ms: Int = 0, held_until_ms: Int = 0 }
 
 // Tries a key to any floor, and returns whether it was accepted.
-fn Porter.try_key(edit self, edit tower: Tower, design: Design, edit rng: Rng) -> Bool {
+fn KeyObserver.try_key(edit self, edit tower: Tower, design: Design, edit rng: Rng) -> Bool {
   before = tower.car(@car) else panic("no car")
   floor = if rng.chance(0.2) { before.stop } else { rng.below(design.heights_mm.size) }
   hold_ms = rng.below(2) * rng.below(if rng.chance(0.2) { 90_000 } else { 9000 })
@@ -342,7 +342,7 @@ fn Porter.try_key(edit self, edit tower: Tower, design: Design, edit rng: Rng) -
 }
 
 // Returns whether the hold has just begun, which it has to if the doors are open on that floor.
-fn Porter.notes_hold(edit self, design: Design, view: CarView, now_ms: Int) -> Bool {
+fn KeyObserver.notes_hold(edit self, design: Design, view: CarView, now_ms: Int) -> Bool {
   is_there = @floor is some(floor) and view.height_mm == design.heights_mm[floor]
   has_begun = is_there and view.doors is :opening | :open
   if has_begun {
@@ -354,12 +354,14 @@ fn Porter.notes_hold(edit self, design: Design, view: CarView, now_ms: Int) -> B
   has_begun
 }
 
-fn barred_cars(porters: [Porter], now_ms: Int) -> List<Int> {
-  porters.filter(porter => porter.held_until_ms - now_ms > 30_000).map(porter => porter.car)
+fn barred_cars(key_observers: [KeyObserver], now_ms: Int) -> List<Int> {
+  key_observers
+    .filter(observer => observer.held_until_ms - now_ms > 30_000)
+    .map(observer => observer.car)
 }
 
 // Until it gets there, a fetched car only opens for its riders, and an empty one doesn't linger.
-fn Porter.check_tick(self, design: Design, was: Scene, now: Scene) {
+fn KeyObserver.check_tick(self, design: Design, was: Scene, now: Scene) {
   (before, after) = (was.cars[@car], now.cars[@car])
   if was.time_ms < @held_until_ms { expect after.doors is :opening | :open }
   floor = @floor else return
@@ -389,8 +391,8 @@ fn watch_random_tower(seed: Int, has_panels: Bool, keys: Size = 0) {
 
   var was = look_at(tower, design.cars.size, count)
   var observers = List.filled_by(count, id => Observer(design, trips[id], was.rides[id]))
-  var porters = List.filled_by(design.cars.size, car => Porter { car }), keys_left = keys
-  while tower.undelivered() > 0 or porters.any(porter => porter.floor is not none) {
+  var key_observers = List.filled_by(design.cars.size, car => KeyObserver { car }), keys_left = keys
+  while tower.undelivered() > 0 or key_observers.any(observer => observer.floor is not none) {
     expect tower.now_ms() < 3 * 3_600_000
     var held = copy was.held
     if rng.chance(0.005) {
@@ -403,21 +405,21 @@ fn watch_random_tower(seed: Int, has_panels: Bool, keys: Size = 0) {
     while keys_left > 0 and rng.chance(0.01) {
       keys_left -= 1
       car = rng.below(design.cars.size)
-      if not porters[car].try_key(edit tower, design, edit rng) { continue }
+      if not key_observers[car].try_key(edit tower, design, edit rng) { continue }
       fetched.push(car)
-      if porters[car].floor is none { held.push_unique(car) }
+      if key_observers[car].floor is none { held.push_unique(car) }
     }
 
-    was.barred = barred_cars(porters, was.time_ms)
+    was.barred = barred_cars(key_observers, was.time_ms)
     tower.advance_to(tower.now_ms() + tick_ms)
     var now = look_at(tower, design.cars.size, count)
-    for car, edit porter in porters {
-      porter.check_tick(design, was, now)
-      if porter.notes_hold(design, now.cars[car], now.time_ms) { held.push_unique(car) }
+    for car, edit observer in key_observers {
+      observer.check_tick(design, was, now)
+      if observer.notes_hold(design, now.cars[car], now.time_ms) { held.push_unique(car) }
     }
 
     now.fetched = fetched
-    now.barred = barred_cars(porters, now.time_ms)
+    now.barred = barred_cars(key_observers, now.time_ms)
     now.held = held.filter(car => now.cars[car].doors is not :closed)
     for index in 0..design.cars.size { check_car(design, index, was, now) }
     for id in 0..count {

@@ -64,3 +64,5 @@ pub fn spec_serving(floors: [Int], capacity: Int = 2) -> CarSpec {
     step_ms: 1000,
   }
 }
+
+pub fn slow(take car: CarSpec) -> CarSpec { CarSpec { ..car, speed_mm_s: 500 } }
