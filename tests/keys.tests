@@ -401,67 +401,3 @@ test "someone who comes just as a car is fetched is told the same car, whichever
   tower.advance_to(3050)
   expect ride(tower, 1).told_car == 1
 }
-
-// Keys for one car, which are given once in every period.
-data Round { car: Int, floor: Int, start_ms: Int, period_ms: Int }
-
-// Gives keys of 5 s for ten minutes. In every 20 s, someone also comes to the lobby for `to`, and a
-// second later car 1's doors are held.
-data Routine { rounds: List<Round>, lobby: Lobby? = none }
-data Lobby { start_ms: Int, to: Int, hold_ms: Int }
-
-fn Routine.run(self, edit tower: Tower) {
-  for time_ms in 0..=600_000 by 1000 {
-    tower.advance_to(time_ms)
-    for round in @rounds {
-      if time_ms % round.period_ms == round.start_ms {
-        tower.fetch_car(round.car, round.floor, 5000) catch :already_fetched {}
-      }
-    }
-
-    lobby = @lobby else continue
-    if time_ms % 20_000 == lobby.start_ms { _ = tower.add_passenger(time_ms, 0, lobby.to) }
-    if time_ms % 20_000 == lobby.start_ms + 1000 {
-      tower.hold_doors(1, lobby.hold_ms) catch :doors_closed {}
-    }
-  }
-}
-
-fn car_that_skips(floor: Int) -> CarSpec {
-  office_car(13, all_floors.filter(other => other != floor))
-}
-
-test "someone behind a person who depends on fetched cars takes one that's never fetched" {
-  var tower = office([office_car(), office_car(), slow(car_that_skips(3))], all_floors)
-  ahead = each(1, 40)
-  for _ in 0..ahead { _ = tower.add_passenger(0, 12, 3) }
-  bob = tower.add_passenger(1000, 12, 0)
-  rounds: List<Round> = [
-    Round { car: 0, floor: 2, start_ms: 2000, period_ms: 20_000 },
-    Round { car: 1, floor: 2, start_ms: 12_000, period_ms: 20_000 },
-  ]
-  Routine { rounds }.run(edit tower)
-  taken = ride(tower, bob)
-  expect taken.car == 2
-  if ahead == 1 { expect taken.wait_ms == 122_400 and taken.car_changes == 4 }
-}
-
-test "they do even if its doors are often held" {
-  var tower = office([office_car(), car_that_skips(3)], all_floors)
-  _ = tower.add_passenger(0, 12, 3)
-  bob = tower.add_passenger(1000, 12, 0)
-  round = Round { car: 0, floor: 1, start_ms: 10_000, period_ms: 40_000 }
-  Routine { rounds: [round], lobby: Lobby { start_ms: 0, to: 4, hold_ms: 1000 } }.run(edit tower)
-  taken = ride(tower, bob)
-  expect taken.car == 1 and taken.wait_ms == 133_250 and taken.car_changes == 5
-}
-
-test "someone takes a car that's never fetched, though it's held whenever theirs is" {
-  var tower = office([office_car(), office_car()], all_floors)
-  bob = tower.add_passenger(1000, 12, 0)
-  round = Round { car: 0, floor: 2, start_ms: 11_000, period_ms: 20_000 }
-  Routine { rounds: [round], lobby: Lobby { start_ms: 9000, to: 1, hold_ms: 7000 } }.run(edit tower)
-  taken = ride(tower, bob)
-  expect taken.car == 1 and taken.waiting_since_ms == 1000 and not taken.was_left_behind
-  expect taken.wait_ms == 252_150 and taken.car_changes == 5
-}

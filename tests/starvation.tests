@@ -1,20 +1,21 @@
-// Tries to keep one passenger waiting for ever, with a stream of others who come at just the wrong
-// times.
+// Tries to keep one passenger waiting for ever, with crowds, holds and keys that come at just the
+// wrong times.
 
 import random
 import /elevators { Tower }
 import /tower/building { CarSpec }
-import /tower/fixtures { slow }
+import /tower/fixtures { slow, spec_serving }
 import /tower/reports { Ride }
-import ./offices { office_car }
+import ./offices { all_floors, office, office_car, ride }
 
-// Most of these tests use a small tower, whose ten floors are 4 m apart. Its cars are the office's.
+// Most of these tests use a small tower, whose ten floors are 4 m apart. The rest use the office.
 const ten_floors: List<Int> = List.filled_by(10, number => number)
 
 fn small_tower(cars: [CarSpec], panels: [Int]) -> Tower {
   Tower.with_panels(ten_floors.map(number => number * 4000), cars, 0, panels)
 }
 
+// An office car that serves them all.
 fn ten_floor_car(capacity: Int) -> CarSpec { office_car(capacity, ten_floors) }
 
 fn small_tower_with(car_count: Size, capacity: Int, panels: [Int] = []) -> Tower {
@@ -28,6 +29,36 @@ fn panels_on_either(first: Int, second: Int) -> List<Int> {
 
 fn wait_of(tower: Tower, passenger: Int) -> Int {
   tower.journey(passenger)?.wait_ms else panic("no such passenger")
+}
+
+test "a crowd that never lets up doesn't starve another floor" {
+  // The crowd's floors and the lone passenger's: down past them, up past them, and short of them.
+  (crowd_from, crowd_to, from, to) = each((9, 0, 4, 0), (0, 9, 4, 9), (0, 1, 9, 0))
+  var tower = small_tower([spec_serving(ten_floors)], [])
+  lone = tower.add_passenger(30_000, from, to)
+  for second in 0..1800 { _ = tower.add_passenger(second * 1000, crowd_from, crowd_to) }
+
+  // The 30 people who came earlier need 15 trips, of at most a minute each.
+  tower.advance_to(1_100_000)
+  expect tower.journey(lone)?.stage == :delivered
+}
+
+test "a crowd doesn't starve a floor by filling a car that stops to let someone out" {
+  var tower = small_tower([spec_serving(ten_floors, 4)], [])
+  lone = tower.add_passenger(0, 4, 0)
+  for second in 0..300 {
+    now_ms = second * 1000
+    tower.advance_to(now_ms)
+    _ = tower.add_passenger(now_ms, 6, 0)
+
+    // Whenever the car is at the lobby, two people come to floor 9. One stays aboard past the
+    // crowd.
+    if tower.car(0)?.height_mm == 0 and tower.waiting_at(9) == 0 {
+      for to in [6, 0] { _ = tower.add_passenger(now_ms, 9, to) }
+    }
+  }
+
+  expect tower.journey(lone)?.stage == :delivered
 }
 
 test "latecomers to a car that's loading don't take the place of an overdue call" {
@@ -181,6 +212,70 @@ test "nor does one fetched car, if the other is held whenever a key holds it" {
   expect wait_of(tower, lone) < 400_000
 }
 
+// A porter who wants the same car once in every period, at `offset_ms` from its start.
+data Porter { car: Int, offset_ms: Int, period_ms: Int, floor: Int, hold_ms: Int = 5000 }
+
+fn give_due_keys(edit tower: Tower, porters: [Porter]) {
+  for porter in porters {
+    if tower.now_ms() % porter.period_ms != porter.offset_ms { continue }
+    tower.fetch_car(porter.car, porter.floor, porter.hold_ms) catch :already_fetched {}
+  }
+}
+
+// In every 20 s, someone comes to the lobby for `to`, and a second later car 1's doors are held.
+data Lobby { offset_ms: Int, to: Int, hold_ms: Int }
+
+fn run_ten_minutes(edit tower: Tower, porters: [Porter], lobby_traffic: Lobby? = none) {
+  for time_ms in 0..=600_000 by 1000 {
+    tower.advance_to(time_ms)
+    give_due_keys(edit tower, porters)
+    lobby = lobby_traffic else continue
+    if time_ms % 20_000 == lobby.offset_ms { _ = tower.add_passenger(time_ms, 0, lobby.to) }
+    if time_ms % 20_000 == lobby.offset_ms + 1000 {
+      tower.hold_doors(1, lobby.hold_ms) catch :doors_closed {}
+    }
+  }
+}
+
+fn office_car_that_skips(floor: Int) -> CarSpec {
+  office_car(13, all_floors.filter(other => other != floor))
+}
+
+test "someone behind a person who depends on fetched cars takes one that's never fetched" {
+  var tower = office([office_car(), office_car(), slow(office_car_that_skips(3))], all_floors)
+  ahead = each(1, 40)
+  for _ in 0..ahead { _ = tower.add_passenger(0, 12, 3) }
+  bob = tower.add_passenger(1000, 12, 0)
+  porters: List<Porter> = [
+    Porter { car: 0, floor: 2, offset_ms: 2000, period_ms: 20_000 },
+    Porter { car: 1, floor: 2, offset_ms: 12_000, period_ms: 20_000 },
+  ]
+  run_ten_minutes(edit tower, porters)
+  taken = ride(tower, bob)
+  expect taken.car == 2
+  if ahead == 1 { expect taken.wait_ms == 122_400 and taken.car_changes == 4 }
+}
+
+test "they do even if its doors are often held" {
+  var tower = office([office_car(), office_car_that_skips(3)], all_floors)
+  _ = tower.add_passenger(0, 12, 3)
+  bob = tower.add_passenger(1000, 12, 0)
+  porter = Porter { car: 0, floor: 1, offset_ms: 10_000, period_ms: 40_000 }
+  run_ten_minutes(edit tower, [porter], Lobby { offset_ms: 0, to: 4, hold_ms: 1000 })
+  taken = ride(tower, bob)
+  expect taken.car == 1 and taken.wait_ms == 133_250 and taken.car_changes == 5
+}
+
+test "someone takes a car that's never fetched, though it's held whenever theirs is" {
+  var tower = office([office_car(), office_car()], all_floors)
+  bob = tower.add_passenger(1000, 12, 0)
+  porter = Porter { car: 0, floor: 2, offset_ms: 11_000, period_ms: 20_000 }
+  run_ten_minutes(edit tower, [porter], Lobby { offset_ms: 9000, to: 1, hold_ms: 7000 })
+  taken = ride(tower, bob)
+  expect taken.car == 1 and taken.waiting_since_ms == 1000 and not taken.was_left_behind
+  expect taken.wait_ms == 252_150 and taken.car_changes == 5
+}
+
 fn add_stray(edit tower: Tower, arrival_ms: Int, edit rng: random.Rng) {
   trip = rng.sample(ten_floors, 2)
   _ = tower.add_passenger(arrival_ms, trip[0], trip[1])
@@ -210,9 +305,9 @@ fn check_waits(tower: Tower, capacity: Int, start_ms: Int) {
   // changes all its riders, each of whom comes just as the doors' pause ends.
   sweep_ms = ten_floors.size * (4000 + 2 * 5500 + capacity * 3500)
   var turn_ms = start_ms
-  for ride in first_rides(tower).sorted_by(ride => ride.waiting_since_ms) {
-    end_ms = ride.waiting_since_ms + ride.wait_ms
-    expect end_ms <= max(turn_ms, ride.waiting_since_ms + 60_000) + 3 * sweep_ms
+  for first in first_rides(tower).sorted_by(one => one.waiting_since_ms) {
+    end_ms = first.waiting_since_ms + first.wait_ms
+    expect end_ms <= max(turn_ms, first.waiting_since_ms + 60_000) + 3 * sweep_ms
     turn_ms = max(turn_ms, end_ms)
   }
 }
@@ -319,9 +414,6 @@ fn random_cars(edit rng: random.Rng) -> List<CarSpec> {
   cars
 }
 
-// A porter who wants the same car once in every period.
-data Porter { car: Int, offset_ms: Int, floor: Int, hold_ms: Int }
-
 test "keys keep nobody from a car that's never fetched, whoever is ahead and whenever it's held" (
   seed: u32,
 ) {
@@ -335,7 +427,13 @@ test "keys keep nobody from a car that's never fetched, whoever is ahead and whe
   var porters = List<Porter>()
   for car in 0..1 + rng.below(cars.size - 1) {
     offset_ms = rng.below(if rng.chance(0.7) { 4 } else { period_ms / 1000 }) * 1000
-    porters.push(Porter { car, offset_ms, floor: rng.below(3), hold_ms: rng.below(4000) })
+    porters.push(Porter {
+      car,
+      offset_ms,
+      period_ms,
+      floor: rng.below(3),
+      hold_ms: rng.below(4000),
+    })
   }
 
   // These wait up there. Some of them can only use fetched cars, and the rest have to get in.
@@ -356,11 +454,7 @@ test "keys keep nobody from a car that's never fetched, whoever is ahead and whe
     now_ms = tower.now_ms()
     expect now_ms < deadline_ms
     if now_ms % period_ms == 0 { add_parties(edit tower, now_ms, parties) }
-    for porter in porters {
-      if now_ms % period_ms != porter.offset_ms { continue }
-      tower.fetch_car(porter.car, porter.floor, porter.hold_ms) catch :already_fetched {}
-    }
-
+    give_due_keys(edit tower, porters)
     for car in porters.size..cars.size {
       if now_ms % period_ms <= holding_ms {
         tower.hold_doors(car, 1000) catch :doors_closed {}
@@ -377,6 +471,6 @@ fn random_panels(edit rng: random.Rng) -> List<Int> {
 
 fn first_rides(tower: Tower) -> List<Ride> {
   var rides = List<Ride>()
-  while tower.ride(rides.size, 0) is some(ride) { rides.push(ride) }
+  while tower.ride(rides.size, 0) is some(first) { rides.push(first) }
   rides
 }

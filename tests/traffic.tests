@@ -530,19 +530,6 @@ test "once the traffic is over, a car that's free to go stands where most people
   expect free.is_empty() or free.any(view => demand[view.stop] == demand.max())
 }
 
-test "a crowd that never lets up doesn't starve another floor" {
-  // The crowd's floors and the lone passenger's: down past them, up past them, and short of them.
-  (crowd_from, crowd_to, from, to) = each((9, 0, 4, 0), (0, 9, 4, 9), (0, 1, 9, 0))
-  floors = List.filled_by(10, number => number)
-  var tower = Tower(floors.map(number => number * 4000), [spec_serving(floors)], 0)
-  lone = tower.add_passenger(30_000, from, to)
-  for second in 0..1800 { _ = tower.add_passenger(second * 1000, crowd_from, crowd_to) }
-
-  // The 30 people who came earlier need 15 trips, of at most a minute each.
-  tower.advance_to(1_100_000)
-  expect tower.journey(lone)?.stage == :delivered
-}
-
 test "in a saturated morning rush, the cars move as many people as the textbook formula says" {
   floors = List.filled_by(13, number => number)
   car = spec_serving(floors, 10)
@@ -558,23 +545,4 @@ test "in a saturated morning rush, the cars move as many people as the textbook 
   round_trip_s = 2.0 * highest * 2.0 + (stops + 1.0) * 9.0 + 2.0 * 10.0
   per_hour = 4.0 * 10.0 * 3600.0 / round_trip_s
   expect (F64(2000 - tower.undelivered()) / per_hour - 1.0).abs() < 0.03
-}
-
-test "a crowd doesn't starve a floor by filling a car that stops to let someone out" {
-  floors = List.filled_by(10, number => number)
-  var tower = Tower(floors.map(number => number * 4000), [spec_serving(floors, 4)], 0)
-  lone = tower.add_passenger(0, 4, 0)
-  for second in 0..300 {
-    now_ms = second * 1000
-    tower.advance_to(now_ms)
-    _ = tower.add_passenger(now_ms, 6, 0)
-
-    // Whenever the car is at the lobby, two people come to floor 9. One stays aboard past the
-    // crowd.
-    if tower.car(0)?.height_mm == 0 and tower.waiting_at(9) == 0 {
-      for to in [6, 0] { _ = tower.add_passenger(now_ms, 9, to) }
-    }
-  }
-
-  expect tower.journey(lone)?.stage == :delivered
 }
