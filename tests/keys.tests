@@ -56,7 +56,7 @@ test "a car is fetched and held though nobody comes, and the porter doesn't coun
   expect view(tower).height_mm == 7600 and view(tower).riders == 0 and tower.undelivered() == 0
 }
 
-test "a car that's standing there is held at once, and people still get in" {
+test "a car that's standing at a key's floor is held at once, and people still get in" {
   var tower = one_car_office()
   fetch_at(edit tower, 0, 0, 20_000)
   expect view(tower).doors is :opening and view(tower).fetched_to is none
@@ -76,7 +76,7 @@ test "people take an idle car, and don't sit out a delivery in the one beside it
   expect taken.car == 1 and taken.wait_ms == wait_ms and taken.ride_ms == ride_ms
 }
 
-test "someone who was told that car changes after a minute" {
+test "someone who was told a car that a key keeps them out of changes cars after a minute" {
   var tower = office([office_car(), office_car()], all_floors)
   _ = tower.add_passenger(0, 0, 2)
   fetch_at(edit tower, 0, 0, 600_000)
@@ -117,7 +117,7 @@ test "a second key on the same floor keeps people out until 30 s before both are
   expect ride(tower, 0).wait_ms == wait_ms and ride(tower, 0).ride_ms == 39_550
 }
 
-test "someone who got in during one key's hold stays aboard through a second, which keeps others out" {
+test "someone who got in during a key's hold stays aboard through another, which keeps others out" {
   var tower = one_car_office()
   fetch_at(edit tower, 0, 0, 100_000)
   ann = tower.add_passenger(5000, 0, 2)
@@ -128,7 +128,7 @@ test "someone who got in during one key's hold stays aboard through a second, wh
   expect ride(tower, bob).wait_ms == 65_000 and ride(tower, bob).ride_ms == 40_550
 }
 
-test "those whom a key kept out board as they came, and the rest are left behind as the doors shut" {
+test "those whom a key kept out board as they came, and the rest are left behind as the car shuts" {
   var tower = office([office_car(2)], each<List<Int>>([], all_floors))
   fetch_at(edit tower, 0, 0, 100_000)
   last = tower.add_passenger(7000, 0, 2)
@@ -187,7 +187,7 @@ test "a key comes before the call that the car was sent for" {
   expect ride(tower, 0).wait_ms == 44_850 and not ride(tower, 0).was_left_behind
 }
 
-test "it comes before parking, which the car then goes back to" {
+test "a key comes before parking, which the car then goes back to" {
   var tower = one_car_office()
   _ = tower.add_passenger(0, 0, 12)
   fetch_at(edit tower, 40_000, 6, 0)
@@ -231,7 +231,7 @@ test "a key to a rider's floor makes one stop, where they get out" {
   expect ride(tower, 0).ride_ms == 18_150
 }
 
-test "a car that's too fast to brake stops beyond the floor, with its doors shut, and comes back" {
+test "a car that's too fast to brake for a key stops beyond it, stays shut, and comes back" {
   var tower = one_car_office()
   _ = tower.add_passenger(0, 12, 0)
   fetch_at(edit tower, 4000, 2, 0)
@@ -240,7 +240,7 @@ test "a car that's too fast to brake stops beyond the floor, with its doors shut
   expect next_stops(edit tower, 2) == [2, 12]
 }
 
-test "a car with riders still takes those going its way where it lets one out" {
+test "a fetched car with riders still takes those going its way where it lets one out" {
   var tower = one_car_office()
   for (from, to) in [(0, 4), (0, 6), (4, 8), (5, 9), (8, 12)] {
     _ = tower.add_passenger(0, from, to)
@@ -252,7 +252,7 @@ test "a car with riders still takes those going its way where it lets one out" {
   expect ride(tower, 2).car == 0 and ride(tower, 3).car is none and ride(tower, 4).car is none
 }
 
-test "a car that's open on another floor finishes that stop, whichever way its people are going" {
+test "a car that's fetched while open elsewhere finishes that stop, whichever way people go" {
   // The car lets a rider out on floor 6, where someone is waiting for it.
   (to, floor, stops) = each((9, 12, [9, 12]), (9, 0, [9, 0]), (3, 12, [3, 12]), (3, 0, [3, 0]))
   var tower = one_car_office()
@@ -274,7 +274,7 @@ test "people still get in during a key's hold when the next key has been given" 
   expect ride(tower, 0).car == 0 and ride(tower, 0).wait_ms == wait_ms
 }
 
-test "closing doors finish closing, though someone comes" {
+test "a fetched car's closing doors finish closing, though someone comes" {
   var tower = one_car_office()
   _ = tower.add_passenger(0, 0, 3)
   fetch_at(edit tower, 5000, 6, 0)
@@ -343,7 +343,7 @@ test "someone whose car is held by a key is told another once they've waited a m
   expect ride(tower, 0).car_changes == 1 and not ride(tower, 0).was_left_behind
 }
 
-test "but not while it's still on its way there, if the key came within that minute" {
+test "a key in someone's first minute of waiting doesn't change their car until its hold begins" {
   cars = [200, 50].map(speed_mm_s => CarSpec { ..office_car(), speed_mm_s })
   var tower = office(cars, all_floors)
   _ = tower.add_passenger(0, 3, 0)
@@ -354,7 +354,7 @@ test "but not while it's still on its way there, if the key came within that min
   expect ride(tower, 0).told_car == 1
 }
 
-test "a key that's given once they've waited a minute has them told a car afresh at once" {
+test "someone who has waited a minute is told a car afresh as soon as theirs is given a key" {
   (key_ms, floor, told) = each((60_000, 12, 1), (60_000, 4, 0), (59_950, 12, 0))
   cars = [200, 100].map(speed_mm_s => CarSpec { ..office_car(), speed_mm_s })
   var tower = office(cars, all_floors)
@@ -369,7 +369,7 @@ test "a key that's given once they've waited a minute has them told a car afresh
   expect taken.car is not none and taken.waiting_since_ms == 0 and not taken.was_left_behind
 }
 
-test "unless the car is taking them in" {
+test "someone who has waited a minute stays with a car that's given a key as it takes them in" {
   crawling = CarSpec { ..office_car(), speed_mm_s: 10 }
   var tower = office([CarSpec { ..office_car(), step_ms: 40_000 }, crawling], [0])
   for _ in 0..3 { _ = tower.add_passenger(0, 0, 12) }

@@ -100,7 +100,7 @@ test "someone who is left behind may be told the same car, which isn't a change"
   }
 }
 
-test "if they're told another car, they board ahead of those who came later" {
+test "someone who is left behind and told another car boards it ahead of those who came later" {
   var tower = office([office_car(2, [0, 5]), office_car(2)], [0])
   _ = tower.add_passenger(0, 0, 12)
   for _ in 0..2 { _ = tower.add_passenger(10_000, 0, 5) }
@@ -167,13 +167,13 @@ test "someone whose car is held is told another once they've waited a minute" {
   expect taken.car_changes == 1 and not taken.was_left_behind
 }
 
-test "but not one that doesn't serve both their floors" {
+test "someone whose car is held isn't told another that doesn't serve both their floors" {
   var tower = office_with_a_hold(office_car(13, each<List<Int>>([0, 10, 11], [0, 11, 12])))
   tower.advance_to(700_000)
   expect ride(tower, 1).car == 0 and ride(tower, 1).car_changes == 0
 }
 
-test "nor one that's held too, until its doors shut" {
+test "someone whose car is held isn't told another that's held too, until its doors shut" {
   var tower = office_with_a_hold(office_car())
   _ = tower.add_passenger(3000, 0, 1)
   tower.advance_to(4000)

@@ -75,7 +75,7 @@ test "latecomers to a car that's loading don't take the place of an overdue call
   expect tower.undelivered() == 0
 }
 
-test "nor does a carful that comes each time the doors open" {
+test "a carful that comes each time the doors open doesn't take the place of an overdue call" {
   var tower = small_tower_with(1, 13, panels_on_either(4, 8))
   lone = tower.add_passenger(5000, 4, 0)
   _ = tower.add_passenger(0, 8, 0)
@@ -124,7 +124,7 @@ test "cars that are delayed in turn don't pass an overdue call between them for 
   expect tower.journey(lone)?.stage == :delivered
 }
 
-test "nor do they when the first car that was sent has its doors held" {
+test "cars don't pass an overdue call between them for ever when the first that was sent is held" {
   parties = [
     Party { offset_ms: 2000, from: 2, to: 1, people: 13 },
     Party { offset_ms: 6000, from: 0, to: 2, people: 11 },
@@ -193,7 +193,7 @@ test "cars that are fetched in turn don't keep a call from one that never is" {
   expect wait_of(tower, lone) < 400_000
 }
 
-test "nor does one fetched car, if the other is held whenever a key holds it" {
+test "one fetched car doesn't keep a call from another that's held at the same times" {
   var tower = small_tower([ten_floor_car(4), CarSpec { ..ten_floor_car(4), speed_mm_s: 550 }], [])
   lone = tower.add_passenger(60_000, 9, 0)
   for time_ms in 0..900_000 by 1000 {
@@ -256,7 +256,7 @@ test "someone behind a person who depends on fetched cars takes one that's never
   if ahead == 1 { expect taken.wait_ms == 122_400 and taken.car_changes == 4 }
 }
 
-test "they do even if its doors are often held" {
+test "someone behind a person who depends on a fetched car takes another, though it's often held" {
   var tower = office([office_car(), office_car_that_skips(3)], all_floors)
   _ = tower.add_passenger(0, 12, 3)
   bob = tower.add_passenger(1000, 12, 0)
@@ -325,7 +325,9 @@ test "in any steady traffic, the longest wait ends within three sweeps of being 
   check_waits(tower, capacity, 0)
 }
 
-test "it still does when some cars' doors are held, for long or again and again" (seed: u32) {
+test "the longest wait ends within three sweeps when some cars are held, for long or often" (
+  seed: u32,
+) {
   set_time_limit(120s)
   var rng = random.new(seed)
   capacity = 1 + rng.below(4)
@@ -356,7 +358,9 @@ test "it still does when some cars' doors are held, for long or again and again"
   check_waits(tower, capacity, last_caught_ms)
 }
 
-test "nor when every car is held for a moment whenever it opens on certain floors" (seed: u32) {
+test "the longest wait ends within three sweeps when every car is held briefly on certain floors" (
+  seed: u32,
+) {
   set_time_limit(120s)
   var rng = random.new(seed)
   capacity = 1 + rng.below(4)
@@ -376,7 +380,9 @@ test "nor when every car is held for a moment whenever it opens on certain floor
   check_waits(tower, capacity, 0)
 }
 
-test "nor when some cars are fetched again and again" (seed: u32) {
+test "the longest wait ends within three sweeps when some cars are fetched again and again" (
+  seed: u32,
+) {
   set_time_limit(120s)
   var rng = random.new(seed)
   capacity = 1 + rng.below(4)

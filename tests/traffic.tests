@@ -442,19 +442,23 @@ fn watch_random_tower(seed: Int, has_panels: Bool, keys: Size = 0) {
   tower.advance_to(elevators.max_time_ms)
 }
 
-test "in any tower the rules hold and the reports are exact on every tick, and everyone is delivered" (
+test "with buttons, the rules hold and reports are exact on every tick, and everyone is delivered" (
   seed: u32,
 ) {
   set_time_limit(120s)
   watch_random_tower(seed, has_panels: false)
 }
 
-test "so they are with any mix of panels and buttons" (seed: u32) {
+test "with any mix of panels and buttons, the rules hold, reports are exact and all are delivered" (
+  seed: u32,
+) {
   set_time_limit(120s)
   watch_random_tower(seed, has_panels: true)
 }
 
-test "and with keys, each of which brings its car to that floor and holds it there" (seed: u32) {
+test "with keys, the rules hold, reports are exact, and each key brings its car and holds it" (
+  seed: u32,
+) {
   set_time_limit(120s)
   watch_random_tower(seed, has_panels: each(false, true), keys: 30)
 }

@@ -99,7 +99,7 @@ test "a fetched car is held once, from when it comes to rest at the key's floor"
   expect car.doors.are_closed() and not car.is_held()
 }
 
-test "a car that's standing there is held at once, whatever its doors are doing" {
+test "a car that's standing at a key's floor is held at once, whatever its doors are doing" {
   state = each(doors.DoorState.all)
   var car = loaded_car(2, [5])
   expect car.answer(:up)

@@ -50,7 +50,7 @@ test "a key delays the riders who go beyond its floor, and no others" {
   expect forecast(fetched(loaded_car(5, [8]), number), []).total_ms == total_ms
 }
 
-test "people wait for the key and its hold, even if the car passes them" {
+test "people wait for a key and its hold, even if the car passes them" {
   // The car is 5 floors away, and has shut again at 44 s.
   (number, wanted, total_ms) = each(
     (10, line(10, [11]), 44_000 + 6000),
@@ -61,7 +61,7 @@ test "people wait for the key and its hold, even if the car passes them" {
   expect forecast(fetched(car_at(5), number), [wanted]).total_ms == total_ms
 }
 
-test "but not at the stop that it's finishing" {
+test "people don't wait for a key at the stop that its car is finishing" {
   var car = car_at(5)
   expect car.answer(:up)
   expect forecast(fetched(car, 0), [line(5, [6])]).total_ms == 8000 + 6000

@@ -110,12 +110,12 @@ test "calls come after a key, and their estimates allow for its hold" {
   expect floors_of(offer.plan) == [10, wanted.floor.number] and offer.cost_ms == cost_ms
 }
 
-test "so they do on the run back" {
+test "calls come after a key that's on the car's run back" {
   plan = first_offer(fetched(car_at(9), 2), pickup(5, each(Direction.all))).plan
   expect floors_of(plan) == [2, 5]
 }
 
-test "a short hold takes as long as a stop for nobody" {
+test "a key's short hold takes as long as a stop for nobody" {
   expect first_offer(fetched(car_at(5), 10, 0), pickup(12, :up)).cost_ms == 12_000 + 7000 + 8000
 }
 
