@@ -19,6 +19,7 @@ These hold with any mix of panels and buttons.
 11. Nobody steps into a car while more than 30 s of a key's hold remain, even if it's the only car.
 
 ## Other rules
+These are the ones that neither SPEC.md nor README.md gives.
 
 ### Cars
 - Cars start empty and shut, at their lowest floors. They accelerate and brake at one constant rate, with no limit on jerk.
@@ -26,13 +27,12 @@ These hold with any mix of panels and buttons.
 - A car with riders reopens its doors for latecomers at most once at each stop, and one that's being fetched doesn't at all. `hold_doors` has neither limit, and doesn't stop people from getting in or out.
 - A car counts as held from `hold_doors`, or the start of a key's hold, until its doors shut. Any hold counts, however short.
 - Cars that serve the same floors are parked together, as soon as they're idle, and neither held nor being fetched. They're shared among floors in proportion to where the last 100 passengers that they could carry began to wait. Before the first of those, they stay put.
-- Settings have generous upper limits, which are the header's `elevators_max_…` constants. They're only there to rule out overflow.
 
 ### Passengers
 - A passenger's route has the fewest rides, and of those the least travel. It's chosen when they're added, and ignores how busy the cars are. One with no route, or who is already on their floor, is refused.
 - A wait is counted from the exact time that someone came to a landing, and ends when they step in. The walk between cars counts as neither waiting nor riding.
 - People go through a doorway one at a time. Riders get out first, and then people get in if the car is going their way and serves their next floor. At buttons, a car that still has riders takes them even if another was sent for them. An empty one has no way of its own, and only takes a call that it's given.
-- Nobody counts as left behind by a car that passes without stopping, that leaves with places kept for an overdue call, or that a key keeps them out of.
+- Nobody counts as left behind by a car that passes without stopping, or that leaves with places kept for an overdue call.
 
 ### Calls
 - At buttons, the controller can tell how many people are waiting, but not where they're going. At a panel, those who were told the same car and go the same way make one call, which only that car can take.
@@ -43,7 +43,6 @@ These hold with any mix of panels and buttons.
 - They're told the car that is estimated to add least to everyone's waiting and riding, and in a tie the one with the lowest number.
 - That estimate counts everyone who came earlier, even in the same tick, or who came at the same moment and was added first. People at buttons are expected to ride to the end of the car's run, and count against the cars that are sent for them. Those that these have no place for yet count against all the cars that could take them, in proportion to their sizes.
 - In rule 9, a car isn't taking in someone that it has no room for, or whom a key keeps out. One that's still letting riders out is taking in those that it will then have room for.
-- A ride's count of changes only goes up when they're told a different car.
 - A panel notices a hold or a key on the next tick, so someone who comes at that very moment may be told that car.
 
 ### The porter's key
@@ -52,10 +51,10 @@ These hold with any mix of panels and buttons.
 - Where it later lets a rider out, people get in if it still has riders and is going their way, and nobody does if it's left empty. That can keep the porter waiting until the end of that run, but no longer.
 - The hold begins when the car gets to the key's floor, or at once if it's standing there. From then the car counts as held and is no longer being fetched, so it can be given another key.
 - The key's time is counted from when the doors start to open, or from the request if they weren't shut.
-- Time that a key keeps someone out of a car counts as waiting. Riders still get out, and those going further stay aboard. Only the key's own time keeps people out.
+- Time that a key keeps someone out of a car counts as waiting, and doesn't make them left behind. Riders still get out, and those going further stay aboard. Only the key's own time keeps people out.
 - Estimates at buttons and panels allow for the trip, the hold and the time that people are kept out. So the car may still be given calls for afterward, and another is sent to buttons if it would take people sooner.
 - A key that's given before someone has waited 60 s doesn't change their told car until its hold begins.
-- The porter isn't a passenger, takes no place, and doesn't count toward parking.
+- The porter isn't a passenger, and takes no place.
 
 ### Long waits
 These are how rule 6 is kept. A call or a person is overdue after waiting 60 s.

@@ -1,8 +1,12 @@
 # Elevators in a Tower
 
-A library that runs a group of elevators and their passengers, for a program in C. You supply floors, cars and arrivals. It accelerates and brakes each car, works its doors, assigns calls by estimated arrival time, and parks idle cars where demand has been highest. You read back the cars' positions and each passenger's wait, including transfers between cars that serve different floors. Any floor may have a destination panel in place of its up and down buttons, and a porter's key can fetch any car for a delivery.
+This library runs a group of elevators and their passengers, so that someone who is planning a tower can see how many cars it needs. You call it from C, and give it the floors, the cars and the people who arrive. It drives each car, works its doors, shares out the calls and parks idle cars where demand has been highest. You read back the cars' positions and each passenger's wait, including transfers between cars that serve different floors.
+
+Any floor may have a destination panel in place of its up and down buttons, and a porter's key can fetch any car for a delivery.
 
 ## Will four be enough?
+
+hosts/c/office.c runs an office's morning rush with three to six cars. You need `stet` and a C compiler. Run these commands in this folder:
 
     stet build --lib c elevators.stet -o dist/c
     cc -O2 -iquote dist/c hosts/c/office.c dist/c/libelevators.a -pthread -lm -o dist/office
@@ -18,7 +22,7 @@ cars  mean wait  90% within  longest  left behind   enough?
    6      5.6 s     15.3 s   34.9 s           21   yes
 ```
 
-`dist/office watch` animates that morning in the terminal, and `dist/office at 1350` draws its peak. For a library to ship, write `release` in place of `build`, which proves the claims first.
+"Enough" means that 90% of people wait at most 45 s, so this office needs five cars. `dist/office watch` animates the morning in the terminal, and `dist/office at 1350` draws its peak. To build a library to ship, write `release` in place of `build`, which proves the claims first.
 
 ## Would panels do instead?
 
@@ -42,13 +46,11 @@ cars  landings     mean wait  90% within  longest  left behind   enough?  mean t
    6  all panels      13.3 s     29.9 s   71.6 s            0   yes         38.8 s
 ```
 
-Panels shorten the trip with any number of cars, and four cars with panels everywhere come close to five with buttons. But "enough" means that 90% wait at most 45 s, and people at a panel let other cars go, so four still aren't enough by that standard.
-
-A panel's choice of car is only an estimate. It counts everyone who came earlier, at buttons too, but follows each queue for just three carloads and averages over the rest. It has to guess where people at buttons are going and which cars will take a long queue, and knows nothing of those still to come. So someone may be told a car that turns out slower than another, and they keep to it unless it leaves them behind, is held or is fetched.
+Panels shorten the trip with any of these numbers of cars, and four cars with panels everywhere come close to five with buttons. But people at a panel let other cars go, so four still aren't enough.
 
 ## Calling it
 
-Compile this as you did office.c. dist/c/elevators.h documents every function and field.
+This program has one car take one person down two floors.
 
 ```c
 #include <stdio.h>
@@ -68,7 +70,7 @@ int main(void) {
   elevators_IntOrRefusal ann = elevators_Tower_add_passenger(tower, 1000, 2, 0);
   if (ann.kind != elevators_IntOrRefusal_ok) return 1;
 
-  for (int64_t ms = 0; elevators_Tower_undelivered(tower) > 0; ms += 2000) {
+  for (int64_t ms = 0; elevators_Tower_undelivered(tower) > 0; ms += 4000) {
     if (elevators_Tower_advance_to(tower, ms).kind != elevators_NothingOrRefusal_ok) return 1;
     printf("The car is at %.2f m.\n", elevators_Tower_car(tower, 0).value.height_mm / 1000.0);
   }
@@ -78,69 +80,141 @@ int main(void) {
 }
 ```
 
+Save it as dist/example.c, once you have built the library as above, and run it:
+
+    cc -O2 -iquote dist/c dist/example.c dist/c/libelevators.a -pthread -lm -o dist/example
+    dist/example
+
+```text
+The car is at 0.00 m.
+The car is at 4.44 m.
+The car is at 8.30 m.
+The car is at 8.30 m.
+The car is at 4.74 m.
+The car is at 0.00 m.
+The car is at 0.00 m.
+Ann waited 7.8 s.
+```
+
+dist/c/elevators.h documents every function and field. These are the main ones.
+
 | `elevators_Tower_…` | What it does |
 |-|-|
-| `new` | Builds a tower from floor heights, cars, and the time to walk between two cars |
-| `with_panels` | The same, with a list of the floors that have panels |
-| `add_passenger` | Adds an arrival, now or in the future, and returns the passenger's number |
-| `advance_to` | Runs the tower up to a time, in ticks of 50 ms |
-| `hold_doors` | Has someone hold a car's doors |
-| `fetch_car` | A porter's key. Sends a car to a floor, ahead of parking and calls, and holds its doors there for a time. Riders are never carried past their floors or away from them, so their stops may come first. Nobody steps in until the last 30 s of that time |
-| `car` | A car's height, velocity, next stop, doors and load. `fetched_to` is the floor that it's being fetched to, until that hold begins |
-| `journey`, `ride` | A passenger's total wait and riding time, or those of one ride. A ride also has `told_car`, and `car_changes`, which is how often that changed |
-| `waiting_at`, `undelivered`, `now_ms` | The queue on a floor, the passengers still to be delivered, and the clock |
-| `waiting_for` | How many people on a floor have been told a given car, which is 0 at buttons |
+| `new` | It builds a tower with buttons, from floor heights, cars, and the time to walk between two cars. |
+| `with_panels` | It does the same, and puts panels on the floors that you list. |
+| `add_passenger` | It adds an arrival, now or in the future, and returns the passenger's number. |
+| `advance_to` | It runs the tower up to a time, in ticks of 50 ms. |
+| `hold_doors` | It has someone hold a car's doors. |
+| `fetch_car` | It fetches a car with a porter's key. |
+| `car` | It gives a car's height, velocity, next stop, doors and load. |
+| `journey` | It gives a passenger's total wait and riding time. |
+| `ride` | It gives those times for one ride, with the car that a panel told them (`told_car`) and how often that changed (`car_changes`). |
+| `waiting_at` | It counts the people who are waiting on a floor. |
+| `waiting_for` | It counts those of them who have been told a given car, which is 0 at buttons. |
+| `undelivered` | It counts the passengers who have yet to be delivered. |
+| `now_ms` | It reads the clock. |
 
-Floors, cars and passengers are numbered from 0. A bad number is refused in the result, and `elevators_Refusal_message` or `elevators_BadTower_message` says why. Use a tower from one thread at a time. NOTES.md has the rules that the cars and passengers follow.
+Floors, cars and passengers are numbered from 0. A bad number is refused in the result, and `elevators_Refusal_message` or `elevators_BadTower_message` says why. NOTES.md has the finer rules that the cars and passengers follow.
 
-The office's rush takes about 50 ms to run. A day of 24,000 trips with 101 floors and 40 cars (hosts/c/skyscraper.c) takes about 10 s, or 5 s with panels. Each full car has its whole queue told again, so a huge crowd at a panel is slow: 2,000 people who come at once take under a second, and 10,000 take about 25 s. With both panels and buttons, the calls are shared out again whenever someone comes to a panel after someone has come to buttons, and long queues at buttons are forecast too. So a huge crowd at both is slow: 5,000 people at a lobby panel and 5,000 at the buttons above take about 15 s.
+### The porter's key
+
+`fetch_car` takes a car, a floor and a length of time. The car goes to that floor ahead of parking and calls, and holds its doors there for that time. It never carries riders past their floors or away from them, so their stops may come first.
+
+Until the hold begins, `car` gives the floor as `fetched_to`, and a second key for that car is refused. Once it has begun, nobody steps in until the last 30 s of the key's time, so that they don't sit out the delivery.
+
+## Limits
+
+**Settings** have generous upper limits, which are only there to rule out overflow. They're the header's `elevators_max_…` constants. The one that you might meet is that a hold or a key lasts at most a day.
+
+**Threads.** Use a tower from one thread at a time.
+
+**A panel's choice of car is only an estimate.** It counts everyone who came earlier, at buttons too, but it follows each queue for just three carloads and averages over the rest. It has to guess where people at buttons are going and which cars will take a long queue, and it knows nothing of those still to come. So someone may be told a car that turns out slower than another. They keep to it unless it leaves them behind, is held or is fetched.
+
+**Huge crowds are slow to run.** These times were measured on one core. Unless a row says otherwise, the tower is the office with four cars.
+
+| Run | Time |
+|-|-:|
+| The office's morning rush | under 0.1 s |
+| A day of 24,000 trips with 101 floors and 40 cars in five banks (hosts/c/skyscraper.c) | 7 s |
+| The same day with panels | 5 s |
+| 2,000 people at once at a panel | under 1 s |
+| 10,000 people at once at a panel | 20 s |
+| 5,000 people at once at a lobby panel, and 5,000 at the buttons above | 15 s |
+| A day-long key for the only car that 1,000 people at a panel can use | 60 s |
+| The same key and people with buttons | 1.5 s |
+| 8,000 people at once at buttons, on 101 floors with 40 cars that serve them all | 75 s |
+| The same people, coming over an hour | 20 s |
+
+At a panel, each full car has its whole queue told again, and a held car's queue may be gone through on every tick. With both panels and buttons, the calls are also shared out again whenever someone comes to a panel after someone has come to buttons. At buttons, the cars' offers for every call are worked out afresh in each simulated second.
 
 ## What's proved
 
-The dispatcher only makes requests, and each car refuses any that's unsafe (tower/car.stet). So these hold whatever it decides, for the floors, capacities and motors that you described:
+Stet's prover has checked these for any tower that the library accepts, and any series of calls that return. None of them says that a car ever comes.
 
-- A car never holds more riders than its capacity. The riders that `car` counts are just the passengers whom `journey` and `ride` report as riding in it.
+The rules on motion, boarding, changing cars and holds are proved for each tick, and time is only skipped while all cars stand still. That `advance_to` does nothing but tick and skip is only tested.
+
+### Cars are safe
+
+The dispatcher only makes requests, and each car refuses any that's unsafe. So these hold whatever it decides.
+
+- A car never holds more riders than its capacity.
 - A car only moves with its doors shut. They only open when it's at rest and level with a floor that it serves, and nobody steps in or out unless they're open.
 - A car never accepts a stop that it can't brake for. It keeps within its top speed and acceleration, and doesn't overshoot.
 - A car never moves away from a rider's floor or past it, and only lets a rider out there.
 
-`car` is proved to report each car's true height and velocity, cut to whole units.
+### The reports are true
 
-These hold for passengers, after any series of calls (elevators.stet, laws.stet and whereabouts.stet):
-
-- Nobody is lost or in two places. Each is on the way to a landing, in one queue, in one car, or delivered to the floor that you gave. `undelivered` counts all but the last kind.
-- The time at which a wait began never changes, whether or not a full car leaves the passenger. Until they step in, the wait that `ride` reports is all the time since then.
+- Nobody is lost or in two places. Each passenger is on the way to a landing, in one queue, in one car, or delivered to the floor that you gave. `undelivered` counts all but the last kind.
+- `car` gives each car's true height and velocity, cut to whole units. The riders that it counts are just the passengers whom `journey` and `ride` report as riding in it.
+- The time at which a wait began never changes, even if a full car leaves the passenger. Until they step in, the wait that `ride` reports is all the time since then.
 - Once they step in, only that ride's riding time changes. Once they step out, nothing in it does, and once they're delivered, nothing in `journey` does.
 - `journey` adds up all their rides, and says that they were left behind if any ride does. Each walk takes `transfer_ms`, and the waits, rides and walks add up to the time from arrival to delivery.
-- Whoever steps into a car has waited longest of those that it could take, which at a panel are those who were told it. The order of people who came at the same moment is only tested.
+
+### People board in turn
+
+- Whoever steps into a car has waited longest of those that it could take, which at a panel are those who were told it.
 - When a car shuts its doors full, it marks as left behind everyone that it could have taken, and nobody else. One that shuts them with room marks nobody.
-- A ride has a told car just if it starts at a floor that you gave a panel, and the passenger has come. That car serves both their floors, and they step into no other.
-- A tick only changes someone's told car if that car shuts its doors full at their floor, going their way, or if they've waited 60 s and either it's held and the new one isn't, or it was given a key just before that tick. No other call changes it, and `car_changes` goes up whenever it changes.
+- A ride has a told car just if it starts at a panel and the passenger has come. That car serves both their floors, and they step into no other.
+- Only a tick changes someone's told car, and `car_changes` then goes up. It takes one of three reasons:
+  - The car shuts its doors full at their floor, going their way.
+  - They have waited 60 s, the car is held, and the new one isn't.
+  - They have waited 60 s, and the car was given a key just before that tick.
 
-These hold for a porter's key:
+### A key does what it says
 
-- It's accepted just if the car exists, serves that floor and isn't being fetched, and the time is from 0 to `max_delay_ms`. A refused key changes nothing, and giving one changes no passenger, other car or parking demand.
-- `fetched_to` gives the key's floor until the car stands there. Then the doors open, the hold begins and the key is used up. The car never opens on that floor without the hold beginning.
-- The doors don't begin to close until the key's time is up, and the key doesn't shorten a longer hold. That they do close then is only tested, and so is what `hold_doors` does to a hold.
-- Nobody steps into a car while more than 30 s of a key's hold remain. That they do get in after that, and that `hold_doors` keeps nobody out, is only tested.
-- A key doesn't make its car count as held until its hold begins.
-
-The rules on motion, boarding, changing cars and holds are proved for each tick of 50 ms, and time is only skipped while all cars stand still. That `advance_to` does nothing but tick and skip is only tested.
-
-The proofs cover calls that return. None says that a car ever comes.
+- A key is accepted just if the car exists, serves that floor and isn't being fetched, and the time is from 0 to `max_delay_ms`. A refused key changes nothing, and giving one changes no passenger, other car or parking demand.
+- `fetched_to` gives the key's floor until the car stands there, and until then the key doesn't make the car count as held. Then the doors open, the hold begins and the key is used up. The car never opens on that floor without the hold beginning.
+- The doors don't begin to close until the key's time is up, and the key doesn't shorten a longer hold.
+- Nobody steps into a car while more than 30 s of a key's hold remain.
 
 ## What's only tested
 
-- That everyone is delivered, and that neither a crowd nor a held car starves another floor, with any mix of panels and buttons (tests/starvation.tests).
-- That people at a panel are told again whenever they should be, that those whom a held or fetched car is taking in stay with it, and that `car_changes` counts nothing but changes.
-- That a fetched car gets to its floor, which stops it makes first, who gets in at them, and that keys for some cars don't keep anyone from a car that's never fetched, even one whose doors are often held.
-- That a tower without panels, or without keys, gives the same figures as before there were any.
-- That a car with riders and room takes everyone at its open doors who is going its way and wasn't told another, unless someone further on is overdue.
-- `waiting_at` and `waiting_for`, and that nothing else marks a passenger as left behind. On every tick of random towers, an outside observer works out the passengers' figures for itself.
-- Routes between their two ends, which are compared with trying every route.
-- Door timings, arrival estimates, the choice of car at buttons or a panel, and parking. Capacity in a morning rush is within 3% of the textbook round-trip formula.
-- That the results don't depend on how you slice up the time.
-- That every valid tower and passenger is accepted.
-- The C interface (test/hosts.sh).
+- **Nobody starves.** Everyone is delivered, and neither a crowd nor a held car keeps another floor waiting for ever, with any mix of panels and buttons. Keys for some cars don't keep anyone from a car that's never fetched, even one whose doors are often held.
+- **People get in when they should.** A car with riders and room takes everyone at its open doors who is going its way and wasn't told another, unless someone further on is overdue. People get in during the last 30 s of a key's hold, and `hold_doors` keeps nobody out. The order of those who came at the same moment is also only tested.
+- **People at a panel are told again when they should be.** Those whom a held or fetched car is taking in stay with it.
+- **A fetched car gets to its floor.** The tests cover which stops it makes first, who gets in at them, that its doors close when the time is up, and what `hold_doors` does to a hold.
+- **The other figures are right.** `waiting_at` and `waiting_for` are exact, `car_changes` counts nothing but changes, and only a full car marks someone as left behind. On every tick of random towers, an outside observer works out the passengers' figures for itself.
+- **The choices are sensible.** The tests cover door timings, arrival estimates, the choice of car at buttons or a panel, and parking. Routes are compared with trying every route, and capacity in a morning rush is within 3% of the textbook round-trip formula.
+- **The results repeat.** They don't depend on how you slice up the time, and the office and the skyscraper give the same figures after every change.
+- **Every valid tower and passenger is accepted,** and the C interface works as described, including the example above.
 
-Arithmetic, indexes, that a car can do what the dispatcher asks, that it can take the person at the head of its queue, and that a panel finds a car for someone and can find them in their queue, are checked at run time. A failure there would be a bug in the library, and aborts the process unless the call is inside `elevators_TRY`.
+Some things are checked at run time instead. They are arithmetic, indexes, that a car can do what the dispatcher asks and take the person at the head of its queue, and that a panel can find a car for someone and find them in their queue. A failure there would be a bug in the library, and aborts the process unless the call is inside `elevators_TRY`.
+
+## Working on it
+
+`stet prove` checks the proofs, and `stet test --scripts` runs the tests, including those in C.
+
+| Where | What's there |
+|-|-|
+| elevators.stet | The calls that C makes, and the tick |
+| laws.stet, whereabouts.stet | What's claimed about passengers |
+| tower/car.stet, doors.stet, drive.stet | One car, and the claims that it's safe |
+| tower/dispatch.stet, plan.stet, parking.stet | Sharing out the calls, and parking |
+| tower/promises.stet, reservations.stet | The dispatcher's rules against starving, at buttons and at panels |
+| tower/panels.stet, retelling.stet, outlook.stet | Which car a panel chooses, who is told again, and what it knows |
+| tests/starvation.tests | Attempts to keep someone waiting for ever |
+| tests/traffic.tests | Random towers, and the outside observer |
+| tests/panels.tests, keys.tests | Panels and keys, as a caller sees them |
+| test/hosts.sh | The programs in hosts/c, and the example above |
+
+A module's own tests are beside it. Claims, spec functions and the observer write out 60_000 and 30_000, and don't use the code's `overdue_ms` and `boarding_window_ms`. That's on purpose, so that a slip in the code can't change its checks too.

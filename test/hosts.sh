@@ -5,13 +5,20 @@ set -eu
 stet build --lib c elevators.stet -o dist/c
 
 compile() {
-  cc -O2 -Wall -Wextra -Werror -iquote dist/c "hosts/c/$1.c" dist/c/libelevators.a -pthread -lm -o "dist/$1"
+  cc -O2 -Wall -Wextra -Werror -iquote dist/c "$1" dist/c/libelevators.a -pthread -lm \
+    -o "dist/$(basename "$1" .c)"
 }
 
-compile tests
+compile hosts/c/tests.c
 dist/tests
 
-compile office
+# README.md's example prints what the block of text after it shows.
+sed -n '/^```c$/,/^```$/p' README.md | grep -v '^```' >dist/example.c
+compile dist/example.c
+dist/example >dist/example.out
+sed -n '/^```c$/,$p' README.md | sed -n '/^```text$/,/^```$/p' | grep -v '^```' | diff - dist/example.out
+
+compile hosts/c/office.c
 dist/office | diff hosts/c/office.expected -
 dist/office panels | diff hosts/c/office-panels.expected -
 dist/office at 1350 | grep -q '^22:30 into the rush$'
@@ -28,7 +35,7 @@ expect_usage bogus
 expect_usage at x
 
 # The output goes by way of a file, since a pipe would hide the program's exit status.
-compile skyscraper
+compile hosts/c/skyscraper.c
 dist/skyscraper >dist/skyscraper.out
 diff hosts/c/skyscraper.expected dist/skyscraper.out
 dist/skyscraper panels >dist/skyscraper.out
