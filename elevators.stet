@@ -458,6 +458,8 @@ fn Tower.tick(edit self) {
   // This waits until every car has moved, so that they're all compared at the same moment.
   if not @panel_floors.is_empty() { @tell_again(full_cars) }
 
+  // All that has happened to passengers so far is dated at the start of the tick.
+  prove keeps_records(old @passengers, @passengers, @clock_ms, @clock_ms)
   @clock_ms += tick_ms
   @queue_newcomers()
 }
@@ -465,9 +467,6 @@ fn Tower.tick(edit self) {
 fn Tower.let_one_out(edit self, index: Size) {
   claim every i, car in @cars { car.drive == (old @cars)[i].drive }
   claim every i, car in @cars { car.has_same_key_and_hold((old @cars)[i]) }
-
-  // Someone who walks to another landing comes after everyone who is in a queue.
-  prove @landings.all_came_by(@clock_ms + @transfer_ms)
 
   rider = @cars[index].let_out() else return
   if not @cars[index].has_rider_for_stop() { @needs_dispatch = true }
@@ -478,6 +477,9 @@ fn Tower.let_one_out(edit self, index: Size) {
     @delivered += 1
   } else {
     time_ms = passenger.current_leg().waiting_since_ms
+
+    // Their next wait begins after that of everyone who is in a queue.
+    prove time_ms == @clock_ms + @transfer_ms and @landings.all_came_by(time_ms)
     @arrivals.push(Arrival { time_ms, passenger: rider.passenger }, comes_first)
   }
 }
